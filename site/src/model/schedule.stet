@@ -1,0 +1,115 @@
+// When a group is called. Every change, whether it's the planner's or the forecaster's, goes
+// through `revise`, which holds it to the group's terms.
+import ./clock { Step }
+import ./group { Group, Terms }
+
+// A group gets at least an hour between two calls, so that they can't run together as one.
+pub const rest_steps = 6
+
+// The homes ease from `start`, and are released at `end`.
+pub data Call { start: Step, end: Step } where start < end
+
+pub fn Call.length(self) -> Int { @end - @start }
+
+pub fn Call.covers(self, step: Int) -> Bool {
+  claim result == (@start <= step and step < @end)
+
+  @start <= step < @end
+}
+
+pub fn Call.is_rested_from(self, other: Call) -> Bool {
+  @end + rest_steps <= other.start or other.end + rest_steps <= @start
+}
+
+pub fn any_covers(calls: [Call], step: Int) -> Bool { calls.any(call => call.covers(step)) }
+
+pub type Refusal = outside_hours | too_many_calls | too_long | no_rest | changes_the_past
+
+pub type Schedule { pub readonly group: Group, pub readonly calls: List<Call> }
+  claim keeps_terms(@calls, @group.terms)
+
+spec fn keeps_terms(calls: [Call], terms: Terms) -> Bool {
+  calls.size <= terms.max_calls
+    and calls.sum(call => call.length()) <= terms.max_steps
+    and calls.all(call => terms.opens <= call.start and call.end <= terms.closes)
+    and every later in 0..calls.size {
+      every earlier in 0..later { calls[earlier].is_rested_from(calls[later]) }
+    }
+}
+
+pub fn Schedule.new(group: Group) -> Schedule {
+  claim result.group == group and result.calls.is_empty()
+
+  Schedule { group, calls: [] }
+}
+
+pub fn Schedule.is_called(self, step: Int) -> Bool {
+  claim if result { @group.terms.opens <= step < @group.terms.closes }
+
+  any_covers(@calls, step)
+}
+
+pub fn Schedule.steps_called(self) -> Int { @calls.sum(call => call.length()) }
+
+// Says which of the terms these calls would break, if any.
+pub fn breach(calls: [Call], terms: Terms) -> Refusal? {
+  claim (result is none) == keeps_terms(calls, terms)
+
+  if calls.size > terms.max_calls { return :too_many_calls }
+  if calls.any(call => call.start < terms.opens or call.end > terms.closes) {
+    return :outside_hours
+  }
+
+  if calls.sum(call => call.length()) > terms.max_steps { return :too_long }
+  for later in 0..calls.size {
+    for earlier in 0..later {
+      if not calls[earlier].is_rested_from(calls[later]) { return :no_rest }
+    }
+  }
+
+  none
+}
+
+// Replaces all of the day's calls. What happened before `now` has to stay as it was, so hours and
+// calls that have been used can't be won back.
+pub fn Schedule.revise(edit self, calls: [Call], now: Step) {
+  spec keeps_past = every step in 0..now { any_covers(calls, step) == any_covers(old @calls, step) }
+  claim succeeds == (keeps_past and keeps_terms(calls, @group.terms))
+  claim if fails { identical(self, old self) } else { @calls == calls }
+  claim @group == old @group
+
+  for step in 0..now {
+    if any_covers(calls, step) != any_covers(@calls, step) { fail Refusal.changes_the_past }
+  }
+
+  if breach(calls, @group.terms) is some(refusal) { fail refusal }
+  @calls = calls
+}
+
+// The calls that there would be with `added` in place of `removed`, earliest first.
+pub fn Schedule.swapping(self, removed: Call?, added: Call?) -> List<Call> {
+  var calls = @calls.filter(call => call != removed)
+  if added is some(call) { calls.push(call) }
+  calls.sorted_by(call => call.start)
+}
+
+// Drops the calls that haven't begun.
+pub fn Schedule.begun(self, now: Step) -> List<Call> { @calls.filter(call => call.start < now) }
+
+// However its calls are arranged, a group spends no more of the day eased than it agreed to.
+pub proof fn never_eased_too_long(schedule: Schedule) {
+  claim steps_covered(schedule.calls, clock.steps_per_day) <= schedule.group.terms.max_steps
+
+  covered_at_most_lengths(schedule.calls, clock.steps_per_day)
+}
+
+spec fn steps_covered(calls: [Call], until: Int) -> Int {
+  range_list(0, until).count(step => any_covers(calls, step))
+}
+
+proof fn covered_at_most_lengths(calls: [Call], until: Int) {
+  require until >= 0
+  claim steps_covered(calls, until) <= calls.sum(call => max(min(call.end, until) - call.start, 0))
+
+  if until > 0 { covered_at_most_lengths(calls, until - 1) }
+}
