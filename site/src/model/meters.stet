@@ -1,0 +1,100 @@
+// Meter readings, in kilowatts, and what stands in for those that don't arrive.
+
+// An estimate is a case of its own, so nothing can use one without being able to tell.
+pub type Reading = measured(Size) | estimated(Size)
+
+pub fn Reading.kilowatts(self) -> Size {
+  match self {
+    :measured(kilowatts) | :estimated(kilowatts) => kilowatts
+  }
+}
+
+// One step's readings, with one for each district.
+pub data Survey { readings: List<Reading> }
+
+pub fn Survey.total(self) -> Int { @readings.sum(reading => reading.kilowatts()) }
+
+// What the meters add up to without the estimates. It's shown as a warning, and is never demand.
+pub fn Survey.measured_total(self) -> Int {
+  @readings.sum(reading => if reading is :measured(kilowatts) { kilowatts } else { 0 })
+}
+
+pub fn Survey.estimated_count(self) -> Int { @readings.count(reading => reading is :estimated(_)) }
+
+// What the districts that have just reported drew a step ago, and what they draw now.
+data Trend { before: Size, after: Size }
+
+fn Survey.trend(self, reports: [Size?]) -> Trend {
+  require reports.size == @readings.size
+  claim result.before == range_list(0, reports.size)
+    .sum(i => if reports[i] is none { 0 } else { @readings[i].kilowatts() })
+  claim result.after == reports.sum(report => report else 0)
+  claim if @none_fell(reports) { result.before <= result.after }
+
+  var trend = Trend { before: 0, after: 0 }
+  for i, report in reports {
+    if report is some(kilowatts) {
+      trend.before += @readings[i].kilowatts()
+      trend.after += kilowatts
+    }
+  }
+
+  trend
+}
+
+// With nothing to go by, a silent district is taken to draw what it did before.
+fn Trend.carry(self, kilowatts: Size) -> Size {
+  claim if @before <= @after { result >= kilowatts }
+  claim result * @before >= kilowatts * @after or @before == 0
+
+  if @before == 0 { kilowatts } else { (kilowatts * @after).ceil_div(@before) }
+}
+
+spec fn Survey.none_fell(self, reports: [Size?]) -> Bool {
+  every i in 0..min(reports.size, @readings.size) {
+    if reports[i] is some(kilowatts) { kilowatts >= @readings[i].kilowatts() }
+  }
+}
+
+// The survey that follows this one. A district that's silent is taken to have risen or fallen by
+// the same share as those that reported.
+pub fn Survey.next(self, reports: [Size?]) -> Survey {
+  require reports.size == @readings.size
+  claim result.readings.size == reports.size
+
+  // A report is kept as it came, and every gap is filled with a labeled estimate.
+  claim every i in 0..reports.size {
+    if reports[i] is some(kilowatts) {
+      result.readings[i] == :measured(kilowatts)
+    } else {
+      result.readings[i] is :estimated(_)
+    }
+  }
+
+  // Silence never lowers demand. It can only fall when a meter that did report shows a fall.
+  claim if @none_fell(reports) { result.total() >= @total() }
+
+  // An estimate falls by no greater share than the reporting districts did.
+  spec seen = @trend(reports)
+  claim every i in 0..reports.size {
+    if reports[i] is none and seen.before > 0 {
+      result.readings[i].kilowatts() * seen.before >= @readings[i].kilowatts() * seen.after
+    }
+  }
+
+  trend = @trend(reports)
+  var readings = List<Reading>()
+  for i, report in reports {
+    invariant if @none_fell(reports) {
+      readings.sum(reading => reading.kilowatts())
+        >= @readings[..i].sum(reading => reading.kilowatts())
+    }
+
+    readings.push(match report {
+      some(kilowatts) => :measured(kilowatts)
+      none => :estimated(trend.carry(@readings[i].kilowatts()))
+    })
+  }
+
+  Survey { readings }
+}

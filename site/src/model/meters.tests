@@ -1,0 +1,36 @@
+fn start() -> Survey {
+  Survey { readings: [:measured(100), :measured(200), :measured(300)] }
+}
+
+test "a silent district follows the ones that reported, and is labeled" {
+  next = start().next([110, 220, none])
+  expect next.readings == [:measured(110), :measured(220), :estimated(330)]
+  expect (next.total(), next.measured_total(), next.estimated_count()) == (660, 330, 1)
+}
+
+test "a real fall is carried to a silent district at the same rate" {
+  expect start().next([none, 180, none]).readings
+    == [:estimated(90), :measured(180), :estimated(270)]
+}
+
+test "when every meter is silent demand holds, and then catches up" {
+  dark = start().next([none, none, none])
+  expect (dark.total(), dark.estimated_count()) == (600, 3)
+  expect dark.next([150, none, none]).total() == 900
+}
+
+test "a district that comes back replaces its estimate" {
+  expect start().next([100, 200, none]).next([100, 200, 290]).readings[2] == :measured(290)
+}
+
+test "steady demand reads as steady, whichever meters go silent" (gaps: List<(Bool, Bool, Bool)>) {
+  var survey = start()
+  for (a, b, c) in gaps {
+    survey = survey.next([
+      if a { none } else { 100 },
+      if b { none } else { 200 },
+      if c { none } else { 300 },
+    ])
+    expect survey.total() == 600
+  }
+}
