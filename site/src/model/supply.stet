@@ -1,0 +1,20 @@
+// The utility's generators. Outputs are in kilowatts.
+
+// The desk tries to keep this much to spare.
+pub const reserve = 15_000
+
+// What the plants that can't be lost give, along with the power that's bought in.
+const firm_supply = 705_000
+
+pub table Generator | label: Str            | kilowatts: Int {
+  peaker            | "Sandy Draw peaker"   | 15_000
+  turbine           | "Red Bluff turbine"   | 30_000
+  steam_unit        | "Big Lake steam unit" | 60_000
+}
+
+pub fn available(lost: [Generator]) -> Int {
+  firm_supply + Generator.all.filter(unit => not lost.has(unit)).sum(unit => unit.kilowatts)
+}
+
+expect available([]) == 810_000
+expect available([:peaker, :steam_unit]) == 735_000
