@@ -1,6 +1,5 @@
 import ./clock { at }
-
-fn hours(start: Int, end: Int) -> Call { Call { start: at(start), end: at(end) } }
+import ./helpers { hours }
 
 // Bluebonnet may be called twice between 1 and 8 PM, for three hours in all.
 test "calls that use the terms to the full are accepted" {

@@ -4,7 +4,7 @@
 pub const reserve = 15_000
 
 // What the plants that can't be lost give, along with the power that's bought in.
-const firm_supply = 705_000
+const firm_supply = 640_000
 
 pub table Generator | label: Str            | kilowatts: Int {
   peaker            | "Sandy Draw peaker"   | 15_000
@@ -16,5 +16,5 @@ pub fn available(lost: [Generator]) -> Int {
   firm_supply + Generator.all.filter(unit => not lost.has(unit)).sum(unit => unit.kilowatts)
 }
 
-expect available([]) == 810_000
-expect available([:peaker, :steam_unit]) == 735_000
+expect available([]) == 745_000
+expect available([:peaker, :steam_unit]) == 670_000

@@ -34,7 +34,7 @@ pub fn other_demand(step: Int, heat: Heat) -> Int {
 pub fn district_loads(demand: Int, seed: Int, step: Int) -> List<Size> {
   District.all.map(district => {
     phase = F64(seed + 7 * Int(district))
-    drift = 0.012 * (phase + F64(step) / 9.0).sin() + 0.006 * (2.0 * phase + F64(step) / 2.3).sin()
+    drift = 0.008 * (phase + F64(step) / 9.0).sin() + 0.004 * (2.0 * phase + F64(step) / 2.3).sin()
     (F64(demand * district.share) / 100.0 * (1.0 + drift)).to_int_clamped(0, 1_000_000_000)
   })
 }

@@ -1,0 +1,77 @@
+import ./clock { at }
+import ./helpers { demands, hours, run_until }
+
+fn forecast_at(day: Day, hour: Int) -> Int { day.course(day.schedules)[at(hour)].demand }
+
+test "the forecast closes in on what really happens" (scenario: Scenario) {
+  var day = Day(scenario)
+  morning = outlook.morning_forecast(scenario.forecast_high)[at(17)]
+  (at_one, doubt) = (forecast_at(day, 17), day.correction.doubt(at(17) - at(13)))
+  run_until(edit day, 16)
+  at_four = forecast_at(day, 17)
+  run_until(edit day, 18)
+  real = forecast_at(day, 17)
+
+  expect (morning - real).abs() > (at_one - real).abs() > (at_four - real).abs()
+  expect (at_one - real).abs() < doubt and (at_four - real).abs() < 3000
+}
+
+test "with no calls, the day and its twin are the same" {
+  var day = Day(:scorcher)
+  day.add_storm()
+  run_until(edit day, 15)
+  expect day.course(day.schedules) == day.course_left_alone()
+}
+
+test "calls don't touch the day that's left alone, and aren't mistaken for cooler weather" {
+  var called = Day(:scorcher), untouched = Day(:scorcher)
+  for group in [Group.bluebonnet, Group.mesquite, Group.pecan, Group.yucca] {
+    called.revise(group, [hours(14, 16)])
+  }
+
+  run_until(edit called, 15)
+  run_until(edit untouched, 15)
+  expect called.managed[at(14)].survey.total() < untouched.managed[at(14)].survey.total() - 25_000
+  expect called.alone == untouched.managed
+  expect called.correction.degrees.is_near(untouched.correction.degrees, 0.1)
+}
+
+test "a radio outage moves neither demand nor the forecast by more than 1%" (scenario: Scenario) {
+  var dark = Day(scenario), clear = Day(scenario)
+  dark.revise(:yucca, [hours(15, 17)])
+  clear.revise(:yucca, [hours(15, 17)])
+  dark.set_radio_down(true)
+  run_until(edit dark, 18)
+  run_until(edit clear, 18)
+  (seen, real) = (demands(dark.course(dark.schedules)), demands(clear.course(clear.schedules)))
+  for step in 0..steps_per_day { expect (seen[step] - real[step]).abs() * 100 < real[step] }
+  expect dark.managed[at(13)..].all(record => record.survey.estimated_count() >= 7)
+}
+
+test "a storm lowers the forecast once it's on the radar, and a second can't be added" {
+  var day = Day(:scorcher)
+  before = forecast_at(day, 14)
+  day.add_storm()
+  expect forecast_at(day, 14) < before - 50_000
+  run_until(edit day, 16)
+  day.add_storm()
+  expect day.storm == Storm { arrives: at(13, minute: 30) }
+}
+
+test "a generator is missing from the supply only while it's out" {
+  var day = Day(:scorcher)
+  day.set_lost(:turbine, true)
+  day.set_lost(:turbine, true)
+  expect day.supplies()[at(20)] == 715_000
+  run_until(edit day, 15)
+  day.set_lost(:turbine, false)
+  expect [12, 13, 14, 15].map(hour => day.supplies()[at(hour)])
+    == [745_000, 715_000, 715_000, 745_000]
+}
+
+test "the day stops at midnight" {
+  var day = Day(:heat_dome)
+  for _ in 0..100 { day.advance() }
+  expect day.is_over() and not day.can_add_storm()
+  expect day.course(day.schedules).size == steps_per_day
+}
