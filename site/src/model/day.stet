@@ -88,6 +88,20 @@ pub fn Day.revise(edit self, group: Group, calls: [Call]) {
   @schedules[Int(group)].revise(calls, @now)
 }
 
+// Replaces every group's calls, or fails with a Refusal and changes nothing.
+pub fn Day.adopt(edit self, schedules: [Schedule]) {
+  claim if fails { identical(self, old self) }
+  claim every i in 0..@schedules.size {
+    every step in 0..@now {
+      @schedules[i].is_called(step) == (old @schedules)[i].is_called(step)
+    }
+  }
+
+  var revised = copy @schedules
+  for plan in schedules { revised[Int(plan.group)].revise(plan.calls, @now) }
+  @schedules = revised
+}
+
 // There's one storm to a day, and it has to arrive before midnight.
 pub fn Day.can_add_storm(self) -> Bool { @storm is none and @now + storm_notice < steps_per_day }
 

@@ -61,7 +61,7 @@ fn Search.choose(
   var best: Int? = none, least = worst
   for i, option in options {
     added = @cost_of_adding(option)
-    if added < least and schedule.breach(others + [option.call], group.terms) is none {
+    if added < least and schedule.breach(copy others + [option.call], group.terms) is none {
       (best, least) = (i, added)
     }
   }

@@ -6,7 +6,7 @@ import ./home { Heat }
 // `miss` is how much hotter the afternoon turns out than the morning's forecast said.
 pub table Scenario | label: Str                      | forecast_high: F64 | miss: F64 | seed: Int {
   scorcher         | "Monday: hotter than they said" | 103.0              | 4.5       | 11
-  heat_dome        | "Tuesday: the heat dome"        | 107.0              | 2.5       | 23
+  heat_dome        | "Tuesday: the heat dome"        | 106.5              | 2.5       | 23
   false_alarm      | "Wednesday: a false alarm?"     | 108.0              | -4.5      | 37
 }
 

@@ -1,0 +1,87 @@
+// Decides whether the planner's answer is worth putting to the forecaster.
+import ./clock { Step }
+import ./day { Day }
+import ./outcome { Outcome }
+import ./planner
+import ./schedule { Call, Schedule }
+import ./supply
+
+// A plan, with the whole day's demand if it's followed.
+pub data Plan { schedules: List<Schedule>, demand: List<Int> }
+
+fn plan_of(today: Day, take schedules: List<Schedule>) -> Plan {
+  Plan { demand: today.course(schedules).map(point => point.demand), schedules }
+}
+
+// A better plan than the one that's scheduled, if the planner can find one.
+pub fn propose(today: Day) -> Plan? {
+  if today.is_over() { return none }
+  target = today.supply_now() - supply.reserve
+  current = plan_of(today, today.schedules)
+  found = plan_of(today, planner.stagger(today.outlook(), today.schedules, target))
+
+  // It may let the peak rise only as far as the target, by dropping calls that aren't needed.
+  ceiling = min(
+    peak_from(plan_of(today, no_new_calls(today)), today.now),
+    max(peak_from(current, today.now), target),
+  )
+  if is_worth_changing(current, found, today.now, target) {
+    if_under(found, today.now, ceiling)
+  } else {
+    none
+  }
+}
+
+// This is the check that stops a rebound from making a second, higher peak.
+fn if_under(take plan: Plan, now: Step, ceiling: Int) -> Plan? {
+  claim (result is not none) == every step in now..plan.demand.size { plan.demand[step] <= ceiling }
+
+  for step in now..plan.demand.size {
+    if plan.demand[step] > ceiling { return none }
+  }
+
+  plan
+}
+
+fn peak_from(plan: Plan, now: Step) -> Int {
+  plan.demand[now..].max() else panic("the day is over")
+}
+
+// The forecast shifts a little with every reading, and a plan shouldn't change for that.
+fn is_worth_changing(current: Plan, found: Plan, now: Step, target: Int) -> Bool {
+  before = planner.cost(current.demand, current.schedules, now, target)
+  after = planner.cost(found.demand, found.schedules, now, target)
+  after * 1.1 + 150.0 < before
+}
+
+fn no_new_calls(today: Day) -> List<Schedule> {
+  var schedules = copy today.schedules
+  for edit plan in schedules {
+    plan.revise(plan.begun(today.now), today.now) catch _ {
+      panic("a call to come couldn't be dropped")
+    }
+  }
+
+  schedules
+}
+
+// The obvious plan, to compare with: everyone who's free eases for the two hours around the peak.
+pub fn all_at_once(today: Day) -> Plan? {
+  if today.is_over() { return none }
+  var schedules = no_new_calls(today)
+  peak = Outcome.of(plan_of(today, schedules).demand, today.supplies(), from: today.now).peak
+  start = max(peak.at - clock.steps_per_hour, today.now)
+  end = start + 2 * clock.steps_per_hour
+  for edit plan in schedules { add_what_fits(edit plan, start, end, today.now) }
+  if schedules == no_new_calls(today) { none } else { plan_of(today, schedules) }
+}
+
+fn add_what_fits(edit plan: Schedule, wanted_start: Int, wanted_end: Int, now: Step) {
+  terms = plan.group.terms
+  start = max(wanted_start, terms.opens)
+  end = min(min(wanted_end, terms.closes), start + terms.max_steps - plan.steps_called())
+  if start >= end { return }
+
+  // A group that has no calls left, or is still resting, is left out.
+  plan.revise(plan.swapping(none, Call { start, end }), now) catch _ {}
+}

@@ -1,0 +1,71 @@
+import ./clock { at }
+import ./group { Group }
+import ./helpers { demands, hours, run_until }
+import ./supply { Generator }
+import ./weather { Scenario }
+
+fn peak_of(demand: [Int]) -> Int { demand.max() else panic("no steps") }
+
+// Takes whatever's proposed every half hour, as the page's autopilot does.
+fn follow_until(edit today: Day, step: Int) {
+  while today.now < min(step, clock.steps_per_day) {
+    if today.now % 3 == 0 and propose(today) is some(plan) { today.adopt(plan.schedules) }
+    today.advance()
+  }
+}
+
+test "calling everyone at once makes a second peak, and the staggered plan doesn't" {
+  today = Day(:scorcher)
+  alone = peak_of(demands(today.course_left_alone()))
+  expect peak_of((all_at_once(today) else panic("no plan")).demand) > alone + 30_000
+  expect peak_of((propose(today) else panic("no plan")).demand) < alone - 20_000
+}
+
+test "a plan that has just been accepted isn't proposed again" (scenario: Scenario) {
+  var today = Day(scenario)
+  today.adopt((propose(today) else panic("no plan")).schedules)
+  expect propose(today) is none
+}
+
+test "a plan that has gone stale is refused whole" {
+  var today = Day(:heat_dome)
+  plan = propose(today) else panic("no plan")
+  run_until(edit today, 17)
+  expect today.adopt(plan.schedules) fails :changes_the_past
+  expect today.schedules.all(it => it.calls.is_empty())
+}
+
+test "following the desk keeps the lights on, where the day left alone runs short" {
+  var today = Day(each(Scenario.scorcher, Scenario.heat_dome))
+  follow_until(edit today, at(24))
+  expect peak_of(demands(today.course(today.schedules))) <= 745_000
+  expect peak_of(demands(today.course_left_alone())) > 765_000
+}
+
+test "on a false alarm, the desk lets most groups off" {
+  var today = Day(:false_alarm)
+  follow_until(edit today, at(24))
+  expect today.schedules.count(plan => not plan.calls.is_empty()) <= 2
+}
+
+test "there's nothing to propose at midnight, or once every group's hours are over" {
+  var today = Day(:heat_dome)
+  today.set_lost(:steam_unit, true)
+  run_until(edit today, each(22, 24))
+  expect propose(today) is none and all_at_once(today) is none
+}
+
+test "whatever goes wrong, following the desk never makes the real peak higher" {
+  set_time_limit(120s)
+  var today = Day(each(Scenario.all))
+  follow_until(edit today, at(each(13, 15, 17)))
+  match each("storm", "generator", "radio") {
+    "storm" => today.add_storm()
+    "generator" => today.set_lost(Generator.steam_unit, true)
+    else => today.set_radio_down(true)
+  }
+
+  follow_until(edit today, at(24))
+  expect peak_of(demands(today.course(today.schedules)))
+    <= peak_of(demands(today.course_left_alone()))
+}
