@@ -1,0 +1,43 @@
+.desk {
+  max-width: 1560px;
+  margin: 0 auto;
+  padding: 0 16px 32px;
+}
+
+header {
+  display: flex;
+  flex-wrap: wrap;
+  align-items: center;
+  gap: 8px;
+  padding: 9px 0;
+}
+
+hgroup {
+  display: flex;
+  flex-wrap: wrap;
+  align-items: baseline;
+  gap: 0 12px;
+  margin-inline-end: auto;
+}
+
+h1 { font-size: 1.25rem; margin: 0 }
+hgroup p { margin: 0; color: var(--muted-foreground) }
+select { width: auto }
+
+main {
+  display: grid;
+  gap: 12px;
+}
+
+/* The chart and the groups' lanes share these margins, so their clocks line up. */
+.board {
+  --gutter-start: 92px;
+  --gutter-end: 84px;
+}
+
+@media (max-width: 700px) {
+  .desk { padding-inline: 8px }
+  select { flex: 1; min-width: 0 }
+  hgroup { width: 100% }
+  .board { --gutter-start: 34px; --gutter-end: 0px; padding-inline: 10px }
+}

@@ -1,0 +1,24 @@
+// Helpers for reading the page back.
+import test_tabs { BrowserTab, css }
+
+pub fn figure(tab: BrowserTab, id: Str) -> List<Text> { tab.texts(css("#{id} dd")) }
+
+pub fn time(tab: BrowserTab) -> Text { tab.texts(css(".time")).join("") }
+
+// The heights of a drawn line's corners, in whatever it plots, to the nearest ten.
+pub fn heights(tab: BrowserTab, selector: Str) -> List<Int> {
+  points = tab.attribute(css(selector), "points") else panic("it has no points")
+  points.words().list().map(corner => {
+    y = (corner.cut(',').1 else "").to_float() else panic("a corner has no height")
+    (-y * 1000.0).round().to_int_clamped()
+  })
+}
+
+pub fn is_drawn_from(drawn: [Int], values: [Int]) -> Bool {
+  drawn.size == values.size
+    and List.filled_by(drawn.size, i => (drawn[i] - values[i]).abs()).all(gap => gap <= 5)
+}
+
+pub fn skip_hours(tab: BrowserTab, count: Int) {
+  for _ in 0..count { tab.click("+1 hour") }
+}
