@@ -40,6 +40,9 @@ body {
   margin: 0;
 }
 
+.staggered { --offer: var(--eased) }
+.at_once { --offer: #ff7ad1 }
+
 .is-short { color: var(--short) }
 .is-tight { color: var(--demand) }
 .is-safe { color: var(--eased) }

@@ -1,4 +1,5 @@
 .desk {
+  background: none;
   max-width: 1560px;
   margin: 0 auto;
   padding: 0 16px 32px;
@@ -26,7 +27,21 @@ select { width: auto }
 
 main {
   display: grid;
+  grid-template-columns: minmax(0, 1fr) 330px;
   gap: 12px;
+}
+
+main > :global(:first-child) { grid-column: 1 / -1 }
+
+aside {
+  display: grid;
+  align-content: start;
+  gap: 12px;
+}
+
+@media (max-width: 1020px) {
+  main { grid-template-columns: minmax(0, 1fr) }
+  aside { grid-template-columns: repeat(auto-fit, minmax(min(280px, 100%), 1fr)) }
 }
 
 /* The chart and the groups' lanes share these margins, so their clocks line up. */

@@ -1,5 +1,7 @@
+import widgets/toasts
 import ./desk
 import ./model/weather { Scenario }
+import ./views/advice { Advice }
 import ./views/chart { Chart }
 import ./views/figures { Figures }
 import ./views/transport { Transport }
@@ -13,7 +15,11 @@ view Page() {
         <Figures/>
         <Chart/>
       </section>
+      <aside>
+        if desk.rest_of_day is some(rest) { <Advice rest={rest}/> }
+      </aside>
     </main>
+    <toasts.ToastList/>
   </div>
 }
 

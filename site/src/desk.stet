@@ -1,15 +1,21 @@
 // The page's state: the day, its clock, and what follows from them.
+import widgets/toasts
 import ./model/clock { Step }
 import ./model/day { Day }
 import ./model/outcome { Outcome }
 import ./model/outlook
+import ./model/proposal { Plan }
 import ./model/weather { Scenario }
 
 // How long ten minutes take while the day plays.
 const step_time = 500ms
 
+// The autopilot reviews its plan every half hour.
+const review_steps = 3
+
 pub var today = Day(:scorcher)
 pub var is_playing = false
+pub var is_on_autopilot = false
 
 pub live scenario = @today.scenario
 pub live now = @today.now
@@ -21,10 +27,23 @@ pub live morning = outlook.morning_forecast(@scenario.forecast_high)
 pub live course = @today.course(@today.schedules)
 pub live demand = @course.map(point => point.demand)
 pub live whole_day = Outcome.of(@demand, @supplies)
+pub live alone_course = @today.course_left_alone()
+pub live alone_demand = @alone_course.map(point => point.demand)
+pub live left_alone = Outcome.of(@alone_demand, @supplies)
+
+pub live rest_of_day: Outcome? = if @is_over {
+  none
+} else {
+  Outcome.of(@demand, @supplies, from: @now)
+}
+
+pub live has_calls = @today.schedules.any(plan => not plan.calls.is_empty())
+live is_running_short = (@rest_of_day?.steps_short else 0) > 0
 
 pub fn start_day(chosen: Scenario) {
   @today = Day(chosen)
   @is_playing = false
+  @is_on_autopilot = false
 }
 
 pub fn play_or_pause() { @is_playing = not @is_playing and not @is_over }
@@ -33,16 +52,40 @@ pub fn skip_ahead(steps: Step) {
   for _ in 0..steps { tick() }
 }
 
+pub fn pause() { @is_playing = false }
+
 fn tick() {
   @today.advance()
-  if @is_over { @is_playing = false }
+  if @now % review_steps == 0 { review() }
+  if @is_over { pause() }
 }
 
+// The clock stops when a shortfall first shows, unless the autopilot is there to deal with it.
 task play {
   run while @is_playing
 
   loop {
     await sleep(step_time)
+    was_running_short = @is_running_short
     tick()
+    if @is_running_short and not was_running_short and not @is_on_autopilot {
+      toasts.show("The clock stopped, because the forecast now passes supply.", kind: :warning)
+      pause()
+    }
   }
+}
+
+pub fn adopt(plan: Plan) {
+  @today.adopt(plan.schedules) catch _ {
+    toasts.show("It's too late for that plan, so nothing was changed.", kind: :error)
+  }
+}
+
+pub fn set_autopilot(is_on: Bool) {
+  @is_on_autopilot = is_on
+  review()
+}
+
+fn review() {
+  if @is_on_autopilot and proposal.propose(@today) is some(plan) { adopt(plan) }
 }

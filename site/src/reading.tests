@@ -19,6 +19,8 @@ pub fn is_drawn_from(drawn: [Int], values: [Int]) -> Bool {
     and List.filled_by(drawn.size, i => (drawn[i] - values[i]).abs()).all(gap => gap <= 5)
 }
 
+pub fn advice(tab: BrowserTab) -> Text { tab.texts(css(".advice h2")).join("") }
+
 pub fn skip_hours(tab: BrowserTab, count: Int) {
   for _ in 0..count { tab.click("+1 hour") }
 }

@@ -6,6 +6,9 @@ import ./planner
 import ./schedule { Call, Schedule }
 import ./supply
 
+// The planner aims this many kilowatts clear of the reserve, since the forecast will be a bit out.
+const cushion = 5000
+
 // A plan, with the whole day's demand if it's followed.
 pub data Plan { schedules: List<Schedule>, demand: List<Int> }
 
@@ -16,7 +19,7 @@ fn plan_of(today: Day, take schedules: List<Schedule>) -> Plan {
 // A better plan than the one that's scheduled, if the planner can find one.
 pub fn propose(today: Day) -> Plan? {
   if today.is_over() { return none }
-  target = today.supply_now() - supply.reserve
+  target = today.supply_now() - supply.reserve - cushion
   current = plan_of(today, today.schedules)
   found = plan_of(today, planner.stagger(today.outlook(), today.schedules, target))
 
@@ -73,7 +76,8 @@ pub fn all_at_once(today: Day) -> Plan? {
   start = max(peak.at - clock.steps_per_hour, today.now)
   end = start + 2 * clock.steps_per_hour
   for edit plan in schedules { add_what_fits(edit plan, start, end, today.now) }
-  if schedules == no_new_calls(today) { none } else { plan_of(today, schedules) }
+  if schedules == no_new_calls(today) or schedules == today.schedules { return none }
+  plan_of(today, schedules)
 }
 
 fn add_what_fits(edit plan: Schedule, wanted_start: Int, wanted_end: Int, now: Step) {

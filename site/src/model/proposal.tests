@@ -1,5 +1,4 @@
 import ./clock { at }
-import ./group { Group }
 import ./helpers { demands, hours, run_until }
 import ./supply { Generator }
 import ./weather { Scenario }

@@ -22,6 +22,10 @@ polyline.metered { stroke: var(--demand); stroke-width: 3 }
 polyline.forecast { stroke: var(--demand); stroke-width: 2; stroke-dasharray: 6 4 }
 polyline.morning { stroke: #71809a; stroke-width: 1.5; stroke-dasharray: 1 4; stroke-linecap: round }
 polyline.supply { stroke: var(--supply); stroke-width: 1.5 }
+polyline.alone { stroke: var(--alone); stroke-width: 1.5 }
+polyline.offered { stroke: var(--offer); stroke-width: 2.5 }
+polygon.eased { fill: var(--eased); opacity: 0.3 }
+polygon.rebound { fill: var(--rebound); opacity: 0.4 }
 polygon.reserve { fill: #ffffff14 }
 polygon.range { fill: #ffc15e1c }
 polygon.shortfall { fill: var(--short); opacity: 0.8 }
@@ -69,6 +73,17 @@ polygon.shortfall { fill: var(--short); opacity: 0.8 }
 
 .supply-label b { white-space: nowrap }
 
+.reserve-label {
+  position: absolute;
+  right: 4px;
+  padding-top: 2px;
+  font-size: 0.72rem;
+  line-height: 1.2;
+  color: var(--muted-foreground);
+}
+
+.zoom { position: absolute; top: 4px; left: 4px }
+
 .hours { position: relative; height: 22px }
 .hours span { position: absolute; top: 3px; translate: -50%; white-space: nowrap }
 
@@ -88,7 +103,10 @@ polygon.shortfall { fill: var(--short); opacity: 0.8 }
 .key.metered { border-top: 3px solid var(--demand) }
 .key.forecast { border-top: 2px dashed var(--demand); box-shadow: 0 -1px 0 3px #ffc15e1c }
 .key.morning { border-top: 2px dotted #71809a }
-.key.reserve { height: 8px; border-top: 1px solid var(--supply); background: #ffffff24 }
+.key.offered { border-top: 3px solid var(--offer) }
+.key.alone { border-top: 2px solid var(--alone) }
+.key.eased { width: 10px; height: 10px; background: var(--eased); opacity: 0.5 }
+.key.rebound { width: 10px; height: 10px; background: var(--rebound); opacity: 0.6 }
 .key.estimated { width: 5px; height: 10px; background: var(--estimate) }
 
 @media (max-width: 700px) {

@@ -2,6 +2,7 @@
 import ../desk
 import ../model/clock { steps_per_day }
 import ../model/supply
+import ../offer
 import ./plot { Scale }
 import ./words
 
@@ -15,8 +16,18 @@ live doubts = List.filled_by(steps_per_day, step => {
 live likely_high = List.filled_by(steps_per_day, step => desk.demand[step] + @doubts[step])
 live likely_low = List.filled_by(steps_per_day, step => desk.demand[step] - @doubts[step])
 
-// The scale always has room for a usual day, so that it seldom jumps.
-live scale = Scale.around(desk.demand + desk.morning + [500_000, 800_000], grid)
+var is_zoomed = true
+
+// Zoomed in, the chart lets the morning and the night run off its foot, but never the present. It
+// always has room for a usual day, so that it seldom jumps.
+live scale = {
+  offered = offer.plan?.demand else desk.demand
+  until = if @is_zoomed { max(desk.now, clock.at(20)) } else { steps_per_day }
+  from = if @is_zoomed { clock.at(12) } else { 0 }
+  shown = desk.demand[from..until] + offered[from..until] + desk.alone_demand[from..until]
+  highest = max(desk.demand.max() else 0, offered.max() else 0)
+  Scale.around(shown + [highest, 600_000, 800_000], grid)
+}
 
 pub view Chart() {
   <div class="chart">
@@ -28,6 +39,12 @@ pub view Chart() {
       <div class="future" style.left="{plot.across(desk.now)}%"></div>
       <Drawing/>
       <Gaps/>
+      <span class="reserve-label" style.top="{@scale.down(desk.today.supply_now())}%">
+        "{words.power(supply.reserve)} reserve"
+      </span>
+      <button class="zoom small" on.click={@is_zoomed = not @is_zoomed}>
+        if @is_zoomed { "Zoom out" } else { "Zoom in" }
+      </button>
       <span class="supply-label" style.top="{@scale.down(desk.today.supply_now())}%">
         "Supply " <b>{words.power(desk.today.supply_now())}</b>
       </span>
@@ -44,10 +61,21 @@ view Drawing() {
   <svg viewBox={@scale.view_box()} preserveAspectRatio="none" role="img" aria-label={@summary}>
     <polygon class="reserve" points={plot.excess(desk.supplies, @targets)}/>
     <polygon class="range" points={plot.excess(@likely_high, @likely_low, from: desk.now - 1)}/>
+    if desk.has_calls {
+      <polygon class="eased" points={plot.excess(desk.alone_demand, desk.demand)}/>
+      <polygon class="rebound" points={plot.excess(desk.demand, desk.alone_demand)}/>
+      <polyline class="alone" points={plot.line(desk.alone_demand)}/>
+    }
     <polygon class="shortfall" points={plot.excess(desk.demand, desk.supplies)}/>
     <polyline class="morning" points={plot.line(desk.morning)}/>
     <polyline class="supply" points={plot.stairs(desk.supplies)}/>
     <polyline class="forecast" points={plot.line(desk.demand, from: desk.now - 1)}/>
+    if offer.plan is some(plan) {
+      <polyline
+        class="offered {offer.choice.name}"
+        points={plot.line(plan.demand, from: desk.now - 1)}
+      />
+    }
     <polyline class="metered" points={plot.line(desk.demand, until: desk.now)}/>
   </svg>
 }
@@ -74,9 +102,16 @@ view Legend() {
   <ul class="legend">
     <li class="unit">"MW"</li>
     <li><i class="key metered"></i>"Metered"</li>
-    <li><i class="key forecast"></i>"Forecast and its range"</li>
+    <li><i class="key forecast"></i>"Forecast"</li>
+    if offer.plan is not none {
+      <li><i class="key offered {offer.choice.name}"></i>"With this plan"</li>
+    }
+    if desk.has_calls {
+      <li><i class="key alone"></i>"Left alone"</li>
+      <li><i class="key eased"></i>"Eased"</li>
+      <li><i class="key rebound"></i>"Rebound"</li>
+    }
     <li><i class="key morning"></i>"Morning forecast"</li>
-    <li><i class="key reserve"></i>"Reserve"</li>
     <li><i class="key estimated"></i>"Estimated readings"</li>
   </ul>
 }

@@ -1,0 +1,39 @@
+// The plans that are on offer while the clock is stopped, and which of them is being looked at.
+import ./desk
+import ./model/proposal { Plan }
+
+pub table Choice | label: Str {
+  staggered      | "Staggered"
+  at_once        | "Everyone at once"
+}
+
+pub var choice = Choice.staggered
+
+live is_open = not desk.is_playing and not desk.is_on_autopilot
+live staggered: Plan? = if @is_open { proposal.propose(desk.today) } else { none }
+
+// The obvious plan is only there to set beside the desk's own.
+live at_once: Plan? = if @staggered is none { none } else { proposal.all_at_once(desk.today) }
+
+pub live plan: Plan? = plan_for(@choice)
+
+pub fn plan_for(wanted: Choice) -> Plan? {
+  match wanted {
+    :staggered => @staggered
+    :at_once => @at_once
+  }
+}
+
+pub fn choose(wanted: Choice) { @choice = wanted }
+
+pub fn accept() {
+  if @plan is some(chosen) { desk.adopt(chosen) }
+  @choice = :staggered
+}
+
+// A glance at the obvious plan mustn't leave it chosen for the next time there's an offer.
+task forget_choice {
+  restart on desk.today
+
+  @choice = :staggered
+}

@@ -1,0 +1,72 @@
+import test_tabs { css, open_tab, wait }
+import ./model/day { Day }
+import ./model/helpers { demands }
+import ./reading { advice, figure, heights, is_drawn_from, skip_hours }
+
+with test_tabs
+
+fn pick_at_once(tab: test_tabs.BrowserTab) { tab.click(css(".offer.at_once")) }
+
+test "two plans are offered, and the chart shows the one that's picked" {
+  tab = open_tab("/")
+  expect advice(tab) == "You'll be 17 MW short at 5:20 PM"
+  expect tab.texts(css(".offer > *")) == [
+    "Staggered",
+    "17 MW spare",
+    "Peaks at 728 MW at 6:10 PM",
+    "5 calls, 11.4 MWh saved after rebound",
+    "Everyone at once",
+    "80 MW short",
+    "A second peak of 825 MW at 6:20 PM",
+    "8 calls, 10.9 MWh saved after rebound",
+  ]
+  expected = proposal.propose(Day(:scorcher)) else panic("no plan")
+  expect is_drawn_from(heights(tab, "polyline.offered"), expected.demand[23..])
+
+  // The saving is the gap between the two whole days, at 6000 kilowatt-steps to the megawatt-hour.
+  expect (F64(demands(Day(:scorcher).course([])).sum() - expected.demand.sum()) / 6000.0).is_near(
+    11.4,
+    0.05,
+  )
+  pick_at_once(tab)
+  expect heights(tab, "polyline.offered").any(kilowatts => kilowatts > 800_000)
+  expect figure(tab, "peak")[0] == "762 MW"
+}
+
+test "a plan that's scheduled becomes the forecast, beside the day left alone" {
+  tab = open_tab("/")
+  offered = heights(tab, "polyline.offered")
+  tab.click("Schedule this plan")
+  expect heights(tab, "polyline.forecast") == offered
+  expect is_drawn_from(heights(tab, "polyline.alone"), demands(Day(:scorcher).course([])))
+  expect advice(tab) == "Enough power for the rest of the day"
+  expect not tab.is_visible("Schedule this plan")
+}
+
+test "after calling everyone at once, the desk blames the rebound and offers its own plan" {
+  tab = open_tab("/")
+  pick_at_once(tab)
+  tab.click("Schedule this plan")
+  expect advice(tab).starts_with("The rebound leaves you")
+  tab.click("Schedule this plan")
+  expect advice(tab) == "Enough power for the rest of the day"
+}
+
+test "the offer is put away while the day plays, and comes back with the desk's plan picked" {
+  tab = open_tab("/")
+  pick_at_once(tab)
+  tab.click("Play")
+  wait(600ms)
+  expect tab.count(css(".offer")) == 0
+  tab.click("Pause and plan")
+  expect tab.attribute(css(".offer.staggered"), "aria-pressed") == "true"
+}
+
+test "the autopilot gets through the heat dome" {
+  tab = open_tab("/")
+  tab.type("Day", "Tuesday: the heat dome")
+  tab.click("Let the desk replan by itself")
+  expect tab.count(css(".offer")) == 0
+  skip_hours(tab, 11)
+  expect figure(tab, "margin")[0].ends_with("spare")
+}
