@@ -46,8 +46,8 @@ aside {
 
 /* The chart and the groups' lanes share these margins, so their clocks line up. */
 .board {
-  --gutter-start: 92px;
-  --gutter-end: 84px;
+  --gutter-start: 32px;
+  --gutter-end: 58px;
 }
 
 @media (max-width: 700px) {

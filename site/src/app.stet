@@ -4,6 +4,7 @@ import ./model/weather { Scenario }
 import ./views/advice { Advice }
 import ./views/chart { Chart }
 import ./views/figures { Figures }
+import ./views/lanes { Lanes }
 import ./views/transport { Transport }
 
 view Page() {
@@ -14,6 +15,7 @@ view Page() {
       <section class="panel board" aria-label="The day's demand">
         <Figures/>
         <Chart/>
+        <Lanes/>
       </section>
       <aside>
         if desk.rest_of_day is some(rest) { <Advice rest={rest}/> }

@@ -2,9 +2,11 @@
 import widgets/toasts
 import ./model/clock { Step }
 import ./model/day { Day }
+import ./model/group { Group }
 import ./model/outcome { Outcome }
 import ./model/outlook
 import ./model/proposal { Plan }
+import ./model/schedule { Call, Refusal }
 import ./model/weather { Scenario }
 
 // How long ten minutes take while the day plays.
@@ -38,6 +40,7 @@ pub live rest_of_day: Outcome? = if @is_over {
 }
 
 pub live has_calls = @today.schedules.any(plan => not plan.calls.is_empty())
+pub live has_calls_to_come = @today.schedules.any(plan => plan.calls != plan.begun(@now))
 live is_running_short = (@rest_of_day?.steps_short else 0) > 0
 
 pub fn start_day(chosen: Scenario) {
@@ -65,8 +68,8 @@ task play {
   run while @is_playing
 
   loop {
-    await sleep(step_time)
     was_running_short = @is_running_short
+    await sleep(step_time)
     tick()
     if @is_running_short and not was_running_short and not @is_on_autopilot {
       toasts.show("The clock stopped, because the forecast now passes supply.", kind: :warning)
@@ -88,4 +91,29 @@ pub fn set_autopilot(is_on: Bool) {
 
 fn review() {
   if @is_on_autopilot and proposal.propose(@today) is some(plan) { adopt(plan) }
+}
+
+// Calling by hand takes the desk off autopilot, which would otherwise undo the change.
+pub fn change_call(who: Group, removed: Call?, added: Call?) fails Refusal {
+  @today.revise(who, @today.schedule_of(who).swapping(removed, added))
+  @is_on_autopilot = false
+}
+
+// Cancels a call, or releases the homes now if it has begun.
+pub fn withdraw(who: Group, call: Call) {
+  kept: Call? = if call.start < @now {
+    Call { start: call.start, end: min(call.end, @now) }
+  } else {
+    none
+  }
+
+  change_call(who, call, kept) catch _ { panic("a call couldn't be cut short") }
+}
+
+pub fn cancel_calls_to_come() {
+  for plan in copy @today.schedules {
+    for call in plan.calls {
+      if call.start >= @now { withdraw(plan.group, call) }
+    }
+  }
 }

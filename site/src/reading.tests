@@ -21,6 +21,8 @@ pub fn is_drawn_from(drawn: [Int], values: [Int]) -> Bool {
 
 pub fn advice(tab: BrowserTab) -> Text { tab.texts(css(".advice h2")).join("") }
 
+pub fn calls(tab: BrowserTab, lane: Str) -> List<Text> { tab.texts(css("#lane-{lane} .call")) }
+
 pub fn skip_hours(tab: BrowserTab, count: Int) {
   for _ in 0..count { tab.click("+1 hour") }
 }

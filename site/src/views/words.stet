@@ -1,4 +1,7 @@
 // How figures are written.
+import ../model/clock
+import ../model/group { Group, Terms }
+import ../model/schedule { Call, Refusal, Schedule }
 import ../model/supply
 
 // Demand is rounded up, so that a shortfall is never shown as nothing.
@@ -21,6 +24,35 @@ pub fn energy(tenths: Int) -> Text {
 
 pub fn signed_degrees(degrees: F64) -> Text {
   "{if degrees < 0.0 { "−" } else { "+" }}{degrees.abs().to_fixed(1)}°F"
+}
+
+pub fn span(call: Call) -> Text {
+  "{clock.time_text(call.start).cut(' ').0}–{clock.time_text(call.end).cut(' ').0}"
+}
+
+pub fn hours_used(plan: Schedule) -> Text {
+  minutes = plan.steps_called() * clock.minutes_per_step
+  "{minutes / 60}:{(minutes % 60).zero_pad(2)}/{clock.length_text(plan.group.terms.max_steps)}"
+}
+
+pub fn window(agreed: Terms) -> Text {
+  "{clock.short_time_text(agreed.opens)} and {clock.short_time_text(agreed.closes)}"
+}
+
+pub fn terms(agreed: Terms) -> Text {
+  calls = agreed.max_calls.with_noun("call", "calls")
+  "{calls} between {window(agreed)}, for {clock.length_text(agreed.max_steps)} in all"
+}
+
+pub fn refusal(who: Group, why: Refusal) -> Text {
+  match why {
+    :outside_hours => "{who.label} can only be called between {window(who.terms)}."
+    :too_many_calls =>
+      "{who.label} agreed to only {who.terms.max_calls.with_noun("call", "calls")} a day."
+    :too_long => "{who.label} agreed to only {clock.length_text(who.terms.max_steps)} a day."
+    :no_rest => "{who.label} needs an hour's rest between calls."
+    :changes_the_past => "That time has already passed."
+  }
 }
 
 expect [-1, 0, 999, 15_000].map(margin) == ["1 MW short", "0 MW spare", "0 MW spare", "15 MW spare"]

@@ -1,0 +1,74 @@
+.heading {
+  display: flex;
+  flex-wrap: wrap;
+  align-items: baseline;
+  gap: 0 12px;
+  margin: 2px 0 5px;
+  font-size: 0.87rem;
+}
+
+.heading p { flex: 1; margin: 0; min-width: 14em; color: var(--muted-foreground) }
+.heading button { font-size: inherit; min-height: 0 }
+
+/* No group can be called in the morning or late at night, so its name and its tally sit there. */
+.lane-row {
+  position: relative;
+  padding-inline: var(--gutter-start) var(--gutter-end);
+  border-top: 1px solid #ffffff0d;
+}
+
+.lane { position: relative; height: 24px; user-select: none }
+.lane > div { position: absolute; inset-block: 2px; border-radius: 4px }
+.lane > svg { position: absolute; inset: 2px 0; width: 100%; height: calc(100% - 4px) }
+.window { background: #ffffff10 }
+.rebound { fill: var(--rebound) }
+
+.call, .offered {
+  overflow: hidden;
+  font-size: 0.78rem;
+  font-weight: 600;
+  line-height: 20px;
+  text-align: center;
+  white-space: nowrap;
+}
+
+.call { background: color-mix(in srgb, var(--eased) 82%, transparent); color: #032b26 }
+
+.offered {
+  outline: 1.5px dashed var(--offer);
+  outline-offset: -1px;
+  background: color-mix(in srgb, var(--offer) 12%, transparent);
+  color: var(--offer);
+  pointer-events: none;
+}
+
+.lane > .past {
+  inset-block: -1px 0;
+  border-right: 1px solid #ffc15e99;
+  border-radius: 0;
+  background: color-mix(in srgb, var(--panel) 40%, transparent);
+  pointer-events: none;
+}
+
+.name, .usage { position: absolute; top: 0; line-height: 24px }
+
+.name {
+  left: 0;
+  width: auto;
+  min-height: 0;
+  padding: 0;
+  font-weight: 600;
+  text-decoration: underline dotted #ffffff55;
+  text-underline-offset: 3px;
+}
+
+.name:hover { color: var(--eased) }
+.usage { right: 0; font-size: 0.8rem; pointer-events: none }
+.unused { color: var(--muted-foreground) }
+
+@media (max-width: 700px) {
+  .usage { display: none }
+  .lane { height: 32px }
+  .name { line-height: 32px; font-size: 0.9rem }
+  .call, .offered { font-size: 0 }
+}

@@ -1,0 +1,92 @@
+// A lane for each group, under the chart and on the same clock.
+import ../desk
+import ../model/group { Group }
+import ../model/schedule { Call }
+import ../offer
+import ./group_sheet { GroupSheet }
+import ./plot
+import ./words
+
+pub view Lanes() {
+  var opened: Group? = none
+
+  // The clock waits, so that the times in the form don't slip into the past.
+  fn open(chosen: Group) {
+    desk.pause()
+    @opened = chosen
+  }
+
+  <div class="lanes">
+    <div class="heading">
+      <h2 class="eyebrow">"Volunteers"</h2>
+      <p>"Pick a group to call it yourself."</p>
+      <button
+        class="link"
+        disabled={not desk.has_calls_to_come}
+        on.click={desk.cancel_calls_to_come()}
+      >
+        "Cancel calls to come"
+      </button>
+    </div>
+    for each_group in Group.all {
+      <div class="lane-row" id="lane-{each_group.name}">
+        <Lane group={each_group}/>
+        <button class="plain name" on.click={open(each_group)}>{each_group.label}</button>
+        <Usage group={each_group}/>
+      </div>
+    }
+  </div>
+  if @opened is some(chosen) { <GroupSheet group={chosen} on.close={@opened = none}/> }
+}
+
+view Lane(group: Group) {
+  live calls = desk.today.schedule_of(group).calls
+  live offered = if offer.plan is some(plan) { plan.schedules[Int(group)].calls } else { @calls }
+
+  <div class="lane">
+    <Span class="window" start={group.terms.opens} end={group.terms.closes}/>
+    <Rebound group={group}/>
+    for call in @calls key call.start {
+      <Span class="call" start={call.start} end={call.end}>{words.span(call)}</Span>
+    }
+    for call in @offered key call.start {
+      if not @calls.has(call) {
+        <Span class="offered {offer.choice.name}" start={call.start} end={call.end}>
+          if @calls.is_empty() { {words.span(call)} }
+        </Span>
+      }
+    }
+    <Span class="past" start={0} end={desk.now}/>
+  </div>
+}
+
+view Span(start: Int, end: Int, children: view() = view() {}, ...div) {
+  <div style.left="{plot.across(start)}%" style.width="{plot.across(end - start)}%" ...>
+    children()
+  </div>
+}
+
+// The extra power that the group draws at each step, which can begin inside a call when homes
+// reach their limit.
+view Rebound(group: Group) {
+  live extras = List.filled_by(desk.course.size, step => {
+    desk.course[step].blocks[Int(group)].kilowatts()
+      - desk.alone_course[step].blocks[Int(group)].kilowatts()
+  })
+
+  <svg
+    viewBox={plot.Scale { low: 0, high: 20_000 }.view_box()}
+    preserveAspectRatio="none"
+    aria-hidden="true"
+  >
+    <polygon class="rebound" points={plot.excess(@extras, List.filled(@extras.size, 0))}/>
+  </svg>
+}
+
+view Usage(group: Group) {
+  live plan = desk.today.schedule_of(group)
+
+  <span class="usage" class.unused={@plan.calls.is_empty()}>
+    "{@plan.calls.size}/{group.terms.max_calls.with_noun("call", "calls")} · {words.hours_used(@plan)}"
+  </span>
+}

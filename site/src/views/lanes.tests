@@ -1,0 +1,97 @@
+import test_tabs { BrowserTab, css, open_tab, role, wait }
+import ../reading { calls, heights, skip_hours, time }
+
+with test_tabs
+
+fn add_call(tab: BrowserTab, start: Str, length: Str) {
+  tab.type("Start", start)
+  tab.type("For", length)
+  tab.click("Add call")
+}
+
+test "a call made by hand shows in its lane, its tally and its homes' warmth" {
+  tab = open_tab("/")
+  tab.click("Mesquite")
+  expect tab.texts(css(".terms")) == [
+    "They agreed to 2 calls between 12 PM and 9 PM, for 2 h in all. A home that warms by 4°F resumes cooling.",
+  ]
+  add_call(tab, "4:00 PM", "1 h 50 min")
+
+  // The tenth home is the draftiest. It warms from 4 PM, which is step 42, and stops at its limit.
+  draftiest = heights(tab, ".warmth polyline:nth-child(10)")
+  expect draftiest[41] == 0 and draftiest[42] > 0 and draftiest.max() == 4000
+  tab.click("Done")
+  expect calls(tab, "mesquite") == ["4:00–5:50"]
+  expect tab.texts(css("#lane-mesquite .usage")) == ["1/2 calls · 1:50/2 h"]
+  expect heights(tab, "#lane-mesquite .rebound")[53] > 0
+  expect heights(tab, "#lane-pecan .rebound").all(extra => extra == 0)
+}
+
+test "a call that breaks the terms is refused, with the reason" {
+  tab = open_tab("/")
+  tab.click("Bluebonnet")
+  add_call(tab, "7:00 PM", "2 h")
+  expect tab.texts(role(:alert)) == ["Bluebonnet can only be called between 1 PM and 8 PM."]
+  add_call(tab, "2:00 PM", "1 h")
+  expect tab.count(role(:alert)) == 0
+  tab.click("Add call")
+  expect tab.texts(role(:alert)) == ["Bluebonnet needs an hour's rest between calls."]
+  add_call(tab, "4:00 PM", "2 h 10 min")
+  expect tab.texts(role(:alert)) == ["Bluebonnet agreed to only 3 h a day."]
+  add_call(tab, "4:00 PM", "1 h")
+  add_call(tab, "6:00 PM", "1 h")
+  expect tab.texts(role(:alert)) == ["Bluebonnet agreed to only 2 calls a day."]
+  tab.click("Cancel the 2:00 PM call")
+  tab.click("Done")
+  expect calls(tab, "bluebonnet") == ["4:00–5:00"]
+}
+
+test "a call that's released early still counts" {
+  tab = open_tab("/")
+  tab.click("Pecan")
+  add_call(tab, "2:00 PM", "3 h")
+  tab.click("Done")
+  skip_hours(tab, 2)
+  tab.click("Pecan")
+  tab.click("Release now")
+  expect tab.is_visible("Over")
+  add_call(tab, "5:00 PM", "1 h")
+  expect tab.texts(role(:alert)) == ["Pecan agreed to only 1 call a day."]
+  tab.click("Done")
+  expect calls(tab, "pecan") == ["2:00–3:00"]
+}
+
+test "canceling the calls to come leaves those that have begun, and takes off the autopilot" {
+  tab = open_tab("/")
+  tab.click("Let the desk replan by itself")
+  skip_hours(tab, 3)
+  before = tab.count(css(".call"))
+  tab.click("Cancel calls to come")
+  expect 0 < tab.count(css(".call")) < before
+  expect tab.is_disabled("Cancel calls to come")
+    and not tab.is_checked("Let the desk replan by itself")
+}
+
+test "the clock waits while a group is open, and a group whose hours are over has no form" {
+  tab = open_tab("/")
+  skip_hours(tab, 5)
+  tab.click("Play")
+  tab.click("Roadrunner")
+  wait(3s)
+  expect time(tab) == "6:00 PM"
+  expect tab.is_visible("Their agreed hours are over for today.")
+}
+
+test "the clock stops when a shortfall first shows" {
+  tab = open_tab("/")
+  tab.click("Schedule this plan")
+  tab.click("Play")
+  wait(600ms)
+  tab.click("Cancel calls to come")
+  wait(5s)
+  expect time(tab) == "1:20 PM"
+  expect tab.is_visible("The clock stopped, because the forecast now passes supply.")
+  tab.click("Play")
+  wait(1100ms)
+  expect time(tab) == "1:40 PM"
+}
