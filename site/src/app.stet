@@ -8,7 +8,7 @@ import ./views/lanes { Lanes }
 import ./views/transport { Transport }
 
 view Page() {
-  <div class="desk dark">
+  <div class="desk dark" on.keydown.escape={desk.abandon_drag()}>
     <Masthead/>
     <main>
       <Transport/>

@@ -2,11 +2,12 @@
 import widgets/toasts
 import ./model/clock { Step }
 import ./model/day { Day }
+import ./model/drag { Draft, Drag }
 import ./model/group { Group }
 import ./model/outcome { Outcome }
 import ./model/outlook
 import ./model/proposal { Plan }
-import ./model/schedule { Call, Refusal }
+import ./model/schedule { Call, Refusal, Schedule }
 import ./model/weather { Scenario }
 
 // How long ten minutes take while the day plays.
@@ -19,6 +20,20 @@ pub var today = Day(:scorcher)
 pub var is_playing = false
 pub var is_on_autopilot = false
 
+// The lane that the pointer is dragging in.
+var held: (Group, Drag)? = none
+
+pub live draft: Draft? = if @held is some((who, gesture)) {
+  gesture.draft(@today.schedule_of(who), @now)
+} else {
+  none
+}
+
+// Everything that's shown follows a drag as it goes, but the day only changes when it's let go.
+pub live schedules: List<Schedule> = @today.schedules.map(plan => {
+  if @draft is some(draft) and draft.plan.group == plan.group { draft.plan } else { plan }
+})
+
 pub live scenario = @today.scenario
 pub live now = @today.now
 pub live is_over = @today.is_over()
@@ -26,7 +41,7 @@ pub live supplies = @today.supplies()
 pub live morning = outlook.morning_forecast(@scenario.forecast_high)
 
 // These cover the whole day: what was read until now, and then what's forecast.
-pub live course = @today.course(@today.schedules)
+pub live course = @today.course(@schedules)
 pub live demand = @course.map(point => point.demand)
 pub live whole_day = Outcome.of(@demand, @supplies)
 pub live alone_course = @today.course_left_alone()
@@ -39,12 +54,13 @@ pub live rest_of_day: Outcome? = if @is_over {
   Outcome.of(@demand, @supplies, from: @now)
 }
 
-pub live has_calls = @today.schedules.any(plan => not plan.calls.is_empty())
+pub live has_calls = @schedules.any(plan => not plan.calls.is_empty())
 pub live has_calls_to_come = @today.schedules.any(plan => plan.calls != plan.begun(@now))
 live is_running_short = (@rest_of_day?.steps_short else 0) > 0
 
 pub fn start_day(chosen: Scenario) {
   @today = Day(chosen)
+  @held = none
   @is_playing = false
   @is_on_autopilot = false
 }
@@ -58,14 +74,16 @@ pub fn skip_ahead(steps: Step) {
 pub fn pause() { @is_playing = false }
 
 fn tick() {
+  @held = none
   @today.advance()
   if @now % review_steps == 0 { review() }
   if @is_over { pause() }
 }
 
-// The clock stops when a shortfall first shows, unless the autopilot is there to deal with it.
+// The clock waits during a drag. It stops when a shortfall first shows, unless the autopilot is
+// there to deal with it.
 task play {
-  run while @is_playing
+  run while @is_playing and @held is none
 
   loop {
     was_running_short = @is_running_short
@@ -94,9 +112,14 @@ fn review() {
 }
 
 // Calling by hand takes the desk off autopilot, which would otherwise undo the change.
-pub fn change_call(who: Group, removed: Call?, added: Call?) fails Refusal {
-  @today.revise(who, @today.schedule_of(who).swapping(removed, added))
+fn revise_by_hand(who: Group, calls: [Call]) {
+  if calls == @today.schedule_of(who).calls { return }
+  @today.revise(who, calls)
   @is_on_autopilot = false
+}
+
+pub fn change_call(who: Group, removed: Call?, added: Call?) fails Refusal {
+  revise_by_hand(who, @today.schedule_of(who).swapping(removed, added))
 }
 
 // Cancels a call, or releases the homes now if it has begun.
@@ -117,3 +140,21 @@ pub fn cancel_calls_to_come() {
     }
   }
 }
+
+pub fn begin_drag(who: Group, position: F64) {
+  @held = (who, Drag.begin(@today.schedule_of(who), @now, position))
+}
+
+pub fn continue_drag(who: Group, position: F64) {
+  (holder, gesture) = copy @held else return
+  if holder != who or drag.nearest(position) == gesture.to { return }
+  @held = (who, Drag { ..gesture, to: drag.nearest(position) })
+}
+
+pub fn finish_drag() {
+  Draft { plan, stopped_by: _ } = copy @draft else return
+  @held = none
+  revise_by_hand(plan.group, plan.calls) catch _ { panic("a draft broke its group's terms") }
+}
+
+pub fn abandon_drag() { @held = none }

@@ -15,7 +15,8 @@ live staggered: Plan? = if @is_open { proposal.propose(desk.today) } else { none
 // The obvious plan is only there to set beside the desk's own.
 live at_once: Plan? = if @staggered is none { none } else { proposal.all_at_once(desk.today) }
 
-pub live plan: Plan? = plan_for(@choice)
+// The chart has enough on it during a drag.
+pub live plan: Plan? = if desk.draft is none { plan_for(@choice) } else { none }
 
 pub fn plan_for(wanted: Choice) -> Plan? {
   match wanted {
@@ -27,7 +28,7 @@ pub fn plan_for(wanted: Choice) -> Plan? {
 pub fn choose(wanted: Choice) { @choice = wanted }
 
 pub fn accept() {
-  if @plan is some(chosen) { desk.adopt(chosen) }
+  if plan_for(@choice) is some(chosen) { desk.adopt(chosen) }
   @choice = :staggered
 }
 

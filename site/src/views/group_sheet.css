@@ -1,6 +1,7 @@
-.sheet { width: min(620px, 100vw - 16px); max-width: none; background: var(--panel) }
+.group { width: min(620px, 100vw - 16px); max-width: none; background: var(--panel) }
 header { display: flex; justify-content: space-between; align-items: start; gap: 12px }
-h2, hgroup p, .terms, figure { margin: 0 }
+h2, hgroup p { margin: 0 }
+.terms, figure { margin: 12px 0 }
 figcaption { margin-bottom: 6px; font-size: 0.87rem; color: var(--muted-foreground) }
 
 .warmth { position: relative; height: 150px; background: #ffffff06 }
@@ -27,3 +28,4 @@ polyline {
 .calls { outline: none }
 .calls:empty { display: none }
 form { display: grid; grid-template-columns: 1fr 1fr auto; align-items: end; gap: 8px }
+form button { align-self: end }

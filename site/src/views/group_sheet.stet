@@ -10,7 +10,7 @@ import ./plot { Scale }
 import ./words
 
 pub view GroupSheet(group: Group, on.close) {
-  <dialog.Dialog class="sheet dark" aria-label={group.label} on.close={on.close()}>
+  <dialog.Dialog class="group dark" aria-label={group.label} on.close={on.close()}>
     <header>
       <hgroup>
         <h2>{group.label}</h2>

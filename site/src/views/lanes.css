@@ -7,7 +7,8 @@
   font-size: 0.87rem;
 }
 
-.heading p { flex: 1; margin: 0; min-width: 14em; color: var(--muted-foreground) }
+.hint { flex: 1; margin: 0; min-width: 14em; color: var(--muted-foreground) }
+.stopped { color: var(--demand); font-weight: 600 }
 .heading button { font-size: inherit; min-height: 0 }
 
 /* No group can be called in the morning or late at night, so its name and its tally sit there. */
@@ -17,10 +18,10 @@
   border-top: 1px solid #ffffff0d;
 }
 
-.lane { position: relative; height: 24px; user-select: none }
+.lane { position: relative; height: 24px; user-select: none; touch-action: pan-y }
 .lane > div { position: absolute; inset-block: 2px; border-radius: 4px }
-.lane > svg { position: absolute; inset: 2px 0; width: 100%; height: calc(100% - 4px) }
-.window { background: #ffffff10 }
+.lane > svg { position: absolute; inset: 2px 0; width: 100%; height: calc(100% - 4px); pointer-events: none }
+.window { background: #ffffff14; cursor: crosshair }
 .rebound { fill: var(--rebound) }
 
 .call, .offered {
@@ -32,7 +33,18 @@
   white-space: nowrap;
 }
 
-.call { background: color-mix(in srgb, var(--eased) 82%, transparent); color: #032b26 }
+.call { background: color-mix(in srgb, var(--eased) 82%, transparent); color: #032b26; cursor: grab }
+
+.call::before, .call::after {
+  content: "";
+  position: absolute;
+  inset-block: 0;
+  width: 8px;
+  cursor: ew-resize;
+}
+
+.call::before { left: 0 }
+.call::after { right: 0 }
 
 .offered {
   outline: 1.5px dashed var(--offer);

@@ -1,5 +1,6 @@
 // A lane for each group, under the chart and on the same clock.
 import ../desk
+import ../model/clock
 import ../model/group { Group }
 import ../model/schedule { Call }
 import ../offer
@@ -19,7 +20,11 @@ pub view Lanes() {
   <div class="lanes">
     <div class="heading">
       <h2 class="eyebrow">"Volunteers"</h2>
-      <p>"Pick a group to call it yourself."</p>
+      if desk.draft is some(draft) and draft.stopped_by is some(why) {
+        <p class="hint stopped">{words.refusal(draft.plan.group, why)}</p>
+      } else {
+        <p class="hint">"Drag in a group's shaded hours to call it, or pick its name."</p>
+      }
       <button
         class="link"
         disabled={not desk.has_calls_to_come}
@@ -40,13 +45,19 @@ pub view Lanes() {
 }
 
 view Lane(group: Group) {
-  live calls = desk.today.schedule_of(group).calls
+  live calls = desk.schedules[Int(group)].calls
   live offered = if offer.plan is some(plan) { plan.schedules[Int(group)].calls } else { @calls }
 
-  <div class="lane">
+  <div
+    class="lane"
+    on.pointerdown={if event.button == 0 { desk.begin_drag(group, position(event)) }}
+    on.pointermove={desk.continue_drag(group, position(event))}
+    on.pointerup={desk.finish_drag()}
+    on.pointercancel={desk.abandon_drag()}
+  >
     <Span class="window" start={group.terms.opens} end={group.terms.closes}/>
     <Rebound group={group}/>
-    for call in @calls key call.start {
+    for i, call in @calls key i {
       <Span class="call" start={call.start} end={call.end}>{words.span(call)}</Span>
     }
     for call in @offered key call.start {
@@ -59,6 +70,8 @@ view Lane(group: Group) {
     <Span class="past" start={0} end={desk.now}/>
   </div>
 }
+
+fn position(event: PointerEvent) -> F64 { event.x / event.width * F64(clock.steps_per_day) }
 
 view Span(start: Int, end: Int, children: view() = view() {}, ...div) {
   <div style.left="{plot.across(start)}%" style.width="{plot.across(end - start)}%" ...>
@@ -84,7 +97,7 @@ view Rebound(group: Group) {
 }
 
 view Usage(group: Group) {
-  live plan = desk.today.schedule_of(group)
+  live plan = desk.schedules[Int(group)]
 
   <span class="usage" class.unused={@plan.calls.is_empty()}>
     "{@plan.calls.size}/{group.terms.max_calls.with_noun("call", "calls")} · {words.hours_used(@plan)}"

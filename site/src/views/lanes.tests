@@ -1,5 +1,5 @@
 import test_tabs { BrowserTab, css, open_tab, role, wait }
-import ../reading { calls, heights, skip_hours, time }
+import ../reading { calls, figure, heights, skip_hours, time }
 
 with test_tabs
 
@@ -94,4 +94,53 @@ test "the clock stops when a shortfall first shows" {
   tab.click("Play")
   wait(1100ms)
   expect time(tab) == "1:40 PM"
+}
+
+fn point(tab: BrowserTab, lane: Str, hour: Int) {
+  target = css("#lane-{lane} .lane")
+  tab.point_at(target, tab.bounding_box(target).width * F64(hour - 9) / 15.0, 12.0)
+}
+
+fn start_dragging(tab: BrowserTab, lane: Str, from: Int, to: Int) {
+  point(tab, lane, from)
+  tab.pointer_down()
+  point(tab, lane, to)
+}
+
+test "the forecast follows a drag, which stops at the group's terms and says why" {
+  tab = open_tab("/")
+  start_dragging(tab, "yucca", 16, 21)
+  expect calls(tab, "yucca") == ["4:00–7:00"]
+  expect tab.texts(css(".hint")) == ["Yucca agreed to only 3 h a day."]
+  while_held = figure(tab, "peak")
+  expect while_held[0] < "762 MW"
+  tab.pointer_up()
+  point(tab, "yucca", 17)
+  expect calls(tab, "yucca") == ["4:00–7:00"] and figure(tab, "peak") == while_held
+
+  start_dragging(tab, "yucca", 17, 19)
+  tab.pointer_up()
+  expect calls(tab, "yucca") == ["6:00–9:00"]
+}
+
+test "Escape abandons a drag, and a click in a lane changes nothing" {
+  tab = open_tab("/")
+  tab.click("Let the desk replan by itself")
+  start_dragging(tab, "roadrunner", 14, 15)
+  expect calls(tab, "roadrunner") == ["2:00–3:00"]
+  tab.press("escape")
+  tab.pointer_up()
+  start_dragging(tab, "roadrunner", 14, 14)
+  tab.pointer_up()
+  expect calls(tab, "roadrunner") == [] and tab.is_checked("Let the desk replan by itself")
+}
+
+test "a drag that begins while the day plays isn't lost to the next step" {
+  tab = open_tab("/")
+  tab.click("Play")
+  start_dragging(tab, "pecan", 16, 16)
+  wait(2s)
+  point(tab, "pecan", 18)
+  tab.pointer_up()
+  expect calls(tab, "pecan") == ["4:00–6:00"] and time(tab) == "1:00 PM"
 }
