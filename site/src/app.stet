@@ -5,7 +5,9 @@ import ./views/advice { Advice }
 import ./views/chart { Chart }
 import ./views/figures { Figures }
 import ./views/lanes { Lanes }
+import ./views/ledger { Ledger }
 import ./views/transport { Transport }
+import ./views/trouble { Trouble }
 
 view Page() {
   <div class="desk dark" on.keydown.escape={desk.abandon_drag()}>
@@ -19,6 +21,8 @@ view Page() {
       </section>
       <aside>
         if desk.rest_of_day is some(rest) { <Advice rest={rest}/> }
+        <Trouble/>
+        <Ledger/>
       </aside>
     </main>
     <toasts.ToastList/>

@@ -8,6 +8,7 @@ import ./model/outcome { Outcome }
 import ./model/outlook
 import ./model/proposal { Plan }
 import ./model/schedule { Call, Refusal, Schedule }
+import ./model/supply { Generator }
 import ./model/weather { Scenario }
 
 // How long ten minutes take while the day plays.
@@ -109,6 +110,23 @@ pub fn set_autopilot(is_on: Bool) {
 
 fn review() {
   if @is_on_autopilot and proposal.propose(@today) is some(plan) { adopt(plan) }
+}
+
+pub fn add_storm() {
+  @today.add_storm()
+  meet_trouble()
+}
+
+pub fn set_lost(generator: Generator, is_lost: Bool) {
+  @today.set_lost(generator, is_lost)
+  meet_trouble()
+}
+
+// This changes no forecast, so the clock runs on.
+pub fn set_radio_down(is_down: Bool) { @today.set_radio_down(is_down) }
+
+fn meet_trouble() {
+  if @is_on_autopilot { review() } else { pause() }
 }
 
 // Calling by hand takes the desk off autopilot, which would otherwise undo the change.

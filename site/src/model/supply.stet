@@ -6,10 +6,10 @@ pub const reserve = 15_000
 // What the plants that can't be lost give, along with the power that's bought in.
 const firm_supply = 640_000
 
-pub table Generator | label: Str            | kilowatts: Int {
-  peaker            | "Sandy Draw peaker"   | 15_000
-  turbine           | "Red Bluff turbine"   | 30_000
-  steam_unit        | "Big Lake steam unit" | 60_000
+pub table Generator | label: Str   | kilowatts: Int {
+  peaker            | "Sandy Draw" | 15_000
+  turbine           | "Red Bluff"  | 30_000
+  steam_unit        | "Big Lake"   | 60_000
 }
 
 pub fn available(lost: [Generator]) -> Int {

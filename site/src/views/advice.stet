@@ -43,7 +43,7 @@ fn headline(rest: Outcome) -> Text {
 
 fn note(spare: Int) -> Text {
   if desk.is_on_autopilot {
-    return "The desk reviews its calls every half hour, and after any trouble."
+    return "The desk reviews its calls every half hour, and after a storm warning or a change in supply."
   }
 
   if desk.is_playing { return "Each new reading corrects the forecast." }

@@ -55,6 +55,16 @@ polygon.shortfall { fill: var(--short); opacity: 0.8 }
   background: #ffffff05;
 }
 
+.storm-band {
+  position: absolute;
+  inset-block: 0;
+  padding-top: 3px;
+  background: repeating-linear-gradient(105deg, #6ea8ff24 0 1px, #6ea8ff0d 1px 7px);
+  color: #9cc3ff;
+  font-size: 0.8rem;
+  text-align: center;
+}
+
 .gap {
   position: absolute;
   bottom: 0;

@@ -2,6 +2,7 @@
 import ../desk
 import ../model/clock { steps_per_day }
 import ../model/supply
+import ../model/weather { Storm }
 import ../offer
 import ./plot { Scale }
 import ./words
@@ -37,6 +38,7 @@ pub view Chart() {
         <div class="tick" style.top="{@scale.down(tick)}%"><span>{tick / 1000}</span></div>
       }
       <div class="future" style.left="{plot.across(desk.now)}%"></div>
+      if desk.today.storm is some(storm) { <StormBand storm={storm}/> }
       <Drawing/>
       <Gaps/>
       <span class="reserve-label" style.top="{@scale.down(desk.today.supply_now())}%">
@@ -78,6 +80,18 @@ view Drawing() {
     }
     <polyline class="metered" points={plot.line(desk.demand, until: desk.now)}/>
   </svg>
+}
+
+view StormBand(storm: Storm) {
+  live length = min(weather.storm_steps, steps_per_day - storm.arrives)
+
+  <div
+    class="storm-band"
+    style.left="{plot.across(storm.arrives)}%"
+    style.width="{plot.across(@length)}%"
+  >
+    "Storm"
+  </div>
 }
 
 // A bar along the bottom for each step that has estimates in it, as tall as there are many.
