@@ -6,14 +6,14 @@ import ./views/chart { Chart }
 import ./views/figures { Figures }
 import ./views/lanes { Lanes }
 import ./views/ledger { Ledger }
-import ./views/transport { Transport }
+import ./views/scene { Scene }
 import ./views/trouble { Trouble }
 
 view Page() {
   <div class="desk dark" on.keydown.escape={desk.abandon_drag()}>
     <Masthead/>
     <main>
-      <Transport/>
+      <Scene/>
       <section class="panel board" aria-label="The day's demand">
         <Figures/>
         <Chart/>

@@ -1,6 +1,6 @@
 .advice { display: grid; align-content: start; gap: 9px; outline: none }
 h2 { margin: 0; font-size: 1.15rem; line-height: 1.25 }
-.note { margin: 0; color: var(--muted-foreground); font-size: 0.93rem; line-height: 1.35 }
+.note { margin: 0; color: var(--muted-foreground); font-size: 0.875rem; line-height: 1.35 }
 .offers { display: grid; gap: 6px }
 
 .offer {
@@ -22,5 +22,5 @@ h2 { margin: 0; font-size: 1.15rem; line-height: 1.25 }
   background: color-mix(in srgb, var(--offer) 11%, transparent);
 }
 
-.offer small { grid-column: 1 / -1; color: var(--muted-foreground); font-size: 0.87rem }
+.offer small { grid-column: 1 / -1; color: var(--muted-foreground); font-size: 0.82rem }
 .autopilot { font-weight: 400 }

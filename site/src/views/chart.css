@@ -2,7 +2,7 @@
 
 .plot {
   position: relative;
-  height: clamp(230px, 100vh - 545px, 460px);
+  height: clamp(220px, 100vh - 580px, 460px);
 }
 
 svg {

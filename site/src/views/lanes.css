@@ -25,13 +25,15 @@
 .rebound { fill: var(--rebound) }
 
 .call, .offered {
-  overflow: hidden;
-  font-size: 0.78rem;
+  font-size: 0.75rem;
   font-weight: 600;
   line-height: 20px;
   text-align: center;
   white-space: nowrap;
 }
+
+/* A label that wouldn't fit is left to screen readers. */
+.brief { font-size: 0 }
 
 .call { background: color-mix(in srgb, var(--eased) 82%, transparent); color: #032b26; cursor: grab }
 
@@ -58,7 +60,7 @@
   inset-block: -1px 0;
   border-right: 1px solid #ffc15e99;
   border-radius: 0;
-  background: color-mix(in srgb, var(--panel) 40%, transparent);
+  background: color-mix(in srgb, var(--panel) 22%, transparent);
   pointer-events: none;
 }
 

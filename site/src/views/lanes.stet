@@ -74,7 +74,12 @@ view Lane(group: Group) {
 fn position(event: PointerEvent) -> F64 { event.x / event.width * F64(clock.steps_per_day) }
 
 view Span(start: Int, end: Int, children: view() = view() {}, ...div) {
-  <div style.left="{plot.across(start)}%" style.width="{plot.across(end - start)}%" ...>
+  <div
+    class.brief={end - start < 7}
+    style.left="{plot.across(start)}%"
+    style.width="{plot.across(end - start)}%"
+    ...
+  >
     children()
   </div>
 }
@@ -88,7 +93,7 @@ view Rebound(group: Group) {
   })
 
   <svg
-    viewBox={plot.Scale { low: 0, high: 20_000 }.view_box()}
+    viewBox={plot.Scale { low: 0, high: 24_000 }.view_box()}
     preserveAspectRatio="none"
     aria-hidden="true"
   >

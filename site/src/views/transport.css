@@ -1,6 +1,6 @@
 .transport {
   display: grid;
-  gap: 6px;
+  align-content: space-between;
 }
 
 .time {
@@ -9,6 +9,7 @@
   font-weight: 700;
   line-height: 1;
   letter-spacing: -0.02em;
+  text-shadow: 0 1px 8px #0008;
 }
 
 .buttons { display: flex; gap: 6px }

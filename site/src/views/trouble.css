@@ -8,10 +8,10 @@ button { padding-inline: 4px; min-width: 0 }
   gap: 0;
   height: auto;
   padding-block: 5px;
-  font-size: 0.9rem;
+  font-size: 0.8rem;
   line-height: 1.25;
 }
 
-.generator small { font-size: 0.78rem; font-weight: 400; color: var(--muted-foreground) }
+.generator small { font-size: 0.74rem; font-weight: 400; color: var(--muted-foreground) }
 .lost { background: #ff647026; box-shadow: inset 0 0 0 1px var(--short) }
 .radio[aria-pressed="true"] { background: #b9a2ff2b; box-shadow: inset 0 0 0 1px var(--estimate) }
