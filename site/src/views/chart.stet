@@ -5,6 +5,7 @@ import ../model/supply
 import ../model/weather { Storm }
 import ../offer
 import ./plot { Scale }
+import ./readout { Probe }
 import ./words
 
 const grid = 50_000
@@ -44,6 +45,7 @@ pub view Chart() {
       <span class="reserve-label" style.top="{@scale.down(desk.today.supply_now())}%">
         "{words.power(supply.reserve)} reserve"
       </span>
+      <Probe/>
       <button class="zoom small" on.click={@is_zoomed = not @is_zoomed}>
         if @is_zoomed { "Zoom out" } else { "Zoom in" }
       </button>

@@ -1,24 +1,31 @@
 // The town across the top of the page: its weather, and a block of sample homes for each group.
+import ../cursor
 import ../desk
+import ../model/clock
 import ../model/block { Block }
 import ../model/home { Home, degree }
 import ./sky { Sky }
 import ./transport { Transport }
 
 pub view Scene() {
-  live step = desk.now - 1
+  live step = cursor.step
 
   <section class="scene" aria-label="The town">
     <Sky step={@step}/>
     <div class="controls"><Transport/></div>
     <p class="weather">
       <b>"{desk.today.weather_at(@step).air.to_fixed(0)}°F"</b>
-      <span>"outside"</span>
+      <span>{caption()}</span>
     </p>
     <ul class="blocks">
       for homes in desk.course[@step].blocks key Int(homes.group) { <Street homes={homes}/> }
     </ul>
   </section>
+}
+
+fn caption() -> Text {
+  step = cursor.pointed else return "outside"
+  "{if step < desk.now { "at" } else { "forecast for" }} {clock.time_text(step)}"
 }
 
 table Activity | label: Str {
