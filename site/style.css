@@ -24,6 +24,7 @@ body {
 }
 
 .panel {
+  --background: var(--panel);
   background: var(--panel);
   border: 1px solid var(--line);
   border-radius: 12px;

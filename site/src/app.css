@@ -31,7 +31,7 @@ main {
   gap: 12px;
 }
 
-main > :global(:first-child) { grid-column: 1 / -1 }
+main > :global(:first-child), .details { grid-column: 1 / -1 }
 
 aside {
   display: grid;

@@ -6,6 +6,8 @@ import ./views/chart { Chart }
 import ./views/figures { Figures }
 import ./views/lanes { Lanes }
 import ./views/ledger { Ledger }
+import ./views/comparison { Comparison }
+import ./views/report { Report }
 import ./views/scene { Scene }
 import ./views/trouble { Trouble }
 
@@ -20,10 +22,11 @@ view Page() {
         <Lanes/>
       </section>
       <aside>
-        if desk.rest_of_day is some(rest) { <Advice rest={rest}/> }
+        if desk.rest_of_day is some(rest) { <Advice rest={rest}/> } else { <Report/> }
         <Trouble/>
         <Ledger/>
       </aside>
+      <section class="panel details"><Comparison/></section>
     </main>
     <toasts.ToastList/>
   </div>

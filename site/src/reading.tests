@@ -23,6 +23,11 @@ pub fn advice(tab: BrowserTab) -> Text { tab.texts(css(".advice h2")).join("") }
 
 pub fn calls(tab: BrowserTab, lane: Str) -> List<Text> { tab.texts(css("#lane-{lane} .call")) }
 
+// The cells of a table's rows, with a bar between them.
+pub fn rows(tab: BrowserTab, columns: Int) -> List<Text> {
+  tab.texts(css("tbody td, tbody th")).chunks(columns).map(cells => cells.join(" | "))
+}
+
 pub fn skip_hours(tab: BrowserTab, count: Int) {
   for _ in 0..count { tab.click("+1 hour") }
 }

@@ -24,7 +24,8 @@ var is_zoomed = true
 // always has room for a usual day, so that it seldom jumps.
 live scale = {
   offered = offer.plan?.demand else desk.demand
-  until = if @is_zoomed { max(desk.now, clock.at(20)) } else { steps_per_day }
+  evening = if desk.is_over { clock.at(20) } else { max(desk.now, clock.at(20)) }
+  until = if @is_zoomed { evening } else { steps_per_day }
   from = if @is_zoomed { clock.at(12) } else { 0 }
   shown = desk.demand[from..until] + offered[from..until] + desk.alone_demand[from..until]
   highest = max(desk.demand.max() else 0, offered.max() else 0)

@@ -46,7 +46,7 @@ pub fn coverage(survey: Survey) -> Text {
 }
 
 // A figure that's over says so if any of it was estimated.
-fn when(step: Step) -> Text {
-  record = desk.today.managed.get(step) else return "forecast for {clock.time_text(step)}"
-  "at {clock.time_text(step)}{if record.survey.estimated_count() > 0 { ", partly estimated" } else { "" }}"
+pub fn when(step: Step) -> Text {
+  if step >= desk.now { return "forecast for {clock.time_text(step)}" }
+  "at {clock.time_text(step)}{if desk.is_estimated(step) { ", partly estimated" } else { "" }}"
 }

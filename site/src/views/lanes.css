@@ -77,7 +77,7 @@
 }
 
 .name:hover { color: var(--eased) }
-.usage { right: 0; font-size: 0.8rem; pointer-events: none }
+.usage { right: 0; margin-top: 1px; line-height: 22px; background: var(--panel); font-size: 0.8rem; pointer-events: none }
 .unused { color: var(--muted-foreground) }
 
 @media (max-width: 700px) {

@@ -22,6 +22,8 @@ pub view Lanes() {
       <h2 class="eyebrow">"Volunteers"</h2>
       if desk.draft is some(draft) and draft.stopped_by is some(why) {
         <p class="hint stopped">{words.refusal(draft.plan.group, why)}</p>
+      } else if desk.is_over {
+        <p class="hint">"Pick a group's name to see how warm its homes got."</p>
       } else {
         <p class="hint">"Drag in a group's shaded hours to call it, or pick its name."</p>
       }

@@ -26,6 +26,9 @@ pub fn signed_degrees(degrees: F64) -> Text {
   "{if degrees < 0.0 { "−" } else { "+" }}{degrees.abs().to_fixed(1)}°F"
 }
 
+// `thousandths` is in thousandths of a degree.
+pub fn warming(thousandths: Int) -> Text { signed_degrees(F64(thousandths) / 1000.0) }
+
 pub fn span(call: Call) -> Text {
   "{clock.time_text(call.start).cut(' ').0}–{clock.time_text(call.end).cut(' ').0}"
 }

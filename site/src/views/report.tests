@@ -1,0 +1,67 @@
+import test_tabs { css, open_tab }
+import ../model/clock { at }
+import ../model/day { Day }
+import ../model/helpers { demands, run_until }
+import ../model/proposal
+import ../reading { rows, skip_hours, time }
+
+with test_tabs
+
+test "doing nothing gives the same day as the one left alone" {
+  tab = open_tab("/")
+  skip_hours(tab, 11)
+  expect tab.texts(css(".report h2, .report p"))
+    == ["The town ran short", "Your peak was the same as on the day left alone."]
+  expect rows(tab, 3).size == 7
+  expect rows(tab, 3).all(row => row.split('|').list()[1].trim() == row.split('|').list()[2].trim())
+  tab.click("Try it again")
+  expect time(tab) == "1:00 PM" and tab.count(css(".report")) == 0
+}
+
+test "following the first plan keeps the lights on, and the figures are the day's own" {
+  tab = open_tab("/")
+  tab.click("Schedule this plan")
+  skip_hours(tab, 11)
+  expect tab.texts(css(".report h2, .report p, .side b, .side span:last-child")) == [
+    "You kept the lights on",
+    "Counting the rebound, your peak was 33 MW lower than on the day left alone.",
+    "737 MW",
+    "never short",
+    "770 MW",
+    "short for 2 h 20 min",
+  ]
+  expect rows(tab, 3) == [
+    "Peak demand | 737 MW at 6:40 PM, partly estimated | 770 MW at 5:30 PM, partly estimated",
+    "Tightest margin | 8 MW spare at 6:40 PM, partly estimated | 25 MW short at 5:30 PM, partly estimated",
+    "Time short of supply | 0 min | 2 h 20 min",
+    "Energy short | 0.0 MWh | 34.7 MWh",
+    "Energy saved after rebound | 11.8 MWh | 0.0 MWh",
+    "Warmest home, above its setpoint | +4.0°F | +0.0°F",
+    "Homes that reached their limit | 7,600 | 0",
+  ]
+
+  // These work the same figures out from the demand at each step.
+  var today = Day(:scorcher)
+  today.adopt((proposal.propose(today) else panic("no plan")).schedules)
+  run_until(edit today, 24)
+  (managed, alone) = (demands(today.course(today.schedules)), demands(today.course_left_alone()))
+  expect managed.max() == managed[at(18, minute: 40)]
+    and 736_000 < managed[at(18, minute: 40)] <= 737_000
+  expect alone.max() == alone[at(17, minute: 30)] and 769_000 < alone[at(17, minute: 30)] <= 770_000
+  expect today.alone[at(17, minute: 30)].survey.estimated_count() > 0
+  expect alone.count(demand => demand > 745_000) == 14
+  expect alone.sum(demand => max(demand - 745_000, 0)) / 600 == 347
+  expect (alone.sum() - managed.sum()) / 600 == 118
+
+  tab.click("Next day")
+  expect tab.value("Day") == "heat_dome" and tab.count(css(".call")) == 0
+}
+
+test "calling everyone at once ends in a second peak" {
+  tab = open_tab("/")
+  tab.click(css(".offer.at_once"))
+  tab.click("Schedule this plan")
+  skip_hours(tab, 11)
+  expect tab.texts(css(".report h2")) == ["The rebound made a second peak"]
+  expect tab.has_text(css(".report p"), "MW higher than on the day left alone")
+}
