@@ -6,7 +6,7 @@ import ./views/chart { Chart }
 import ./views/figures { Figures }
 import ./views/lanes { Lanes }
 import ./views/ledger { Ledger }
-import ./views/comparison { Comparison }
+import ./views/details { Details }
 import ./views/report { Report }
 import ./views/scene { Scene }
 import ./views/trouble { Trouble }
@@ -26,7 +26,7 @@ view Page() {
         <Trouble/>
         <Ledger/>
       </aside>
-      <section class="panel details"><Comparison/></section>
+      <section class="panel details"><Details/></section>
     </main>
     <toasts.ToastList/>
   </div>

@@ -1,0 +1,49 @@
+import test_tabs { css, open_tab }
+import ../model/day { Day }
+import ../model/helpers { run_until }
+import ../reading { heights, is_drawn_from, rows, skip_hours }
+
+with test_tabs
+
+test "the agreements set what's asked of each group beside its terms" {
+  tab = open_tab("/")
+  tab.click("Schedule this plan")
+  tab.click("Agreements")
+  listed = rows(tab, 7)
+  expect listed[1].starts_with(
+    "Mesquite | 6,000 | 12 PM to 9 PM | 1 of 2 | 2 h of 2 h | +4.0°F of +4.0°F"
+  )
+  expect listed[6]
+    == "Live Oak | 3,600 | 3 PM to 7 PM | 0 of 1 | 0 min of 1 h | +0.0°F of +2.0°F | 0.0 MWh"
+
+  // The plan was offered as saving 11.4 MWh, and each of its five groups is rounded by itself.
+  saved = tab.texts(css("tbody td:last-child"))
+    .map(text => text.cut(' ').0.to_float() else panic("no number"))
+  expect saved.sum().is_near(11.4, 0.25)
+}
+
+test "the meters' table labels each estimate, and the picture shows what they fill in" {
+  tab = open_tab("/")
+  tab.click("Meters")
+  expect rows(tab, 4)[0].starts_with("Downtown | 86.8 MW | Measured")
+  tab.click("Meter outage")
+  skip_hours(tab, 1)
+
+  var today = Day(:scorcher)
+  today.set_radio_down(true)
+  run_until(edit today, 14)
+  surveys = today.managed.map(record => record.survey)
+  missed = surveys.count(survey => survey.readings[1] is :estimated(_))
+  expect rows(tab, 4)[1].ends_with("| Estimated | {missed} of 30") and missed >= 6
+  expect rows(tab, 4).filter(row => row.contains("Measured")).map(row => row.cut('|').0.trim())
+    == ["Downtown", "College Hill", "Airfield"]
+  expect is_drawn_from(heights(tab, "polyline.total"), surveys.map(survey => survey.total()))
+  expect is_drawn_from(
+    heights(tab, "polygon.measured")[..30],
+    surveys.map(survey => survey.measured_total()),
+  )
+  expect tab.has_text(
+    css("figcaption"),
+    "add up to {surveys[29].measured_total().ceil_div(1000)} MW",
+  )
+}
