@@ -39,6 +39,9 @@ aside {
   gap: 12px;
 }
 
+/* The advice keeps its height as offers come and go, so the buttons under it stay put. */
+aside > :global(:first-child) { min-height: 332px }
+
 @media (max-width: 1020px) {
   main { grid-template-columns: minmax(0, 1fr) }
   aside { grid-template-columns: repeat(auto-fit, minmax(min(280px, 100%), 1fr)) }

@@ -70,3 +70,30 @@ test "the autopilot gets through the heat dome" {
   skip_hours(tab, 11)
   expect figure(tab, "margin")[0].ends_with("spare")
 }
+
+test "the starts and releases to come are listed in order" {
+  tab = open_tab("/")
+  tab.click("Play")
+  expect tab.is_visible("No starts or releases are scheduled.")
+  tab.click("Pause")
+  tab.click("Schedule this plan")
+  skip_hours(tab, 4)
+  expect tab.count(css(".run-sheet")) == 0
+  tab.click("Play")
+  expect tab.texts(css(".run-sheet h3")) == ["Up next (5 of 6)"]
+  expect tab.texts(css(".run-sheet li > *")).chunks(3).map(parts => parts.join(" ")) == [
+    "5:00 PM Start Yucca",
+    "6:10 PM Release Yucca",
+    "6:40 PM Release Mesquite",
+    "6:50 PM Release Bluebonnet",
+    "7:10 PM Release Pecan",
+  ]
+}
+
+test "a double click on Schedule does nothing more than a click" {
+  tab = open_tab("/")
+  before = tab.bounding_box(css(".trouble"))
+  tab.double_click("Schedule this plan")
+  expect tab.bounding_box(css(".trouble")) == before
+  expect tab.count(css(".call")) == 5 and not tab.is_checked("Let the desk replan by itself")
+}

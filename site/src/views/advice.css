@@ -1,4 +1,4 @@
-.advice { display: grid; align-content: start; gap: 9px; outline: none }
+.advice { display: flex; flex-direction: column; gap: 9px; outline: none }
 h2 { margin: 0; font-size: 1.15rem; line-height: 1.25 }
 .note { margin: 0; color: var(--muted-foreground); font-size: 0.875rem; line-height: 1.35 }
 .offers { display: grid; gap: 6px }
@@ -23,4 +23,4 @@ h2 { margin: 0; font-size: 1.15rem; line-height: 1.25 }
 }
 
 .offer small { grid-column: 1 / -1; color: var(--muted-foreground); font-size: 0.82rem }
-.autopilot { font-weight: 400 }
+.autopilot { margin-top: auto; font-weight: 400 }

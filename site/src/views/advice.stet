@@ -6,6 +6,7 @@ import ../model/proposal { Plan }
 import ../model/savings { Savings }
 import ../model/supply
 import ../offer { Choice }
+import ./run_sheet { RunSheet }
 import ./words
 
 pub view Advice(rest: Outcome) {
@@ -20,6 +21,7 @@ pub view Advice(rest: Outcome) {
       if desk.is_playing and not desk.is_on_autopilot and @spare < supply.reserve {
         <button on.click={desk.pause()}>"Pause and plan"</button>
       }
+      <RunSheet/>
     }
     <label class="autopilot">
       <input

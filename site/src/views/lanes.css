@@ -37,6 +37,8 @@
 
 .call { background: color-mix(in srgb, var(--eased) 82%, transparent); color: #032b26; cursor: grab }
 
+.replaced { opacity: 0.75 }
+
 .call::before, .call::after {
   content: "";
   position: absolute;
