@@ -44,6 +44,10 @@ body {
 .staggered { --offer: var(--eased) }
 .at_once { --offer: #ff7ad1 }
 
+.easing { color: var(--eased) }
+.rebounding { color: var(--rebound) }
+.resumed { color: var(--short) }
+
 .is-short { color: var(--short) }
 .is-tight { color: var(--demand) }
 .is-safe { color: var(--eased) }

@@ -1,9 +1,12 @@
+import widgets/shortcuts
 import widgets/toasts
 import ./desk
+import ./model/clock
 import ./model/weather { Scenario }
 import ./views/advice { Advice }
 import ./views/chart { Chart }
 import ./views/figures { Figures }
+import ./views/help { Action, Help }
 import ./views/lanes { Lanes }
 import ./views/ledger { Ledger }
 import ./views/details { Details }
@@ -11,8 +14,28 @@ import ./views/report { Report }
 import ./views/scene { Scene }
 import ./views/trouble { Trouble }
 
+var shows_help = false
+
+fn run(command: Action) {
+  match command {
+    :play => desk.play_or_pause()
+    :step => desk.skip_ahead(1)
+    :hour => desk.skip_ahead(clock.steps_per_hour)
+    :help => {
+      desk.pause()
+      @shows_help = true
+    }
+  }
+}
+
 view Page() {
-  <div class="desk dark" on.keydown.escape={desk.abandon_drag()}>
+  var listener = shortcuts.Listener()
+
+  <div
+    class="desk dark"
+    on.keydown={if @listener.press(event, help.commands) is some(command) { run(command) }}
+    on.keydown.escape={desk.abandon_drag()}
+  >
     <Masthead/>
     <main>
       <Scene/>
@@ -28,6 +51,7 @@ view Page() {
       </aside>
       <section class="panel details"><Details/></section>
     </main>
+    if @shows_help { <Help on.close={@shows_help = false}/> }
     <toasts.ToastList/>
   </div>
 }
@@ -44,5 +68,6 @@ view Masthead() {
       }
     </select>
     <button on.click={desk.start_day(desk.scenario)}>"Start over"</button>
+    <button on.click={run(:help)}>"Help"</button>
   </header>
 }

@@ -52,3 +52,19 @@ test "choosing another day stops the clock and starts afresh" {
   expect time(tab) == "1:00 PM"
   expect figure(tab, "correction") == ["−3.3°F", "on this morning's 108°F"]
 }
+
+test "the keys move the clock, but not from behind a dialog" {
+  tab = open_tab("/")
+  tab.press("h")
+  tab.press("m")
+  tab.press("p")
+  wait(600ms)
+  tab.press("?")
+  expect tab.is_visible("How the desk works")
+  tab.press("h")
+  wait(2s)
+  tab.click("Done")
+  tab.click("Yucca")
+  tab.press("h")
+  expect time(tab) == "2:20 PM"
+}

@@ -57,9 +57,6 @@ svg { width: 100%; height: 35px; margin-bottom: 2px }
 .roof { fill: currentcolor; transition: fill 0.3s }
 g.cooling { color: #65728c }
 span.cooling { color: var(--muted-foreground) }
-.easing { color: var(--eased) }
-.rebounding { color: var(--rebound) }
-.resumed { color: var(--short) }
 
 @media (max-width: 1020px) {
   .scene { --ground: 206px; grid-template-columns: auto 1fr; grid-template-rows: 70px 58px 148px }

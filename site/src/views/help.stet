@@ -1,0 +1,43 @@
+// The keyboard's shortcuts, and the dialog that explains the desk.
+import widgets/dialog
+import widgets/shortcuts
+
+pub type Action = play | step | hour | help
+
+pub const commands: List<shortcuts.Command<Action>> = [
+  shortcuts.Command { id: Action.play, label: "Play or pause", keys: "p" },
+  shortcuts.Command { id: Action.step, label: "Go on ten minutes", keys: "m" },
+  shortcuts.Command { id: Action.hour, label: "Go on an hour", keys: "h" },
+  shortcuts.Command { id: Action.help, label: "Show this help", keys: "?" },
+]
+
+pub view Help(on.close) {
+  <dialog.Dialog class="help dark" aria-labelledby="help-title" on.close={on.close()}>
+    <header>
+      <h2 id="help-title">"How the desk works"</h2>
+      <button on.click={on.close()}>"Done"</button>
+    </header>
+    <p>
+      "You forecast demand for a small Texas utility, and have to keep it under the supply until midnight. "
+      "A called group holds its air conditioners to a quarter of their power. The houses warm up, and when "
+      "they're released they run flat out to catch up. That's the rebound. Release everyone together, and "
+      "it makes a worse peak than the one you were avoiding."
+    </p>
+    <h3>"The houses"</h3>
+    <p>
+      "Each one stands for hundreds, and fills with red as it nears its comfort limit. Its roof shows whether it's "
+      <b class="easing">"easing"</b> ", has reached its limit and " <b class="resumed">"resumed"</b>
+      " cooling, or is in its " <b class="rebounding">"rebound"</b>
+      ". Point at the chart to see them at any time of day."
+    </p>
+    <h3>"What the desk never does"</h3>
+    <ul>
+      <li>"Call a group beyond its agreed hours or its number of calls."</li>
+      <li>"Hold back a home that has reached its comfort limit."</li>
+      <li>"Report a saving without taking off the rebound, even the part still to come."</li>
+      <li>"Take a silent meter for a fall in demand. Its reading is estimated, and labeled."</li>
+    </ul>
+    <h3>"Keys"</h3>
+    <shortcuts.Sheet commands={commands}/>
+  </dialog.Dialog>
+}
