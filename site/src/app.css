@@ -44,7 +44,10 @@ aside > :global(:first-child) { min-height: 332px }
 
 @media (max-width: 1020px) {
   main { grid-template-columns: minmax(0, 1fr) }
-  aside { grid-template-columns: repeat(auto-fit, minmax(min(280px, 100%), 1fr)) }
+
+  /* In one column the advice goes above the chart, which shows the plan that's picked. */
+  aside { display: contents }
+  main > :global(:first-child), aside > :global(:first-child) { order: -1 }
 }
 
 /* The chart and the groups' lanes share these margins, so their clocks line up. */
@@ -59,3 +62,6 @@ aside > :global(:first-child) { min-height: 332px }
   hgroup { width: 100% }
   .board { --gutter-start: 34px; --gutter-end: 0px; padding-inline: 10px }
 }
+
+.details :global([role="tabpanel"]) { padding-top: 12px }
+.details :global(:is(table, thead, tr, td, th)) { background: none; white-space: normal }

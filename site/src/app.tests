@@ -68,3 +68,22 @@ test "the keys move the clock, but not from behind a dialog" {
   tab.press("h")
   expect time(tab) == "2:20 PM"
 }
+
+test "every part of the page fits a phone" {
+  tab = open_tab("/")
+  tab.resize(360, 740)
+  tab.click("Schedule this plan")
+  for part in ["Agreements", "Meters", "Against the day left alone", "Yucca"] {
+    tab.click(part)
+    expect not tab.overflows_horizontally(css("html"))
+  }
+
+  expect not tab.overflows_horizontally(css("dialog"))
+}
+
+test "nothing that's clicked or typed at random breaks the page" {
+  set_time_limit(120s)
+  tab = open_tab("/")
+  skip_hours(tab, each(0, 4, 10))
+  tab.run_random_steps(60)
+}

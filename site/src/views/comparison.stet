@@ -26,8 +26,8 @@ const measures: List<Text> = [
 fn column_of(day: Outcome, course: [Point]) -> List<Text> {
   comfort = Comfort.of_town(course)
   [
-    "{words.power(day.peak.kilowatts)} {when(day.peak.at)}",
-    "{words.margin(day.tightest.kilowatts)} {when(day.tightest.at)}",
+    "{words.power(day.peak.kilowatts)} ({when(day.peak.at)})",
+    "{words.margin(day.tightest.kilowatts)} ({when(day.tightest.at)})",
     clock.length_text(day.steps_short),
     words.energy(savings.tenths(day.energy_short)),
     words.energy(Savings.of_town(desk.alone_course, course).in_tenths().net),
@@ -56,5 +56,5 @@ pub view Comparison() {
     "The day left alone has the same weather, generators and lost readings, but nobody is called."
     if not desk.is_over { " The hours after {clock.time_text(desk.now)} are forecast." }
   </p>
-  <data_table.Table table={@table} label="Your day and the day left alone" cards={false}/>
+  <data_table.Table table={@table} label="Your day and the day left alone"/>
 }

@@ -83,8 +83,10 @@
 .unused { color: var(--muted-foreground) }
 
 @media (max-width: 700px) {
+  .heading { justify-content: space-between }
+  .hint { order: 1; flex-basis: 100% }
   .usage { display: none }
   .lane { height: 32px }
-  .name { line-height: 32px; font-size: 0.9rem }
+  .name { line-height: 32px; font-size: 0.85rem }
   .call, .offered { font-size: 0 }
 }

@@ -31,8 +31,8 @@ test "following the first plan keeps the lights on, and the figures are the day'
     "short for 2 h 20 min",
   ]
   expect rows(tab, 3) == [
-    "Peak demand | 737 MW at 6:40 PM, partly estimated | 770 MW at 5:30 PM, partly estimated",
-    "Tightest margin | 8 MW spare at 6:40 PM, partly estimated | 25 MW short at 5:30 PM, partly estimated",
+    "Peak demand | 737 MW (at 6:40 PM, partly estimated) | 770 MW (at 5:30 PM, partly estimated)",
+    "Tightest margin | 8 MW spare (at 6:40 PM, partly estimated) | 25 MW short (at 5:30 PM, partly estimated)",
     "Time short of supply | 0 min | 2 h 20 min",
     "Energy short | 0.0 MWh | 34.7 MWh",
     "Energy saved after rebound | 11.8 MWh | 0.0 MWh",
