@@ -68,24 +68,24 @@ fn no_new_calls(today: Day) -> List<Schedule> {
   schedules
 }
 
-// The obvious plan, to compare with: everyone who's free eases for the two hours around the peak.
+// The obvious plan, to compare with: everyone eases for the two hours around the peak, as far as
+// their terms allow. It's too late for that once any call has begun.
 pub fn all_at_once(today: Day) -> Plan? {
-  if today.is_over() { return none }
   var schedules = no_new_calls(today)
+  if today.is_over() or schedules.any(plan => not plan.calls.is_empty()) { return none }
   peak = Outcome.of(plan_of(today, schedules).demand, today.supplies(), from: today.now).peak
   start = max(peak.at - clock.steps_per_hour, today.now)
-  end = start + 2 * clock.steps_per_hour
-  for edit plan in schedules { add_what_fits(edit plan, start, end, today.now) }
-  if schedules == no_new_calls(today) or schedules == today.schedules { return none }
-  plan_of(today, schedules)
+  for edit plan in schedules {
+    call_what_fits(edit plan, start, start + 2 * clock.steps_per_hour, today.now)
+  }
+
+  if schedules == today.schedules { none } else { plan_of(today, schedules) }
 }
 
-fn add_what_fits(edit plan: Schedule, wanted_start: Int, wanted_end: Int, now: Step) {
+fn call_what_fits(edit plan: Schedule, wanted_start: Int, wanted_end: Int, now: Step) {
   terms = plan.group.terms
   start = max(wanted_start, terms.opens)
-  end = min(min(wanted_end, terms.closes), start + terms.max_steps - plan.steps_called())
+  end = min(min(wanted_end, terms.closes), start + terms.max_steps)
   if start >= end { return }
-
-  // A group that has no calls left, or is still resting, is left out.
-  plan.revise(plan.swapping(none, Call { start, end }), now) catch _ {}
+  plan.revise([Call { start, end }], now) catch _ { panic("a call that was cut to fit didn't") }
 }

@@ -20,6 +20,15 @@ test "calling everyone at once makes a second peak, and the staggered plan doesn
   expect peak_of((propose(today) else panic("no plan")).demand) < alone - 20_000
 }
 
+test "calling everyone at once is no longer offered when some have begun" {
+  var today = Day(:scorcher)
+  today.revise(:pecan, [hours(14, 16)])
+  run_until(edit today, 14)
+  expect all_at_once(today) is not none
+  today.advance()
+  expect all_at_once(today) is none
+}
+
 test "a plan that has just been accepted isn't proposed again" (scenario: Scenario) {
   var today = Day(scenario)
   today.adopt((propose(today) else panic("no plan")).schedules)
