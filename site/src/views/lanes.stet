@@ -60,7 +60,9 @@ view Lane(group: Group) {
     <Span class="window" start={group.terms.opens} end={group.terms.closes}/>
     <Rebound group={group}/>
     for i, call in @calls key i {
-      <Span class="call" class.replaced={not @offered.has(call)} start={call.start} end={call.end}>{words.span(call)}</Span>
+      <Span class="call" class.replaced={not @offered.has(call)} start={call.start} end={call.end}>
+        {words.span(call)}
+      </Span>
     }
     for call in @offered key call.start {
       if not @calls.has(call) {

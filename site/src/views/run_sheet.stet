@@ -6,8 +6,8 @@ import ../model/group { Group }
 const most_shown = 5
 
 table Move | label: Str {
-  release | "Release"
-  start | "Start"
+  release  | "Release"
+  start    | "Start"
 }
 
 data Entry { at: Step, move: Move, group: Group }
@@ -16,8 +16,13 @@ fn entries_to_come() -> List<Entry> {
   var entries = List<Entry>()
   for plan in desk.schedules {
     for call in plan.calls {
-      if call.start >= desk.now { entries.push(Entry { at: call.start, move: :start, group: plan.group }) }
-      if call.end > desk.now { entries.push(Entry { at: call.end, move: :release, group: plan.group }) }
+      if call.start >= desk.now {
+        entries.push(Entry { at: call.start, move: :start, group: plan.group })
+      }
+
+      if call.end > desk.now {
+        entries.push(Entry { at: call.end, move: :release, group: plan.group })
+      }
     }
   }
 
