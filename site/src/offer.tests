@@ -97,3 +97,20 @@ test "a double click on Schedule does nothing more than a click" {
   expect tab.bounding_box(css(".trouble")) == before
   expect tab.count(css(".call")) == 5 and not tab.is_checked("Let the desk replan by itself")
 }
+
+test "the chart shades what's eased and the rebound, and the forecast's range widens" {
+  tab = open_tab("/")
+  tab.click("Schedule this plan")
+  managed = (proposal.propose(Day(:scorcher)) else panic("no plan")).demand
+  alone = demands(Day(:scorcher).course([]))
+
+  // An area is drawn along its top, and then back along its foot.
+  tops = List.filled_by(90, step => max(managed[step], alone[step]))
+  expect is_drawn_from(heights(tab, ".plot polygon.eased"), tops + managed.reversed())
+  expect is_drawn_from(heights(tab, ".plot polygon.rebound"), tops + alone.reversed())
+
+  // At 5 PM the variance is 0.036 + 24 × 0.035, and two deviations at 7 MW a degree is 13.1 MW.
+  range = heights(tab, ".range")
+  expect (range[48 - 23] - managed[48] - 13_100).abs() < 50
+  expect (range.reversed()[48 - 23] - managed[48] + 13_100).abs() < 50
+}

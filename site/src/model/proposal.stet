@@ -18,6 +18,13 @@ fn plan_of(today: Day, take schedules: List<Schedule>) -> Plan {
 
 // A better plan than the one that's scheduled, if the planner can find one.
 pub fn propose(today: Day) -> Plan? {
+  // Its forecast never tops the peak that would come if no more calls were made.
+  claim if result is some(plan) {
+    every step in today.now..plan.demand.size {
+      plan.demand[step] <= peak_from(plan_of(today, no_new_calls(today)), today.now)
+    }
+  }
+
   if today.is_over() { return none }
   target = today.supply_now() - supply.reserve - cushion
   current = plan_of(today, today.schedules)
@@ -37,6 +44,7 @@ pub fn propose(today: Day) -> Plan? {
 
 // This is the check that stops a rebound from making a second, higher peak.
 fn if_under(take plan: Plan, now: Step, ceiling: Int) -> Plan? {
+  claim if result is some(kept) { identical(kept, plan) }
   claim (result is not none) == every step in now..plan.demand.size { plan.demand[step] <= ceiling }
 
   for step in now..plan.demand.size {

@@ -144,3 +144,14 @@ test "a drag that begins while the day plays isn't lost to the next step" {
   tab.pointer_up()
   expect calls(tab, "pecan") == ["4:00–6:00"] and time(tab) == "1:00 PM"
 }
+
+test "a lane's agreed hours and its calls line up with the chart's clock" {
+  tab = open_tab("/")
+  tab.click("Schedule this plan")
+  chart = tab.bounding_box(css(".plot"))
+  for (part, from, to) in [(".window", 14.0, 21.0), (".call", 16.0, 19.17)] {
+    box = tab.bounding_box(css("#lane-pecan {part}"))
+    expect (9.0 + 15.0 * (box.x - chart.x) / chart.width).is_near(from, 0.02)
+    expect (15.0 * box.width / chart.width).is_near(to - from, 0.02)
+  }
+}

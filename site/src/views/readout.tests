@@ -30,3 +30,14 @@ test "the pointer reads the chart to its very end, and the town returns to now w
   tab.hover("Play")
   expect tab.texts(css(".weather span")) == ["outside"]
 }
+
+test "the readout gives the plan that's on offer, and the weather as it's forecast" {
+  tab = open_tab("/")
+  move(tab, "right", 23)
+  expect tab.texts(css(".readout > b")) == ["4:40 PM"]
+
+  // The correction so far makes the high 106.5°, though it will really reach 107.5°.
+  expect tab.texts(css(".weather b")) == ["106°F"]
+  move(tab, "right", 4)
+  expect tab.texts(css(".readout dd")) == ["762 MW", "724 MW", "730 MW", "745 MW"]
+}

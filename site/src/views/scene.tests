@@ -16,6 +16,12 @@ test "a block shows its homes easing, resuming at their limit and settling again
   expect street(tab) == "normal"
   skip_hours(tab, 3)
   expect street(tab).starts_with("easing +2.") and tab.count(css("g.easing")) == 12
+
+  // The tenth house is the draftiest, and so the warmest. Its walls are 9 high, and its limit is
+  // 4°.
+  filled =
+    tab.attribute(css("#street-mesquite g:nth-child(10) .heat"), "height")?.to_float() else 0.0
+  expect street(tab) == "easing +{(4.0 * filled / 9.0).to_fixed(1)}°"
   skip_hours(tab, 1)
   resumed = tab.count(css("g.resumed"))
   expect resumed > 0 and street(tab) == "{resumed} of 12 resumed"
