@@ -1,6 +1,6 @@
 .figures {
   display: grid;
-  grid-template-columns: repeat(4, 1fr);
+  grid-template-columns: 1fr 1fr 1.15fr 1.25fr;
   gap: 10px 16px;
   margin: 0 0 10px;
 }

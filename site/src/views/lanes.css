@@ -25,6 +25,7 @@
 .rebound { fill: var(--rebound) }
 
 .call, .offered {
+  container-type: inline-size;
   font-size: 0.75rem;
   font-weight: 600;
   line-height: 20px;
@@ -33,7 +34,9 @@
 }
 
 /* A label that wouldn't fit is left to screen readers. */
-.brief { font-size: 0 }
+@container (width < 54px) {
+  span { font-size: 0 }
+}
 
 .call { background: color-mix(in srgb, var(--eased) 82%, transparent); color: #032b26; cursor: grab }
 
@@ -79,7 +82,7 @@
 }
 
 .name:hover { color: var(--eased) }
-.usage { right: 0; margin-top: 1px; line-height: 22px; background: var(--panel); font-size: 0.8rem; pointer-events: none }
+.usage { right: 0; margin-top: -1px; line-height: 25px; background: var(--panel); font-size: 0.8rem; pointer-events: none }
 .unused { color: var(--muted-foreground) }
 
 @media (max-width: 700px) {
@@ -88,5 +91,5 @@
   .usage { display: none }
   .lane { height: 32px }
   .name { line-height: 32px; font-size: 0.85rem }
-  .call, .offered { font-size: 0 }
+  .call, .offered { line-height: 28px }
 }

@@ -78,13 +78,8 @@ view Lane(group: Group) {
 fn position(event: PointerEvent) -> F64 { event.x / event.width * F64(clock.steps_per_day) }
 
 view Span(start: Int, end: Int, children: view() = view() {}, ...div) {
-  <div
-    class.brief={end - start < 7}
-    style.left="{plot.across(start)}%"
-    style.width="{plot.across(end - start)}%"
-    ...
-  >
-    children()
+  <div style.left="{plot.across(start)}%" style.width="{plot.across(end - start)}%" ...>
+    <span>children()</span>
   </div>
 }
 

@@ -28,7 +28,7 @@
 }
 
 svg { position: absolute; bottom: -1px; width: 100%; height: 70px; overflow: visible }
-.mesas { fill: #2a1c2e; opacity: 0.38 }
+.mesas { fill: #2a1c2e; opacity: 0.38; transform: translateY(21px) scaleY(0.7) }
 .near { fill: #1b1720 }
 .lamp { fill: #ffd27a }
 .lost .lamp { fill: #ff3b4a; animation: blink 1s steps(2, jump-none) infinite }
