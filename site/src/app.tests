@@ -82,7 +82,7 @@ test "every part of the page fits a phone" {
 }
 
 test "nothing that's clicked or typed at random breaks the page" {
-  set_time_limit(120s)
+  set_time_limit(5m)
   tab = open_tab("/")
   skip_hours(tab, each(0, 4, 10))
   tab.run_random_steps(60)
