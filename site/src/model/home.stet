@@ -39,9 +39,24 @@ pub type Home {
   claim if @temperature == @limit { @mode == :resumed }
   claim @setpoint <= @temperature and @setpoint < @limit <= @setpoint + 6000
   claim 0 <= @cooling <= @leak * design_gap
+  // Nothing moves the limit that a household agreed to, or rebuilds its house.
+  claim every method { @is_built_like(old self) }
+
+pub spec fn Home.is_built_like(self, other: Home) -> Bool {
+  @setpoint == other.setpoint
+    and @limit == other.limit
+    and @leak == other.leak
+    and @bulk == other.bulk
+}
+
+// How much a home would warm in a step with its air conditioner off.
+pub spec fn Home.heat_taken_in(self, heat: Int) -> Int {
+  if heat > @temperature { (heat - @temperature) * @leak / 1000 } else { 0 }
+}
 
 pub fn Home.new(setpoint: Setpoint, allowance: Allowance, leak: Leak, bulk: Bulk) -> Home {
   claim result.limit == setpoint + allowance and result.temperature == setpoint
+  claim result.setpoint == setpoint and result.mode == :normal
 
   limit = setpoint + allowance
   Home { setpoint, limit, leak, bulk, temperature: setpoint, mode: :normal, cooling: 0 }
@@ -59,7 +74,9 @@ pub fn Home.cooling_owed(self) -> Int { @warming() * @bulk }
 
 // Lets ten minutes pass. A call holds the air conditioner to a quarter of its power.
 pub fn Home.advance(edit self, heat: Heat, is_called: Bool) {
-  claim @limit == old @limit and @setpoint == old @setpoint
+  // No cooling is free. A home warms by all the heat that leaks in, less what it drew power for.
+  claim @temperature == old @temperature + (old self).heat_taken_in(heat) - @cooling
+  claim (@mode == :normal) == not is_called
 
   // A home is held back only while it's called, and not again in a call once it has resumed.
   spec is_free = not is_called or old @mode == :resumed
@@ -77,6 +94,9 @@ pub fn Home.advance(edit self, heat: Heat, is_called: Bool) {
     @mode == :eased and @cooling <= @full_cooling() / 4
   }
 
+  // It resumes only at its limit, and not before.
+  claim if not is_free and @mode == :resumed { @temperature == @limit }
+
   uncooled = @temperature + max(heat - @temperature, 0) * @leak / 1000
   wanted = min(uncooled - @setpoint, @full_cooling())
   if not is_called or @mode == :resumed {
@@ -88,4 +108,27 @@ pub fn Home.advance(edit self, heat: Heat, is_called: Bool) {
   }
 
   @temperature = uncooled - @cooling
+}
+
+// Takes a home and its twin through a step in which only the first may be called. What's saved is
+// what the twin drew, less what the home drew, less any growth in what it owes. That's exactly the
+// heat that a warmer house didn't take in, so it's never swollen, and never has to be taken back.
+pub fn saves_only_heat_kept_out(
+  start: Home,
+  twin_start: Home,
+  heat: Heat,
+  is_called: Bool,
+) -> ProofOnly<Bool> {
+  claim result
+
+  var home = start, twin = twin_start
+  home.advance(heat, is_called)
+  twin.advance(heat, false)
+  saved = twin.watts() - home.watts() - (home.cooling_owed() - start.cooling_owed())
+  spec kept_out = (twin_start.heat_taken_in(heat) - start.heat_taken_in(heat)) * start.bulk
+  proof_only(
+    if start.is_built_like(twin_start) and twin_start.warming() == 0 {
+      saved == kept_out and saved >= 0 and twin.warming() == 0
+    }
+  )
 }

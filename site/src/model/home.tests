@@ -26,6 +26,16 @@ test "a home that reaches its limit cools back down, though the call goes on" {
   expect (home.temperature, home.mode) == (75_000, Mode.resumed)
 }
 
+test "a home pays for the cooling that stops it at its limit" {
+  var home = sample()
+  for _ in 0..4 { home.advance(115_000, true) }
+  expect home.temperature == 75_925
+
+  // It takes in 0.390°, and has room for only 0.075° of that.
+  home.advance(115_000, true)
+  expect (home.temperature, home.watts()) == (76_000, 315 * 5)
+}
+
 test "a home that resumed in one call takes part in the next" {
   var home = sample()
   for _ in 0..20 { home.advance(115_000, true) }

@@ -12,7 +12,14 @@ pub fn Reading.kilowatts(self) -> Size {
 // One step's readings, with one for each district.
 pub data Survey { readings: List<Reading> }
 
-pub fn Survey.total(self) -> Int { @readings.sum(reading => reading.kilowatts()) }
+pub fn Survey.total(self) -> Int {
+  claim result == @readings.sum(reading => match reading {
+    :measured(found) => found
+    :estimated(guess) => guess
+  })
+
+  @readings.sum(reading => reading.kilowatts())
+}
 
 // What the meters add up to without the estimates. It's shown as a warning, and is never demand.
 pub fn Survey.measured_total(self) -> Int {
@@ -30,6 +37,7 @@ fn Survey.trend(self, reports: [Size?]) -> Trend {
     .sum(i => if reports[i] is none { 0 } else { @readings[i].kilowatts() })
   claim result.after == reports.sum(report => report else 0)
   claim if @none_fell(reports) { result.before <= result.after }
+  claim if @none_rose(reports) { result.before >= result.after }
 
   var trend = Trend { before: 0, after: 0 }
   for i, report in reports {
@@ -45,7 +53,9 @@ fn Survey.trend(self, reports: [Size?]) -> Trend {
 // With nothing to go by, a silent district is taken to draw what it did before.
 fn Trend.carry(self, kilowatts: Size) -> Size {
   claim if @before <= @after { result >= kilowatts }
+  claim if @before >= @after { result <= kilowatts }
   claim result * @before >= kilowatts * @after or @before == 0
+  claim if @before == 0 { result == kilowatts } else { (result - 1) * @before < kilowatts * @after }
 
   if @before == 0 { kilowatts } else { (kilowatts * @after).ceil_div(@before) }
 }
@@ -53,6 +63,12 @@ fn Trend.carry(self, kilowatts: Size) -> Size {
 spec fn Survey.none_fell(self, reports: [Size?]) -> Bool {
   every i in 0..min(reports.size, @readings.size) {
     if reports[i] is some(kilowatts) { kilowatts >= @readings[i].kilowatts() }
+  }
+}
+
+spec fn Survey.none_rose(self, reports: [Size?]) -> Bool {
+  every i in 0..min(reports.size, @readings.size) {
+    if reports[i] is some(kilowatts) { kilowatts <= @readings[i].kilowatts() }
   }
 }
 
@@ -71,6 +87,9 @@ pub fn Survey.next(self, reports: [Size?]) -> Survey {
     }
   }
 
+  claim result.estimated_count() == reports.count(report => report is none)
+  claim result.measured_total() == reports.sum(report => report else 0)
+
   // Silence never lowers demand. It can only fall when a meter that did report shows a fall.
   claim if @none_fell(reports) { result.total() >= @total() }
 
@@ -82,12 +101,35 @@ pub fn Survey.next(self, reports: [Size?]) -> Survey {
     }
   }
 
+  // Nor does silence raise demand. An estimate rises by no greater share than the reports did,
+  // apart from being rounded up to a kilowatt.
+  claim if @none_rose(reports) { result.total() <= @total() }
+  claim every i in 0..reports.size {
+    if reports[i] is none and seen.before > 0 {
+      (result.readings[i].kilowatts() - 1) * seen.before < @readings[i].kilowatts() * seen.after
+    }
+  }
+
+  // With nothing to go by, as when every meter is silent, an estimate stays where it was.
+  claim every i in 0..reports.size {
+    if reports[i] is none and seen.before == 0 {
+      result.readings[i].kilowatts() == @readings[i].kilowatts()
+    }
+  }
+
+  claim if reports.all(report => report is none) { result.total() == @total() }
+
   trend = @trend(reports)
   var readings = List<Reading>()
   for i, report in reports {
     invariant if @none_fell(reports) {
       readings.sum(reading => reading.kilowatts())
         >= @readings[..i].sum(reading => reading.kilowatts())
+    }
+
+    invariant if @none_rose(reports) {
+      readings.sum(reading => reading.kilowatts())
+        <= @readings[..i].sum(reading => reading.kilowatts())
     }
 
     readings.push(match report {

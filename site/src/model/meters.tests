@@ -13,6 +13,16 @@ test "a real fall is carried to a silent district at the same rate" {
     == [:estimated(90), :measured(180), :estimated(270)]
 }
 
+test "an estimate is rounded up, by less than a kilowatt" {
+  expect start().next([none, none, 301]).readings
+    == [:estimated(101), :estimated(201), :measured(301)]
+}
+
+test "a district that last drew nothing gives no trend to follow" {
+  idle = Survey { readings: [:measured(0), :measured(200)] }
+  expect idle.next([50, none]).readings == [:measured(50), :estimated(200)]
+}
+
 test "when every meter is silent demand holds, and then catches up" {
   dark = start().next([none, none, none])
   expect (dark.total(), dark.estimated_count()) == (600, 3)
