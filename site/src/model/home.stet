@@ -110,6 +110,13 @@ pub fn Home.advance(edit self, heat: Heat, is_called: Bool) {
   @temperature = uncooled - @cooling
 }
 
+// The home ten minutes later. It lets other files' claims say what a home lived through.
+pub fn Home.after(self, heat: Heat, is_called: Bool) -> Home {
+  var later = self
+  later.advance(heat, is_called)
+  later
+}
+
 // Takes a home and its twin through a step in which only the first may be called. What's saved is
 // what the twin drew, less what the home drew, less any growth in what it owes. That's exactly the
 // heat that a warmer house didn't take in, so it's never swollen, and never has to be taken back.
