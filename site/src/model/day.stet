@@ -76,11 +76,23 @@ fn latest_blocks(past: [Record]) -> List<Block> {
   if past.last() is some(record) { record.blocks } else { Group.all.map(Block.new) }
 }
 
-pub fn Day.schedule_of(self, group: Group) -> read Schedule { @schedules[Int(group)] }
+pub fn Day.schedule_of(self, group: Group) -> read Schedule {
+  claim result.group == group
+
+  @schedules[Int(group)]
+}
 
 // Replaces a group's calls, or fails with a Refusal and changes nothing.
 pub fn Day.revise(edit self, group: Group, calls: [Call]) {
-  claim if fails { identical(self, old self) }
+  // It's refused just when it would alter the past or break the group's terms.
+  claim succeeds
+    == ((old self).schedule_of(group).has_same_past(calls, @now)
+      and schedule.keeps_terms(calls, group.terms))
+  claim if fails { identical(self, old self) } else { @schedule_of(group).calls == calls }
+
+  // Nothing else changes.
+  claim identical(self, Day { ..old self, schedules: @schedules })
+  claim every i, plan in old @schedules { plan.group == group or identical(@schedules[i], plan) }
   claim every step in 0..@now {
     @schedule_of(group).is_called(step) == (old self).schedule_of(group).is_called(step)
   }
@@ -88,9 +100,25 @@ pub fn Day.revise(edit self, group: Group, calls: [Call]) {
   @schedules[Int(group)].revise(calls, @now)
 }
 
+// Whether these schedules agree with all that has happened.
+pub spec fn Day.can_adopt(self, schedules: [Schedule]) -> Bool {
+  every plan in schedules { @schedules[Int(plan.group)].has_same_past(plan.calls, @now) }
+}
+
 // Replaces every group's calls, or fails with a Refusal and changes nothing.
 pub fn Day.adopt(edit self, schedules: [Schedule]) {
+  // A Schedule always keeps its group's terms, so only the past can stand in the way.
+  claim succeeds == (old self).can_adopt(schedules)
   claim if fails { identical(self, old self) }
+
+  // Each group gets the last schedule that's given for it, and nothing else changes.
+  claim if succeeds {
+    every i, was in old @schedules {
+      @schedules[i] == (schedules.last_where(plan => plan.group == was.group) else was)
+    }
+  }
+
+  claim identical(self, Day { ..old self, schedules: @schedules })
   claim every i in 0..@schedules.size {
     every step in 0..@now {
       @schedules[i].is_called(step) == (old @schedules)[i].is_called(step)
@@ -98,7 +126,15 @@ pub fn Day.adopt(edit self, schedules: [Schedule]) {
   }
 
   var revised = copy @schedules
-  for plan in schedules { revised[Int(plan.group)].revise(plan.calls, @now) }
+  for done, plan in schedules {
+    invariant @can_adopt(schedules[..done]) and revised.size == @schedules.size
+    invariant every i, was in @schedules {
+      revised[i].group == was.group and was.has_same_past(revised[i].calls, @now)
+    }
+
+    revised[Int(plan.group)].revise(plan.calls, @now)
+  }
+
   @schedules = revised
 }
 

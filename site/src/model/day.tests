@@ -69,6 +69,23 @@ test "a generator is missing from the supply only while it's out" {
     == [745_000, 715_000, 715_000, 745_000]
 }
 
+test "a plan replaces the calls of the groups that it names, or of none" {
+  var day = Day(:scorcher), pecan = Schedule(:pecan), yucca = Schedule(:yucca)
+  day.revise(:mesquite, [hours(13, 15)])
+  day.revise(:pecan, [hours(15, 16)])
+  run_until(edit day, 14)
+  pecan.revise([hours(17, 19)], 0)
+  yucca.revise([hours(14, 15)], 0)
+
+  // The last of these would take back a call that has begun.
+  before = copy day.schedules
+  expect day.adopt([pecan, yucca, Schedule(:mesquite)]) fails :changes_the_past
+  expect day.schedules == before
+
+  day.adopt([yucca, pecan])
+  expect day.schedules.flat_map(plan => plan.calls) == [hours(13, 15), hours(17, 19), hours(14, 15)]
+}
+
 test "the day stops at midnight" {
   var day = Day(:heat_dome)
   for _ in 0..100 { day.advance() }

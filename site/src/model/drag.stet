@@ -50,6 +50,9 @@ pub data Draft { plan: Schedule, stopped_by: Refusal? }
 
 // Goes as far toward the pointer as the group's terms allow.
 pub fn Drag.draft(self, plan: Schedule, now: Step) -> Draft {
+  // So the day will accept it when it's let go.
+  claim result.plan.group == plan.group and plan.has_same_past(result.plan.calls, now)
+
   var draft = Draft { plan, stopped_by: none }, to = @to
   while to != @from {
     draft.plan.revise(@calls_at(plan, to), now) catch why {

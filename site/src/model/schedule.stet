@@ -9,7 +9,11 @@ pub const rest_steps = 6
 // The homes ease from `start`, and are released at `end`.
 pub data Call { start: Step, end: Step } where start < end
 
-pub fn Call.length(self) -> Int { @end - @start }
+pub fn Call.length(self) -> Int {
+  claim @start + result == @end
+
+  @end - @start
+}
 
 pub fn Call.covers(self, step: Int) -> Bool {
   claim result == (@start <= step and step < @end)
@@ -18,6 +22,8 @@ pub fn Call.covers(self, step: Int) -> Bool {
 }
 
 pub fn Call.is_rested_from(self, other: Call) -> Bool {
+  claim result == (max(@start, other.start) - min(@end, other.end) >= clock.steps_per_hour)
+
   @end + rest_steps <= other.start or other.end + rest_steps <= @start
 }
 
@@ -28,13 +34,18 @@ pub type Refusal = outside_hours | too_many_calls | too_long | no_rest | changes
 pub type Schedule { pub readonly group: Group, pub readonly calls: List<Call> }
   claim keeps_terms(@calls, @group.terms)
 
-spec fn keeps_terms(calls: [Call], terms: Terms) -> Bool {
+pub spec fn keeps_terms(calls: [Call], terms: Terms) -> Bool {
   calls.size <= terms.max_calls
     and calls.sum(call => call.length()) <= terms.max_steps
     and calls.all(call => terms.opens <= call.start and call.end <= terms.closes)
     and every later in 0..calls.size {
       every earlier in 0..later { calls[earlier].is_rested_from(calls[later]) }
     }
+}
+
+// Whether these calls cover just the same steps before `now` as the schedule's do.
+pub spec fn Schedule.has_same_past(self, calls: [Call], now: Int) -> Bool {
+  every step in 0..now { any_covers(calls, step) == any_covers(@calls, step) }
 }
 
 pub fn Schedule.new(group: Group) -> Schedule {
@@ -73,8 +84,7 @@ pub fn breach(calls: [Call], terms: Terms) -> Refusal? {
 // Replaces all of the day's calls. What happened before `now` has to stay as it was, so hours and
 // calls that have been used can't be won back.
 pub fn Schedule.revise(edit self, calls: [Call], now: Step) {
-  spec keeps_past = every step in 0..now { any_covers(calls, step) == any_covers(old @calls, step) }
-  claim succeeds == (keeps_past and keeps_terms(calls, @group.terms))
+  claim succeeds == ((old self).has_same_past(calls, now) and keeps_terms(calls, @group.terms))
   claim if fails { identical(self, old self) } else { @calls == calls }
   claim @group == old @group
 
@@ -88,19 +98,46 @@ pub fn Schedule.revise(edit self, calls: [Call], now: Step) {
 
 // The calls that there would be with `added` in place of `removed`, earliest first.
 pub fn Schedule.swapping(self, removed: Call?, added: Call?) -> List<Call> {
+  claim every call: Call { result.has(call) == (call == added or (@calls.has(call) and call != removed)) }
+
   var calls = @calls.filter(call => call != removed)
   if added is some(call) { calls.push(call) }
   calls.sorted_by(call => call.start)
 }
 
 // Drops the calls that haven't begun.
-pub fn Schedule.begun(self, now: Step) -> List<Call> { @calls.filter(call => call.start < now) }
+pub fn Schedule.begun(self, now: Step) -> List<Call> {
+  claim every call in result { call.start < now and @calls.has(call) }
+
+  // That's always allowed.
+  claim @has_same_past(result, now) and keeps_terms(result, @group.terms)
+
+  @calls.filter(call => call.start < now)
+}
 
 // However its calls are arranged, a group spends no more of the day eased than it agreed to.
 pub proof fn never_eased_too_long(schedule: Schedule) {
   claim steps_covered(schedule.calls, clock.steps_per_day) <= schedule.group.terms.max_steps
 
   covered_at_most_lengths(schedule.calls, clock.steps_per_day)
+}
+
+// Nor does it have to start easing more often than it agreed to.
+pub proof fn never_started_too_often(schedule: Schedule) {
+  claim starts(schedule.calls, clock.steps_per_day) <= schedule.group.terms.max_calls
+
+  starts_at_most_calls(schedule.calls, clock.steps_per_day)
+}
+
+spec fn starts(calls: [Call], until: Int) -> Int {
+  range_list(0, until).count(step => any_covers(calls, step) and not any_covers(calls, step - 1))
+}
+
+proof fn starts_at_most_calls(calls: [Call], until: Int) {
+  require 0 <= until <= clock.steps_per_day
+  claim starts(calls, until) <= calls.count(call => call.start < until)
+
+  if until > 0 { starts_at_most_calls(calls, until - 1) }
 }
 
 spec fn steps_covered(calls: [Call], until: Int) -> Int {
