@@ -8,7 +8,7 @@ import ./meters { Reading, Survey }
 import ./outlook { Outlook, Point }
 import ./schedule { Call, Schedule }
 import ./supply { Generator }
-import ./town
+import ./town { District }
 import ./weather { Scenario, Storm, Weather }
 
 // The forecaster takes the desk at 1 PM, with the morning's readings already in.
@@ -18,7 +18,10 @@ pub const shift_start: Step = clock.at(13)
 pub const storm_notice = 3
 
 // What the desk knows of a step that's over.
-pub data Record { survey: Survey, blocks: List<Block> }
+pub type Record { pub readonly survey: Survey, pub readonly blocks: List<Block> }
+  claim @survey.readings.size == District.all.size
+  claim @blocks.size == Group.all.size
+  claim every i, homes in @blocks { Int(homes.group) == i }
 
 pub type Day {
   pub readonly scenario: Scenario,
@@ -36,6 +39,37 @@ pub type Day {
   // Each group has exactly one schedule, so it can't be called twice over by having two.
   claim @schedules.size == Group.all.size
   claim every i in 0..@schedules.size { Int(@schedules[i].group) == i }
+  claim @managed.size == @now and @alone.size == @now and @supplied.size == @now
+  // Homes were held back in just the steps that their group's schedule has, so its terms cover
+  // what they lived through.
+  claim every step, record in @managed { record.obeys(@schedules, step) }
+  // On the day left alone, no home is ever called or leaves its setpoint.
+  claim every record in @alone { record.is_undisturbed() }
+  // Both days lose the same readings, so one label does for both.
+  claim every step in 0..@now { @managed[step].has_gaps_of(@alone[step]) }
+  // What has happened is never rewritten, and only the clock adds to it.
+  claim every method {
+    @now >= old @now
+      and identical(@managed[..old @now], (old @managed)[..])
+      and identical(@alone[..old @now], (old @alone)[..])
+  }
+  claim every method except [advance] { @now == old @now }
+
+spec fn Record.obeys(self, schedules: [Schedule], step: Int) -> Bool {
+  @blocks.size == schedules.size and every i, homes in @blocks {
+    every sample in homes.homes { (sample.mode != :normal) == schedules[i].is_called(step) }
+  }
+}
+
+spec fn Record.is_undisturbed(self) -> Bool {
+  every homes in @blocks { homes.is_undisturbed() }
+}
+
+spec fn Record.has_gaps_of(self, other: Record) -> Bool {
+  every i, reading in @survey.readings {
+    (reading is :estimated(_)) == (other.survey.readings[i] is :estimated(_))
+  }
+}
 
 pub fn Day.new(scenario: Scenario) -> Day {
   var day = Day { scenario }
@@ -46,17 +80,43 @@ pub fn Day.new(scenario: Scenario) -> Day {
 pub fn Day.is_over(self) -> Bool { @now == steps_per_day }
 
 pub fn Day.advance(edit self) {
+  claim @now == min(old @now + 1, steps_per_day) and @schedules == old @schedules
+
+  // The homes of both days carry on from where they were, through the same weather.
+  claim if old @now < steps_per_day {
+    (old self).leads_to(@managed[old @now], old @managed, @schedules)
+      and (old self).leads_to(@alone[old @now], old @alone, [])
+  }
+
   if @is_over() { return }
   expected = @outlook().project(@schedules, until: @now + 1)[0].demand
   record = @live_through_step(@managed, @schedules)
+  twin = @live_through_step(@alone, [])
+  available = @supply_now()
   @correction.learn(expected, town.sample(record.survey))
   @managed.push(record)
-  @alone.push(@live_through_step(@alone, []))
-  @supplied.push(@supply_now())
+  @alone.push(twin)
+  @supplied.push(available)
   @now += 1
 }
 
+spec fn Day.leads_to(self, record: Record, past: [Record], schedules: [Schedule]) -> Bool {
+  heat = weather.actual(@scenario, @storm, @now).heat()
+  outlook.are_a_step_on(record.blocks, latest_blocks(past), schedules, @now, heat)
+}
+
 fn Day.live_through_step(self, past: [Record], schedules: [Schedule]) -> Record {
+  claim @leads_to(result, past, schedules)
+  claim if identical(schedules, @schedules[..]) { result.obeys(@schedules, @now) }
+  claim if schedules.is_empty() and (every record in past { record.is_undisturbed() }) {
+    result.is_undisturbed()
+  }
+
+  // Every reading that's lost is marked as an estimate, and no other is.
+  claim every i, reading in result.survey.readings {
+    (reading is :estimated(_)) == (not past.is_empty() and @losses()[i])
+  }
+
   sky = weather.actual(@scenario, @storm, @now)
   var blocks = latest_blocks(past)
   demand = outlook.run_step(edit blocks, schedules, @now, sky.heat())
@@ -68,11 +128,21 @@ fn Day.live_through_step(self, past: [Record], schedules: [Schedule]) -> Record 
     blocks,
   }
 
-  reports = town.reports(loads, @scenario.seed, @now, sky.rain, @is_radio_down)
-  Record { survey: previous.survey.next(reports), blocks }
+  Record { survey: previous.survey.next(town.reports(loads, @losses())), blocks }
+}
+
+fn Day.losses(self) -> List<Bool> {
+  town.losses(@scenario.seed, @now, weather.actual(@scenario, @storm, @now).rain, @is_radio_down)
 }
 
 fn latest_blocks(past: [Record]) -> List<Block> {
+  claim result.size == Group.all.size and every i, homes in result { Int(homes.group) == i }
+  claim if past.last() is some(record) {
+    result == record.blocks
+  } else {
+    every homes in result { homes.is_undisturbed() }
+  }
+
   if past.last() is some(record) { record.blocks } else { Group.all.map(Block.new) }
 }
 
@@ -167,18 +237,62 @@ pub fn Day.weather_at(self, step: Step) -> Weather {
   weather.expected(@corrected_high(), @storm, step)
 }
 
-pub fn Day.outlook(self) -> Outlook { @outlook_after(@managed) }
+pub fn Day.outlook(self) -> Outlook {
+  // It starts from the homes as they are now, so it has the rebound of calls that are over.
+  claim result.now == @now and if @managed.last() is some(record) { result.blocks == record.blocks }
+
+  @outlook_after(@managed)
+}
 
 fn Day.outlook_after(self, past: [Record]) -> Outlook {
   Outlook(@now, @corrected_high(), @storm, latest_blocks(past))
 }
 
 // The whole day if these calls are made: the readings until now, and then the forecast.
-pub fn Day.course(self, schedules: [Schedule]) -> List<Point> { @course_after(@managed, schedules) }
+pub fn Day.course(self, schedules: [Schedule]) -> List<Point> {
+  claim result.size == steps_per_day and begins_with(result, @managed)
+  claim result[@now..] == @outlook().project(schedules)
 
-pub fn Day.course_left_alone(self) -> List<Point> { @course_after(@alone, []) }
+  @course_after(@managed, schedules)
+}
+
+// Its forecast has the same correction as yours, since there's only one guess at the weather.
+pub fn Day.course_left_alone(self) -> List<Point> {
+  claim result.size == steps_per_day and begins_with(result, @alone)
+  claim result[@now..]
+    == Outlook(@now, @corrected_high(), @storm, latest_blocks(@alone)).project([])
+
+  @course_after(@alone, [])
+}
+
+// Demand is the total with the estimates in it, and never just what was measured.
+spec fn begins_with(course: [Point], past: [Record]) -> Bool {
+  past.size <= course.size and every step, record in past {
+    course[step].demand == record.survey.total() and course[step].blocks == record.blocks
+  }
+}
 
 fn Day.course_after(self, past: [Record], schedules: [Schedule]) -> List<Point> {
   past.map(record => Point { demand: record.survey.total(), blocks: record.blocks })
     + @outlook_after(past).project(schedules)
+}
+
+// Two days that differ only in their calls, and in what came of those, have the same day left alone
+// after another step.
+pub fn calls_leave_the_twin_alone(take one: Day, take other: Day) -> ProofOnly<Bool> {
+  claim result
+
+  spec were_alike = one.has_same_twin(other)
+  one.advance()
+  other.advance()
+  proof_only(if were_alike { one.has_same_twin(other) })
+}
+
+spec fn Day.has_same_twin(self, other: Day) -> Bool {
+  identical(self, Day {
+    ..other,
+    schedules: @schedules,
+    managed: @managed,
+    correction: @correction,
+  })
 }

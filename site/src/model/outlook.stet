@@ -50,7 +50,7 @@ spec fn Outlook.blocks_before(self, points: [Point], index: Int) -> [Block] {
   if 0 < index <= points.size { points[index - 1].blocks } else { @blocks }
 }
 
-spec fn is_called(group: Group, schedules: [Schedule], step: Int) -> Bool {
+pub spec fn is_called(group: Group, schedules: [Schedule], step: Int) -> Bool {
   any plan in schedules {
     plan.group == group and any call in plan.calls { call.start <= step < call.end }
   }
@@ -72,6 +72,16 @@ pub spec fn are_a_step_on(
 pub fn run_step(edit blocks: List<Block>, schedules: [Schedule], step: Int, heat: Heat) -> Int {
   // Homes follow their own group's calls and no others, and all that they draw is in the demand.
   claim are_a_step_on(blocks, old blocks, schedules, step, heat)
+  claim every homes in blocks {
+    every sample in homes.homes {
+      (sample.mode != :normal) == is_called(homes.group, schedules, step)
+    }
+  }
+
+  claim every i, was in old blocks {
+    if was.is_undisturbed() and schedules.is_empty() { blocks[i].is_undisturbed() }
+  }
+
   claim result == town.other_demand(step, heat) + blocks.sum(homes => homes.kilowatts())
 
   for edit homes in blocks {

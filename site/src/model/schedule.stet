@@ -98,7 +98,9 @@ pub fn Schedule.revise(edit self, calls: [Call], now: Step) {
 
 // The calls that there would be with `added` in place of `removed`, earliest first.
 pub fn Schedule.swapping(self, removed: Call?, added: Call?) -> List<Call> {
-  claim every call: Call { result.has(call) == (call == added or (@calls.has(call) and call != removed)) }
+  claim every call: Call {
+    result.has(call) == (call == added or (@calls.has(call) and call != removed))
+  }
 
   var calls = @calls.filter(call => call != removed)
   if added is some(call) { calls.push(call) }

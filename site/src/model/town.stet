@@ -39,16 +39,28 @@ pub fn district_loads(demand: Int, seed: Int, step: Int) -> List<Size> {
   })
 }
 
-// The readings that reach the desk. A few are always lost, and more are in the rain.
-pub fn reports(loads: [Size], seed: Int, step: Int, rain: F64, is_radio_down: Bool) -> List<Size?> {
+// Which districts' readings don't reach the desk. A few are always lost, and more are in the rain.
+pub fn losses(seed: Int, step: Int, rain: F64, is_radio_down: Bool) -> List<Bool> {
+  claim result.size == District.all.size
+
   var dice = random.stream(seed, step)
-  var arrived = List<Size?>()
-  for i, district in District.all {
-    is_lost = dice.chance(0.09 + 0.6 * rain) or (is_radio_down and not district.is_wired)
-    arrived.push(if is_lost { none } else { loads[i] })
+  var lost = List<Bool>()
+  for district in District.all {
+    lost.push(dice.chance(0.09 + 0.6 * rain) or (is_radio_down and not district.is_wired))
   }
 
-  arrived
+  lost
+}
+
+// The readings that reach the desk. One that's lost is missing, and never a zero.
+pub fn reports(loads: [Size], lost: [Bool]) -> List<Size?> {
+  require loads.size == lost.size
+  claim result.size == loads.size
+  claim every i, report in result {
+    if lost[i] { report is none } else { report == loads[i] }
+  }
+
+  List.filled_by(loads.size, i => if lost[i] { none } else { some(loads[i]) })
 }
 
 // The whole town's demand, going by only the districts that reported and their usual shares.
@@ -66,7 +78,7 @@ pub fn sample(survey: Survey) -> Sample? {
 expect District.all.sum(district => district.share) == 100
 
 test "with the radio down, only wired districts report" (seed: u8, step: u8) {
-  arrived = reports(district_loads(700_000, seed, step), seed, step, 0.0, true)
+  arrived = reports(district_loads(700_000, seed, step), losses(seed, step, 0.0, true))
   expect District.all.all(district => district.is_wired or arrived[Int(district)] is none)
 }
 
