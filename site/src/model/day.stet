@@ -181,6 +181,11 @@ pub fn Day.adopt(edit self, schedules: [Schedule]) {
   claim succeeds == (old self).can_adopt(schedules)
   claim if fails { identical(self, old self) }
 
+  // The desk's own plans have a schedule for each group, and become the day's exactly.
+  claim if schedule.revises(schedules, old @schedules, @now) {
+    succeeds and @schedules == schedules
+  }
+
   // Each group gets the last schedule that's given for it, and nothing else changes.
   claim if succeeds {
     every i, was in old @schedules {
@@ -197,10 +202,7 @@ pub fn Day.adopt(edit self, schedules: [Schedule]) {
 
   var revised = copy @schedules
   for done, plan in schedules {
-    invariant @can_adopt(schedules[..done]) and revised.size == @schedules.size
-    invariant every i, was in @schedules {
-      revised[i].group == was.group and was.has_same_past(revised[i].calls, @now)
-    }
+    invariant @can_adopt(schedules[..done]) and schedule.revises(revised, @schedules, @now)
 
     revised[Int(plan.group)].revise(plan.calls, @now)
   }

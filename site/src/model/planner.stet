@@ -86,6 +86,8 @@ fn Search.replan(edit self, menu: Menu, old_choice: [Option], group: Group) -> L
 
 // The schedules that come closest to keeping demand under `target` from now on.
 pub fn stagger(outlook: Outlook, schedules: [Schedule], target: Int) -> List<Schedule> {
+  claim schedule.revises(result, schedules, outlook.now)
+
   quiet = List.filled(outlook.now, 0) + outlook.project([]).map(point => point.demand)
   (from, until) = strained_span(quiet, target)
   menus = schedules.map(plan => Menu(outlook, plan, from, until))
@@ -100,6 +102,8 @@ pub fn stagger(outlook: Outlook, schedules: [Schedule], target: Int) -> List<Sch
 
   var planned: List<Schedule> = schedules
   for i, menu in menus {
+    invariant schedule.revises(planned, schedules, outlook.now)
+
     calls = (menu.over + choices[i].map(option => option.call)).sorted_by(call => call.start)
     planned[i].revise(calls, outlook.now) catch _ { panic("an option broke a group's terms") }
   }

@@ -12,16 +12,32 @@ const cushion = 5000
 // A plan, with the whole day's demand if it's followed.
 pub data Plan { schedules: List<Schedule>, demand: List<Int> }
 
+// Whether its demand is just what the day would forecast for its schedules.
+spec fn Plan.is_forecast_for(self, today: Day) -> Bool {
+  course = today.course(@schedules)
+  @demand.size == course.size and every step, point in course { @demand[step] == point.demand }
+}
+
+// Whether the day would accept it, and then have exactly its schedules.
+spec fn Plan.fits(self, today: Day) -> Bool {
+  schedule.revises(@schedules, today.schedules, today.now)
+}
+
 fn plan_of(today: Day, take schedules: List<Schedule>) -> Plan {
+  claim result.schedules == old schedules and result.is_forecast_for(today)
+
   Plan { demand: today.course(schedules).map(point => point.demand), schedules }
 }
 
 // A better plan than the one that's scheduled, if the planner can find one.
 pub fn propose(today: Day) -> Plan? {
+  claim if result is some(plan) { plan.is_forecast_for(today) and plan.fits(today) }
+
   // Its forecast never tops the peak that would come if no more calls were made.
   claim if result is some(plan) {
-    every step in today.now..plan.demand.size {
-      plan.demand[step] <= peak_from(plan_of(today, no_new_calls(today)), today.now)
+    quiet = today.course(no_new_calls(today))
+    every step in today.now..clock.steps_per_day {
+      any other in today.now..clock.steps_per_day { plan.demand[step] <= quiet[other].demand }
     }
   }
 
@@ -55,6 +71,8 @@ fn if_under(take plan: Plan, now: Step, ceiling: Int) -> Plan? {
 }
 
 fn peak_from(plan: Plan, now: Step) -> Int {
+  claim any step in now..plan.demand.size { plan.demand[step] == result }
+
   plan.demand[now..].max() else panic("the day is over")
 }
 
@@ -66,6 +84,13 @@ fn is_worth_changing(current: Plan, found: Plan, now: Step, target: Int) -> Bool
 }
 
 fn no_new_calls(today: Day) -> List<Schedule> {
+  claim schedule.revises(result, today.schedules, today.now)
+
+  // It has the calls that have begun, and no others.
+  claim every i, plan in today.schedules {
+    result[i].calls == plan.calls.filter(call => call.start < today.now)
+  }
+
   var schedules = copy today.schedules
   for edit plan in schedules {
     plan.revise(plan.begun(today.now), today.now) catch _ {
@@ -79,6 +104,8 @@ fn no_new_calls(today: Day) -> List<Schedule> {
 // The obvious plan, to compare with: everyone eases for the two hours around the peak, as far as
 // their terms allow. It's too late for that once any call has begun.
 pub fn all_at_once(today: Day) -> Plan? {
+  claim if result is some(plan) { plan.is_forecast_for(today) and plan.fits(today) }
+
   var schedules = no_new_calls(today)
   if today.is_over() or schedules.any(plan => not plan.calls.is_empty()) { return none }
   peak = Outcome.of(plan_of(today, schedules).demand, today.supplies(), from: today.now).peak
@@ -91,6 +118,8 @@ pub fn all_at_once(today: Day) -> Plan? {
 }
 
 fn call_what_fits(edit plan: Schedule, wanted_start: Int, wanted_end: Int, now: Step) {
+  claim plan.group == old plan.group and (old plan).has_same_past(plan.calls, now)
+
   terms = plan.group.terms
   start = max(wanted_start, terms.opens)
   end = min(min(wanted_end, terms.closes), start + terms.max_steps)

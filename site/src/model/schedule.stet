@@ -48,6 +48,13 @@ pub spec fn Schedule.has_same_past(self, calls: [Call], now: Int) -> Bool {
   every step in 0..now { any_covers(calls, step) == any_covers(@calls, step) }
 }
 
+// Whether these are schedules for the same groups as `earlier`, with the same past.
+pub spec fn revises(schedules: [Schedule], earlier: [Schedule], now: Int) -> Bool {
+  schedules.size == earlier.size and every i, was in earlier {
+    schedules[i].group == was.group and was.has_same_past(schedules[i].calls, now)
+  }
+}
+
 pub fn Schedule.new(group: Group) -> Schedule {
   claim result.group == group and result.calls.is_empty()
 
