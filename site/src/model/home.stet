@@ -21,6 +21,9 @@ pub type Bulk = Int where 1 <= it <= 10
 // Each air conditioner is sized to hold its house this many degrees below the heat outside.
 const design_gap = 66
 
+// No home draws or owes more than this, so sums over homes can't overflow.
+const most_watts = 60_000
+
 // `resumed` is a home that reached its limit, and sits out the rest of the call.
 pub type Mode = normal | eased | resumed
 
@@ -64,13 +67,21 @@ pub fn Home.new(setpoint: Setpoint, allowance: Allowance, leak: Leak, bulk: Bulk
 
 pub fn Home.full_cooling(self) -> Int { @leak * design_gap }
 
-pub fn Home.watts(self) -> Int { @cooling * @bulk }
+pub fn Home.watts(self) -> Int {
+  claim 0 <= result <= most_watts
+
+  @cooling * @bulk
+}
 
 // How far the home is above its setpoint.
 pub fn Home.warming(self) -> Int { @temperature - @setpoint }
 
 // What it would take to cool the home back to its setpoint, in watts for one step.
-pub fn Home.cooling_owed(self) -> Int { @warming() * @bulk }
+pub fn Home.cooling_owed(self) -> Int {
+  claim 0 <= result <= most_watts and (result == 0) == (@temperature == @setpoint)
+
+  @warming() * @bulk
+}
 
 // Lets ten minutes pass. A call holds the air conditioner to a quarter of its power.
 pub fn Home.advance(edit self, heat: Heat, is_called: Bool) {

@@ -19,6 +19,13 @@ pub fn Outcome.of(demand: [Int], supplies: [Int], from: Step = 0) -> Outcome {
   }
 
   claim from <= result.peak.at and demand.get(result.peak.at) == result.peak.kilowatts
+  claim from <= result.tightest.at < demand.size
+    and supplies[result.tightest.at] - demand[result.tightest.at] == result.tightest.kilowatts
+
+  // Every step that ran short is counted, so "never short" means just that.
+  spec steps = range_list(from, demand.size)
+  claim result.steps_short == steps.count(step => demand[step] > supplies[step])
+  claim result.energy_short == steps.sum(step => max(demand[step] - supplies[step], 0))
 
   var peak = Extreme { kilowatts: demand[from], at: from }
   var tightest = Extreme { kilowatts: supplies[from] - demand[from], at: from }

@@ -34,6 +34,9 @@ pub fn Savings.between(alone: [Int], managed: [Int], owed: Int) -> Savings {
 // This goes by the volunteers' thermostats and not the districts' meters, so a missing reading
 // can't be counted as a saving.
 pub fn Savings.of_group(group: Group, alone: [Point], managed: [Point]) -> Savings {
+  claim result.net == saved_by(group, alone, managed)
+  claim result.owed == owed_by(group, managed)
+
   Savings.between(
     alone.map(point => point.blocks[Int(group)].kilowatts()),
     managed.map(point => point.blocks[Int(group)].kilowatts()),
@@ -41,8 +44,24 @@ pub fn Savings.of_group(group: Group, alone: [Point], managed: [Point]) -> Savin
   )
 }
 
+// All that a group would have drawn, less all that it drew, less what its houses still owe.
+spec fn saved_by(group: Group, alone: [Point], managed: [Point]) -> Int {
+  drawn_by(group, alone) - drawn_by(group, managed) - owed_by(group, managed)
+}
+
+spec fn drawn_by(group: Group, course: [Point]) -> Int {
+  course.sum(point => point.blocks.get(Int(group))?.kilowatts() else 0)
+}
+
+spec fn owed_by(group: Group, course: [Point]) -> Int {
+  course.last()?.blocks.get(Int(group))?.cooling_owed() else 0
+}
+
 // Groups are added up one at a time, so that one's easing doesn't hide another's rebound.
 pub fn Savings.of_town(alone: [Point], managed: [Point]) -> Savings {
+  claim result.net == Group.all.sum(each_group => saved_by(each_group, alone, managed))
+  claim result.owed == Group.all.sum(each_group => owed_by(each_group, managed))
+
   var total = Savings { eased: 0, rebound: 0, owed: 0, net: 0 }
   for each_group in Group.all {
     total = total.plus(Savings.of_group(each_group, alone, managed))
@@ -52,7 +71,8 @@ pub fn Savings.of_town(alone: [Point], managed: [Point]) -> Savings {
 }
 
 fn Savings.plus(self, other: Savings) -> Savings {
-  claim result.net == @net + other.net
+  claim result.net == @net + other.net and result.owed == @owed + other.owed
+  claim result.eased == @eased + other.eased
 
   Savings {
     eased: @eased + other.eased,
@@ -64,7 +84,8 @@ fn Savings.plus(self, other: Savings) -> Savings {
 
 // The same savings in tenths of a megawatt-hour, rounded so that the parts still add up.
 pub fn Savings.in_tenths(self) -> Savings {
-  claim (result.net * 600 - @net).abs() <= 300
+  claim (result.net * 600 - @net).abs() <= 300 and (result.eased * 600 - @eased).abs() <= 300
+  claim (result.rebound * 600 - @rebound).abs() < 600 and (result.owed * 600 - @owed).abs() < 600
 
   (eased, after_rebound, net) = (tenths(@eased), tenths(@eased - @rebound), tenths(@net))
   Savings { eased, rebound: eased - after_rebound, owed: after_rebound - net, net }
