@@ -59,11 +59,6 @@ pub live has_calls = @schedules.any(plan => not plan.calls.is_empty())
 pub live has_calls_to_come = @today.schedules.any(plan => plan.calls != plan.begun(@now))
 live is_running_short = (@rest_of_day?.steps_short else 0) > 0
 
-// Whether any of a step's readings had to be estimated. That's the same on the day left alone.
-pub fn is_estimated(step: Step) -> Bool {
-  (@today.managed.get(step)?.survey.estimated_count() else 0) > 0
-}
-
 pub fn start_day(chosen: Scenario) {
   @today = Day(chosen)
   @held = none

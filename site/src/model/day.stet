@@ -4,7 +4,7 @@ import ./block { Block }
 import ./clock { Step, steps_per_day }
 import ./correction { Correction }
 import ./group { Group }
-import ./meters { Reading, Survey }
+import ./meters { Reading, Source, Survey }
 import ./outlook { Outlook, Point }
 import ./schedule { Call, Schedule }
 import ./supply { Generator }
@@ -88,6 +88,16 @@ pub fn Day.advance(edit self) {
       and (old self).leads_to(@alone[old @now], old @alone, [])
   }
 
+  // A step in which every meter is silent moves neither demand nor the forecast's correction.
+  claim if 0 < old @now < steps_per_day
+      and @managed[old @now].survey.source() == :wholly_estimated {
+    @managed[old @now].survey.total() == @managed[old @now - 1].survey.total()
+      and identical(@correction.degrees, old @correction.degrees)
+  }
+
+  // The forecast learns from a sample, which has no estimates in it, and from nothing else.
+  claim before Correction.learn(_, _, found) { last town.sample returned found }
+
   if @is_over() { return }
   expected = @outlook().project(@schedules, until: @now + 1)[0].demand
   record = @live_through_step(@managed, @schedules)
@@ -115,6 +125,10 @@ fn Day.live_through_step(self, past: [Record], schedules: [Schedule]) -> Record 
   // Every reading that's lost is marked as an estimate, and no other is.
   claim every i, reading in result.survey.readings {
     (reading is :estimated(_)) == (not past.is_empty() and @losses()[i])
+  }
+
+  claim if past.last() is some(previous) and result.survey.source() == :wholly_estimated {
+    result.survey.total() == previous.survey.total()
   }
 
   sky = weather.actual(@scenario, @storm, @now)
@@ -223,6 +237,17 @@ pub fn Day.set_lost(edit self, generator: Generator, is_lost: Bool) {
 }
 
 pub fn Day.set_radio_down(edit self, is_down: Bool) { @is_radio_down = is_down }
+
+// How much of a step's demand is estimated, on either day. It's none for a step that's still to
+// come.
+pub fn Day.source_of(self, step: Step) -> Source? {
+  claim (result is none) == (step >= @now)
+  claim if result is some(source) {
+    source == @managed[step].survey.source() and source == @alone[step].survey.source()
+  }
+
+  @managed.get(step)?.survey.source()
+}
 
 pub fn Day.supply_now(self) -> Int { supply.available(@lost) }
 

@@ -28,6 +28,20 @@ pub fn Survey.measured_total(self) -> Int {
 
 pub fn Survey.estimated_count(self) -> Int { @readings.count(reading => reading is :estimated(_)) }
 
+pub type Source = measured | partly_estimated | wholly_estimated
+
+// How a total is labeled.
+pub fn Survey.source(self) -> Source {
+  claim (result == :measured) == @readings.all(reading => reading is :measured(_))
+  claim (result == :partly_estimated)
+    == (@readings.any(reading => reading is :measured(_))
+      and @readings.any(reading => reading is :estimated(_)))
+
+  count = @estimated_count()
+  if count == 0 { return :measured }
+  if count < @readings.size { :partly_estimated } else { :wholly_estimated }
+}
+
 // What the districts that have just reported drew a step ago, and what they draw now.
 data Trend { before: Size, after: Size }
 

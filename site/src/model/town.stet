@@ -67,12 +67,26 @@ pub fn reports(loads: [Size], lost: [Bool]) -> List<Size?> {
 pub data Sample { demand: F64, coverage: F64 }
 
 pub fn sample(survey: Survey) -> Sample? {
+  require survey.readings.size == District.all.size
+  claim (result is none) == survey.readings.all(reading => reading is :estimated(_))
+
   share = District.all
     .filter(district => survey.readings[Int(district)] is :measured(_))
     .sum(district => district.share)
   if share == 0 { return none }
   coverage = F64(share) / 100.0
   Sample { demand: F64(survey.measured_total()) / coverage, coverage }
+}
+
+// The forecast learns only from measurements. No other estimates would give another sample.
+pub proof fn sample_ignores_estimates(one: Survey, other: Survey) {
+  require one.readings.size == District.all.size, other.readings.size == District.all.size
+  require every i, reading in one.readings {
+    reading == other.readings[i]
+      or (reading is :estimated(_) and other.readings[i] is :estimated(_))
+  }
+
+  claim identical(sample(one), sample(other))
 }
 
 expect District.all.sum(district => district.share) == 100

@@ -54,6 +54,7 @@ pub view Comparison() {
 
   <p class="muted">
     "The day left alone has the same weather, generators and lost readings, but nobody is called."
+    " On both days, the peak, margin and shortfall count the estimates for those readings."
     if not desk.is_over { " The hours after {clock.time_text(desk.now)} are forecast." }
   </p>
   <data_table.Table table={@table} label="Your day and the day left alone"/>

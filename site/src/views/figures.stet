@@ -47,6 +47,7 @@ pub fn coverage(survey: Survey) -> Text {
 
 // A figure that's over says so if any of it was estimated.
 pub fn when(step: Step) -> Text {
-  if step >= desk.now { return "forecast for {clock.time_text(step)}" }
-  "at {clock.time_text(step)}{if desk.is_estimated(step) { ", partly estimated" } else { "" }}"
+  source = desk.today.source_of(step) else return "forecast for {clock.time_text(step)}"
+  time = "at {clock.time_text(step)}"
+  if words.caveat(source) is some(caveat) { "{time}, {caveat}" } else { time }
 }

@@ -50,7 +50,9 @@ view Side(title: Str, day: Outcome) {
   <div class="side">
     <h3 class="eyebrow">{title}</h3>
     <b>{words.power(day.peak.kilowatts)}</b>
-    if desk.is_estimated(day.peak.at) { <span class="muted">"partly estimated"</span> }
+    if desk.today.source_of(day.peak.at) is some(source) and words.caveat(source) is some(caveat) {
+      <span class="muted">{caveat}</span>
+    }
     if day.steps_short == 0 {
       <span class="is-safe">"never short"</span>
     } else {

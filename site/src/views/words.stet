@@ -1,6 +1,7 @@
 // How figures are written.
 import ../model/clock
 import ../model/group { Group, Terms }
+import ../model/meters { Source }
 import ../model/schedule { Call, Refusal, Schedule }
 import ../model/supply
 
@@ -15,6 +16,16 @@ pub fn margin(spare: Int) -> Text {
 
 pub fn margin_tone(spare: Int) -> Literal {
   if spare < 0 { "is-short" } else if spare < supply.reserve { "is-tight" } else { "is-safe" }
+}
+
+pub fn caveat(source: Source) -> Text? {
+  claim (result is none) == (source == :measured)
+
+  match source {
+    :measured => none
+    :partly_estimated => "partly estimated"
+    :wholly_estimated => "wholly estimated"
+  }
 }
 
 // `tenths` is in tenths of a megawatt-hour.

@@ -1,0 +1,74 @@
+// The labels on estimates, wherever a reading is shown.
+import test_tabs { BrowserTab, css, open_tab }
+import ../reading { figure, heights, rows, skip_hours }
+
+with test_tabs
+
+fn skip_steps(tab: BrowserTab, count: Int) {
+  for _ in 0..count { tab.click("+10 min") }
+}
+
+// On this day no meter at all is heard from at 5:40 PM.
+fn storm_and_outage_at_five() -> BrowserTab {
+  tab = open_tab("/")
+  tab.type("Day", "Wednesday: a false alarm?")
+  skip_hours(tab, 4)
+  tab.click("Thunderstorm")
+  tab.click("Meter outage")
+  tab
+}
+
+test "a reading is labeled everywhere, whether none, some or all of it is estimated" {
+  tab = open_tab("/")
+  tab.click("Meters")
+  expect tab.count(css("#demand-now .is-estimate")) == 0 and tab.count(css(".gap")) == 16
+  tab.click("Thunderstorm")
+  tab.click("Meter outage")
+  for i, count in [7, 8, 7, 8, 8, 7, 8, 8, 9, 9, 10, 8] {
+    skip_steps(tab, 1)
+    label = "{count} of 10 districts estimated"
+    expect tab.texts(css("#demand-now .is-estimate")) == [label]
+    expect tab.attribute(css(".probe"), "aria-valuetext")?.ends_with(label) == true
+    expect rows(tab, 4).count(row => row.contains("| Estimated |")) == count
+    expect tab.count(css(".gap")) == 17 + i
+  }
+}
+
+test "with every meter silent, the demand that's shown holds" {
+  tab = storm_and_outage_at_five()
+  tab.click("Meters")
+  skip_steps(tab, 4)
+  expect figure(tab, "demand-now")[0] == "717 MW"
+  skip_steps(tab, 1)
+  expect figure(tab, "demand-now") == ["717 MW", "10 of 10 districts estimated"]
+  expect heights(tab, "polyline.metered")[51..] == [716_230, 716_230]
+  expect tab.texts(css(".readings figcaption p"))[0]
+    == "The latest readings to arrive add up to 0 MW. With estimates for any that didn't, demand is 717 MW."
+}
+
+test "a margin from a step with no readings is labeled, on both days" {
+  tab = storm_and_outage_at_five()
+  skip_steps(tab, 4)
+  tab.click(css(".turbine"))
+  skip_steps(tab, 1)
+  tab.click(css(".turbine"))
+  when = "at 5:40 PM, wholly estimated"
+  expect figure(tab, "margin") == ["2 MW short", when]
+  expect rows(tab, 3)[1] == "Tightest margin | 2 MW short ({when}) | 2 MW short ({when})"
+}
+
+test "each day's peak is labeled by its own readings" {
+  tab = open_tab("/")
+  tab.type("Day", "Tuesday: the heat dome")
+  tab.click(css(".offer.at_once"))
+  tab.click("Schedule this plan")
+  skip_hours(tab, 11)
+
+  // Every meter reported at 6:20 PM, and one was silent at 5:20 PM.
+  expect tab.texts(css(".side:first-child > b, .side:first-child .muted")) == ["841 MW"]
+  expect tab.texts(css(".side:last-child > b, .side:last-child .muted"))
+    == ["783 MW", "partly estimated"]
+  expect figure(tab, "peak") == ["841 MW", "at 6:20 PM"]
+  expect rows(tab, 3)[0]
+    == "Peak demand | 841 MW (at 6:20 PM) | 783 MW (at 5:20 PM, partly estimated)"
+}
