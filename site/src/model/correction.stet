@@ -8,6 +8,9 @@ const kilowatts_per_degree = 7000.0
 // How far the unknown may wander in a step, as a variance.
 const wander = 0.035
 
+// How much further it may wander in a step of a storm, whose steam can add 0.4° in that time.
+const storm_wander = 0.2
+
 pub data Correction { degrees: F64 = 0.0, variance: F64 = 4.0 }
 
 // `expected` is the demand that this correction would have forecast for the step. The fewer
@@ -21,6 +24,13 @@ pub fn Correction.learn(edit self, expected: Int, found: Sample?) {
   gain = @variance / (@variance + noise)
   @degrees += gain * (sample.demand - F64(expected)) / kilowatts_per_degree
   @variance *= 1.0 - gain
+}
+
+// Trusts what was learned before a storm less, so that new readings count for more.
+pub fn Correction.unsettle(edit self) {
+  claim identical(@degrees, old @degrees)
+
+  @variance += storm_wander
 }
 
 // How many kilowatts a forecast may be out by, at two standard deviations.

@@ -103,6 +103,7 @@ pub fn Day.advance(edit self) {
   record = @live_through_step(@managed, @schedules)
   twin = @live_through_step(@alone, [])
   available = @supply_now()
+  if @storm is some(storm) and storm.is_unsettling(@now) { @correction.unsettle() }
   @correction.learn(expected, town.sample(record.survey))
   @managed.push(record)
   @alone.push(twin)

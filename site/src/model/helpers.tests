@@ -1,7 +1,9 @@
 import ./clock { at }
-import ./day { Day }
+import ./day { Day, Record }
 import ./outlook { Point }
 import ./schedule { Call }
+import ./town
+import ./weather
 
 pub fn hours(start: Int, end: Int) -> Call { Call { start: at(start), end: at(end) } }
 
@@ -10,3 +12,11 @@ pub fn run_until(edit today: Day, hour: Int) {
 }
 
 pub fn demands(course: [Point]) -> List<Int> { course.map(point => point.demand) }
+
+// What the town really drew at each step, which the desk only knows through its meters.
+pub fn real_demands(today: Day, past: [Record]) -> List<Int> {
+  List.filled_by(past.size, step => {
+    heat = weather.actual(today.scenario, today.storm, step).heat()
+    town.other_demand(step, heat) + past[step].blocks.sum(homes => homes.kilowatts())
+  })
+}

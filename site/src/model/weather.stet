@@ -20,6 +20,11 @@ pub fn Storm.rain(self, step: Int) -> F64 {
   (pi * (F64(step - @arrives) + 0.5) / F64(storm_steps)).sin()
 }
 
+// The weather is hard to predict during a storm, and for an hour after it.
+pub fn Storm.is_unsettling(self, step: Int) -> Bool {
+  @arrives <= step < @arrives + storm_steps + clock.steps_per_hour
+}
+
 // The degrees that a storm adds afterward, as the wet ground steams. Radar doesn't show this.
 fn Storm.steam(self, step: Int) -> F64 {
   3.0 * ease(F64(step - @arrives - storm_steps / 2) / F64(storm_steps))

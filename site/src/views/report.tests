@@ -65,3 +65,22 @@ test "calling everyone at once ends in a second peak" {
   expect tab.texts(css(".report h2")) == ["The rebound made a second peak"]
   expect tab.has_text(css(".report p"), "MW higher than on the day left alone")
 }
+
+// The real peaks were 735.8 and 736.0 MW, as model/trouble.tests shows.
+test "the verdict goes by the meters, and says when its peaks are estimated" {
+  tab = open_tab("/")
+  tab.type("Day", "Wednesday: a false alarm?")
+  tab.click("Let the desk replan by itself")
+  for _ in 0..15 { tab.click("+10 min") }
+  tab.click("Thunderstorm")
+  for _ in 0..15 { tab.click("+10 min") }
+  tab.click("Meter outage")
+  skip_hours(tab, 6)
+  expect tab.texts(css(".report h2, .side b, .side .muted")) == [
+    "The rebound made a second peak",
+    "737 MW",
+    "partly estimated",
+    "736 MW",
+    "partly estimated",
+  ]
+}

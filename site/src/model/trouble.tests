@@ -1,0 +1,109 @@
+// Days with several kinds of trouble at once, judged by what the town really drew.
+import ./clock { Step, at, steps_per_day }
+import ./day { Day, Record }
+import ./helpers { real_demands }
+import ./proposal
+import ./supply { Generator }
+import ./weather { Scenario }
+
+// When each button is pressed, if it is.
+data Trouble { storm: Step? = none, outage: Step? = none, loss: (Step, Generator)? = none }
+
+// Makes any trouble that's due, and says whether it's of a kind that the autopilot reviews.
+fn Trouble.strike(self, edit today: Day) -> Bool {
+  if @outage == today.now { today.set_radio_down(true) }
+  if @storm == today.now { today.add_storm() }
+  if @loss is some((step, unit)) and step == today.now {
+    today.set_lost(unit, true)
+    return true
+  }
+
+  @storm == today.now
+}
+
+fn review(edit today: Day) {
+  if proposal.propose(today) is some(plan) { today.adopt(plan.schedules) }
+}
+
+fn on_autopilot(scenario: Scenario, trouble: Trouble) -> Day {
+  var today = Day(scenario)
+  while not today.is_over() {
+    if today.now % 3 == 0 { review(edit today) }
+    if trouble.strike(edit today) { review(edit today) }
+    today.advance()
+  }
+
+  today
+}
+
+fn real_peak(today: Day, past: [Record]) -> Int {
+  real_demands(today, past).max() else panic("no steps")
+}
+
+// The real peaks of your day, and of the one left alone.
+fn real_peaks(today: Day) -> (Int, Int) {
+  (real_peak(today, today.managed), real_peak(today, today.alone))
+}
+
+test "demand is within 2% if any meter reported, and holds if none did" {
+  set_time_limit(120s)
+  var today = Day(each(Scenario.all))
+  trouble = Trouble { storm: at(13) + 2 * each(0..24), outage: at(each(13, 15, 17)) }
+  today.adopt((proposal.all_at_once(today) else panic("no plan")).schedules)
+  while not today.is_over() {
+    _ = trouble.strike(edit today)
+    today.advance()
+  }
+
+  for past in [today.managed, today.alone] {
+    real = real_demands(today, past)
+    for step, record in past {
+      if record.survey.estimated_count() == 10 {
+        expect record.survey.total() == past[step - 1].survey.total()
+      } else {
+        expect (record.survey.total() - real[step]).abs() * 50 < real[step]
+      }
+    }
+  }
+}
+
+test "while no meter reports, demand misses the climb after a storm, and then catches up" {
+  today = on_autopilot(:false_alarm, Trouble { storm: at(16), outage: at(16) })
+  (real, six) = (real_demands(today, today.alone), at(18))
+  expect today.alone[six - 3..=six].all(record => record.survey.estimated_count() == 10)
+  expect today.alone[six].survey.total() * 100 / real[six] == 92
+  expect (today.alone[six + 1].survey.total() - real[six + 1]).abs() * 100 < real[six + 1]
+}
+
+test "with a storm, an outage and a lost generator, the autopilot doesn't raise the real peak" {
+  set_time_limit(5m)
+  trouble = Trouble {
+    storm: at(13) + 3 * each(0..11),
+    outage: at(each(13, 18)),
+    loss: if each(false, true) { (at(16), Generator.turbine) } else { none },
+  }
+
+  (managed, alone) = real_peaks(on_autopilot(each(Scenario.all), trouble))
+  expect managed <= alone
+}
+
+// The forecast used to learn of the steam so slowly that Bluebonnet was released into it, and the
+// town ran short.
+test "the forecast keeps up with the steam after a storm, though few meters report" {
+  trouble = Trouble { storm: at(15, minute: 20), outage: at(each(13..=17)) }
+  (managed, alone) = real_peaks(on_autopilot(:false_alarm, trouble))
+  expect managed <= alone < 745_000
+}
+
+// README.md gives these two days, as limits of what the desk can promise.
+test "a forecast that's too low can still let the rebound make a real second peak" {
+  trouble = Trouble { storm: at(15, minute: 50), outage: at(17), loss: (at(15), Generator.peaker) }
+  expect real_peaks(on_autopilot(:false_alarm, trouble)) == (725_944, 720_254)
+}
+
+test "estimates can show a second peak that wasn't quite there" {
+  today = on_autopilot(:false_alarm, Trouble { storm: at(15, minute: 30), outage: at(18) })
+  expect real_peaks(today) == (735_833, 736_015)
+  expect [today.managed, today.alone].map(past => past.map(record => record.survey.total()).max())
+    == [736_502, 735_111]
+}
