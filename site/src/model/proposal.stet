@@ -29,28 +29,32 @@ fn plan_of(today: Day, take schedules: List<Schedule>) -> Plan {
   Plan { demand: today.course(schedules).map(point => point.demand), schedules }
 }
 
+// Whether a forecast never tops the peak that would come if no more calls were made.
+spec fn has_no_second_peak(today: Day, schedules: [Schedule]) -> Bool {
+  (course, quiet) = (today.course(schedules), today.course(no_new_calls(today)))
+  every step in today.now..clock.steps_per_day {
+    any other in today.now..clock.steps_per_day { course[step].demand <= quiet[other].demand }
+  }
+}
+
 // A better plan than the one that's scheduled, if the planner can find one.
 pub fn propose(today: Day) -> Plan? {
   claim if result is some(plan) { plan.is_forecast_for(today) and plan.fits(today) }
+  claim if result is some(plan) { has_no_second_peak(today, plan.schedules) }
 
-  // Its forecast never tops the peak that would come if no more calls were made.
-  claim if result is some(plan) {
-    quiet = today.course(no_new_calls(today))
-    every step in today.now..clock.steps_per_day {
-      any other in today.now..clock.steps_per_day { plan.demand[step] <= quiet[other].demand }
-    }
-  }
+  // The forecast moves, so what's scheduled is left to stand only while it passes the same check.
+  claim if result is none { has_no_second_peak(today, today.schedules) }
 
   if today.is_over() { return none }
   target = today.supply_now() - supply.reserve - cushion
   current = plan_of(today, today.schedules)
+  quiet = plan_of(today, no_new_calls(today))
   found = plan_of(today, planner.stagger(today.outlook(), today.schedules, target))
+  (current_peak, quiet_peak) = (peak_from(current, today.now), peak_from(quiet, today.now))
+  if current_peak > quiet_peak { return if_under(found, today.now, quiet_peak) else quiet }
 
   // It may let the peak rise only as far as the target, by dropping calls that aren't needed.
-  ceiling = min(
-    peak_from(plan_of(today, no_new_calls(today)), today.now),
-    max(peak_from(current, today.now), target),
-  )
+  ceiling = min(quiet_peak, max(current_peak, target))
   if is_worth_changing(current, found, today.now, target) {
     if_under(found, today.now, ceiling)
   } else {
@@ -72,6 +76,7 @@ fn if_under(take plan: Plan, now: Step, ceiling: Int) -> Plan? {
 
 fn peak_from(plan: Plan, now: Step) -> Int {
   claim any step in now..plan.demand.size { plan.demand[step] == result }
+  claim every step in now..plan.demand.size { plan.demand[step] <= result }
 
   plan.demand[now..].max() else panic("the day is over")
 }

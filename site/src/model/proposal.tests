@@ -35,6 +35,18 @@ test "a plan that has just been accepted isn't proposed again" (scenario: Scenar
   expect propose(today) is none
 }
 
+// There's power to spare, and dropping one short call isn't otherwise worth a new plan.
+test "a scheduled call is dropped if its rebound would make a second peak" {
+  var today = Day(:false_alarm)
+  run_until(edit today, 16)
+  today.add_storm()
+  run_until(edit today, 17)
+  today.revise(:yucca, [Call { start: at(18), end: at(18, minute: 30) }])
+  quiet = demands(today.course([]))[today.now..]
+  expect peak_of(quiet) < peak_of(demands(today.course(today.schedules))[today.now..]) < 725_000
+  expect (propose(today) else panic("no plan")).demand[today.now..] == quiet
+}
+
 test "a plan that has gone stale is refused whole" {
   var today = Day(:heat_dome)
   plan = propose(today) else panic("no plan")

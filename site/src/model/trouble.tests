@@ -98,7 +98,7 @@ test "the forecast keeps up with the steam after a storm, though few meters repo
 // README.md gives these two days, as limits of what the desk can promise.
 test "a forecast that's too low can still let the rebound make a real second peak" {
   trouble = Trouble { storm: at(15, minute: 50), outage: at(17), loss: (at(15), Generator.peaker) }
-  expect real_peaks(on_autopilot(:false_alarm, trouble)) == (725_944, 720_254)
+  expect real_peaks(on_autopilot(:false_alarm, trouble)) == (723_056, 720_254)
 }
 
 test "estimates can show a second peak that wasn't quite there" {
