@@ -128,6 +128,14 @@ fn Day.live_through_step(self, past: [Record], schedules: [Schedule]) -> Record 
     (reading is :estimated(_)) == (not past.is_empty() and @losses()[i])
   }
 
+  // The meters read what the town drew, and the gaps are filled from the step before.
+  claim if past.last() is some(previous) {
+    heat = weather.actual(@scenario, @storm, @now).heat()
+    drawn = town.other_demand(@now, heat) + result.blocks.sum(homes => homes.kilowatts())
+    reports = town.reports(town.district_loads(drawn, @scenario.seed, @now), @losses())
+    result.survey == previous.survey.next(reports)
+  }
+
   claim if past.last() is some(previous) and result.survey.source() == :wholly_estimated {
     result.survey.total() == previous.survey.total()
   }

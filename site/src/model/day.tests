@@ -1,5 +1,6 @@
 import ./clock { at }
 import ./helpers { demands, hours, run_until }
+import ./proposal
 
 fn forecast_at(day: Day, hour: Int) -> Int { day.course(day.schedules)[at(hour)].demand }
 
@@ -34,6 +35,22 @@ test "calls don't touch the day that's left alone, and aren't mistaken for coole
   expect called.managed[at(14)].survey.total() < untouched.managed[at(14)].survey.total() - 25_000
   expect called.alone == untouched.managed
   expect called.correction.degrees.is_near(untouched.correction.degrees, 0.1)
+}
+
+// The two days share a correction, which is learned from your day's meters.
+test "calls move the forecast for the day left alone by less than 1.5 MW" {
+  scenario = each(Scenario.all)
+  var called = Day(scenario), untouched = Day(scenario)
+  called.adopt((proposal.all_at_once(called) else panic("no plan")).schedules)
+  is_down = each(false, true)
+  called.set_radio_down(is_down)
+  untouched.set_radio_down(is_down)
+  while not called.is_over() {
+    called.advance()
+    untouched.advance()
+    (seen, real) = (demands(called.course_left_alone()), demands(untouched.course_left_alone()))
+    for step in 0..steps_per_day { expect (seen[step] - real[step]).abs() < 1500 }
+  }
 }
 
 test "a radio outage moves neither demand nor the forecast by more than 1%" (scenario: Scenario) {

@@ -1,5 +1,5 @@
 import ./clock { at }
-import ./helpers { demands, hours, run_until }
+import ./helpers { demands, hours, real_demands, run_until }
 import ./supply { Generator }
 import ./weather { Scenario }
 
@@ -75,7 +75,7 @@ test "there's nothing to propose at midnight, or once every group's hours are ov
   expect propose(today) is none and all_at_once(today) is none
 }
 
-test "whatever goes wrong, following the desk never makes the real peak higher" {
+test "with one kind of trouble, following the desk raises neither the metered nor the real peak" {
   set_time_limit(120s)
   var today = Day(each(Scenario.all))
   follow_until(edit today, at(each(13, 15, 17)))
@@ -88,4 +88,5 @@ test "whatever goes wrong, following the desk never makes the real peak higher" 
   follow_until(edit today, at(24))
   expect peak_of(demands(today.course(today.schedules)))
     <= peak_of(demands(today.course_left_alone()))
+  expect peak_of(real_demands(today, today.managed)) <= peak_of(real_demands(today, today.alone))
 }

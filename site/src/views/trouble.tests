@@ -26,6 +26,22 @@ test "on autopilot, a lost generator brings more calls at once" {
   expect tab.count(css(".call")) > before
 }
 
+test "a storm warning stops the clock, or on autopilot brings a new plan at once" {
+  tab = open_tab("/")
+  tab.click("Play")
+  tab.click("Thunderstorm")
+  wait(2s)
+  expect time(tab) == "1:00 PM"
+
+  // The storm will take the top off the peak, so fewer groups are needed.
+  tab.click("Start over")
+  tab.click("Let the desk replan by itself")
+  skip_hours(tab, 3)
+  before = tab.count(css(".call"))
+  tab.click("Thunderstorm")
+  expect tab.count(css(".call")) < before
+}
+
 test "a storm is forecast, arrives and passes, and there's only one" {
   tab = open_tab("/")
   before = heights(tab, "polyline.forecast")[10]
