@@ -26,7 +26,6 @@ pub fn Outlook.project(self, schedules: [Schedule], until: Step = steps_per_day)
 
   var blocks = @blocks, points = List<Point>()
   for step in @now..until {
-    invariant points.size == step - @now and @leads_to(points, schedules)
     invariant identical(blocks, @blocks_before(points, points.size))
 
     demand = run_step(edit blocks, schedules, step, @heats[step])

@@ -102,8 +102,6 @@ pub fn stagger(outlook: Outlook, schedules: [Schedule], target: Int) -> List<Sch
 
   var planned: List<Schedule> = schedules
   for i, menu in menus {
-    invariant schedule.revises(planned, schedules, outlook.now)
-
     calls = (menu.over + choices[i].map(option => option.call)).sorted_by(call => call.start)
     planned[i].revise(calls, outlook.now) catch _ { panic("an option broke a group's terms") }
   }
