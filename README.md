@@ -24,35 +24,84 @@ pages are experimental, and it has only been tried in Chromium.
 
 ## The rules, and how they're kept
 
+The proofs are about the model in site/src/model/, and cover calls that return without a panic. That
+the page passes the model the right things, and shows what it answers, is only tested.
+
 **No group is called beyond its agreed hours or number of events.** "Hours" is taken to mean both a
-window and a total, and a group also rests for an hour between calls. It's proved that every
-schedule keeps all of those, that a change is refused just when it would break one or alter the
-past, and so that a call that has begun can't be taken back. That the homes follow their own group's
-schedule is only tested.
+window and a total, and a group also rests for an hour between calls. It's proved that:
+
+- Every schedule keeps all of those.
+- The day refuses a change, or a whole plan, just when it would break one or alter the past. So a
+  call that has begun can't be taken back.
+- A change that's accepted is kept as it was given, and touches nothing else.
+- Homes are called in just the steps that their own group's schedule has, and in the forecast too.
+
+Turning a drag or a form into calls, and the reason that's given for a refusal, are only tested.
 
 **A home that reaches its comfort limit resumes cooling,** and sits out the rest of that call. It's
-proved that no home is ever above its limit, that one at its limit is cooler ten minutes later, and
-that a home that has resumed, or isn't called, cools at full power until it's back at its setpoint.
+proved that:
+
+- No home is ever above the limit that its group agreed to, and one at its limit is cooler ten
+  minutes later.
+- A home that has resumed, or isn't called, cools at full power until it's back at its setpoint.
+- No cooling is free. A home warms by all the heat that leaks in, less what it drew power for.
+
 This rests on the model's air conditioners being big enough for the hottest day that it allows.
 
-**Reported savings always include the rebound.** It's proved that a group's saving is all that it
-would have drawn, less all that it drew, less the rebound that's still to come, and that the peak
-reported for a day is the highest of all its steps. Working out the rebound to come, and feeding those
-sums the right loads, are only tested.
+**Reported savings always include the rebound.** It's proved that:
+
+- A group's saving is all that it would have drawn, less all that it drew, less the rebound that's
+  still to come. The town's is the sum of the groups'.
+- In each step, a home saves exactly the heat that it kept out by being warmer. That's never
+  negative, so no later rebound takes a home's saving back.
+- The peak reported for a day is the highest of its steps, and every step that's short is counted.
+  Both go by the meters, estimates and all.
+
+That a whole day's saving isn't taken back, once the homes are added up and rounded, is only tested.
 
 **Missing readings are estimated and labeled, and never treated as a fall in demand.** A silent
-district is taken to move with those that reported. It's proved that every gap gets an estimate
-that's marked as one, that demand can't fall unless a district reports less than its last figure,
-that an estimate falls by no greater share than the reports did, and that a step with no measurements
-leaves the forecast's correction alone. That the forecast learns only from measurements, and that
-the page shows the labels, are only tested.
+district is taken to move with those that reported. It's proved that:
 
-**The staggered plan makes no second peak.** Every proposal is checked before it's offered: its
-forecast may not top the peak that would come with no more calls. That's a check on a forecast, and
-not a promise about the real day. That the planner finds good plans, and that following it never
-raised the real peak, are tested on all three days with each kind of trouble.
+- Every gap gets an estimate that's marked as one, and demand includes it.
+- An estimate rises or falls by the same share as the reports did, rounded up to a kilowatt.
+- Demand can't fall unless a district reports less than its last figure, or rise unless one reports
+  more. That last figure may itself have been an estimate.
+- The forecast's correction learns from a sample that no estimate can change. When every meter is
+  silent, both demand and the correction stay where they were.
+- A step counts as measured only if all of it was, and otherwise as partly or wholly estimated.
 
-Everything else is only tested: the weather, the forecast, the day left alone, and all that's drawn.
+That the page shows those labels is only tested, and so is how close the estimates come. In the
+tests of a storm and an outage together, demand is within 2% in any step that has a reading. But
+some steps then have none, and demand is held while the real one moves. That has been as much as 18%
+out, so it could hide a peak or a shortfall.
+
+**The desk's plan makes no second peak in its forecast.** It's proved that:
+
+- A plan's demand is the forecast for its own calls, and the day that it was made for accepts it.
+- The staggered plan's forecast never tops the peak still to come if no more calls were begun.
+- If the calls that are already scheduled would top that peak, the desk offers a plan that doesn't.
+
+Those hold because each plan is checked whenever the desk is asked for one. That the planner finds
+good plans is only tested.
+
+**That's no promise about the real day.** The forecast can be wrong, and the peak that a plan is
+held to includes the rebound of calls that have begun. In the tests, following the desk doesn't
+raise the real peak on any of the three days, with each kind of trouble, or with a storm, an outage
+and a lost generator together at a range of times. But it can, and two Wednesdays on autopilot are
+kept as tests of the limits:
+
+- Lose 15 MW at 3:00 PM, then press Thunderstorm at 3:50 PM and Meter outage at 5:00 PM. The
+  forecast runs low, and the rebound makes a real second peak, of 723.1 MW against 720.3.
+- Press Thunderstorm at 3:30 PM and Meter outage at 6:00 PM. The verdict is a second peak, of 737 MW
+  against 736, because it goes by the meters. Both are labeled as partly estimated, and the real
+  peaks were 735.8 and 736.0.
+
+**Calls can't touch the day left alone.** It's proved that its homes are never called, that it has
+the same weather and loses the same readings as yours, and that what happens in it doesn't depend on
+your calls. Its forecast does, slightly, since both days use the correction that's learned from your
+meters. In the tests, calling everyone moves that forecast by less than 1.5 MW.
+
+Everything else is only tested: the weather, how good the forecast is, and all that's drawn.
 
     stet prove --thorough
     stet test --thorough --scripts
@@ -61,6 +110,7 @@ Everything else is only tested: the weather, the forecast, the day left alone, a
 
 The numbers are invented, and it's no guide to a real grid. Each group is simulated by twelve homes.
 The forecast is a Kalman filter on one unknown, how much hotter the town behaves than was expected.
+It gives new readings more weight during a storm, and for an hour after.
 When demand passes supply the shortfall is reported, but nobody's power is cut.
 
 ## The code
