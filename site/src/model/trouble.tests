@@ -75,6 +75,24 @@ test "while no meter reports, demand misses the climb after a storm, and then ca
   expect (today.alone[six + 1].survey.total() - real[six + 1]).abs() * 100 < real[six + 1]
 }
 
+test "a shortfall still shows when its step has no readings" {
+  var today = Day(:scorcher)
+  today.adopt((proposal.all_at_once(today) else panic("no plan")).schedules)
+  trouble = Trouble { storm: at(16, minute: 10), outage: at(13) }
+  while today.now < at(18, minute: 10) {
+    _ = trouble.strike(edit today)
+    today.advance()
+  }
+
+  today.set_lost(:steam_unit, true)
+  today.set_lost(:turbine, true)
+  step = today.now
+  today.advance()
+  expect today.source_of(step) == :wholly_estimated
+  expect real_demands(today, today.managed)[step] > today.supply_now() + 20_000
+  expect today.managed[step].survey.total() > today.supply_now()
+}
+
 test "with a storm, an outage and a lost generator, the autopilot doesn't raise the real peak" {
   set_time_limit(5m)
   trouble = Trouble {
