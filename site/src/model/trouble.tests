@@ -1,8 +1,10 @@
 // Days with several kinds of trouble at once, judged by what the town really drew.
 import ./clock { Step, at, steps_per_day }
 import ./day { Day, Record }
+import ./group { Group }
 import ./helpers { real_demands }
 import ./proposal
+import ./schedule { Call }
 import ./supply { Generator }
 import ./weather { Scenario }
 
@@ -64,6 +66,32 @@ test "demand is within 2% if any meter reported, and holds if none did" {
         expect (record.survey.total() - real[step]).abs() * 50 < real[step]
       }
     }
+  }
+}
+
+// Calls every group for as long as it can be before `release`, so that they rebound together.
+fn call_everyone_until(edit today: Day, release: Int) {
+  for who in Group.all {
+    end = min(release, who.terms.closes)
+    start = max(max(end - who.terms.max_steps, who.terms.opens), today.now)
+    if start < end { today.revise(who, [Call { start, end }]) }
+  }
+}
+
+// The rain silences the most meters about nine steps after the warning.
+test "whichever readings are missing, demand is never shown 2% under what the town drew" {
+  set_time_limit(120s)
+  var today = Day(each(Scenario.all))
+  storm = at(13) + 3 * each(0..14)
+  call_everyone_until(edit today, storm + each(5, 8, 11))
+  while not today.is_over() {
+    _ = Trouble { storm, outage: at(13) }.strike(edit today)
+    today.advance()
+  }
+
+  for past in [today.managed, today.alone] {
+    real = real_demands(today, past)
+    for step, record in past { expect record.survey.total() * 100 > real[step] * 98 }
   }
 }
 
