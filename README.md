@@ -60,20 +60,22 @@ This rests on the model's air conditioners being big enough for the hottest day 
 That a whole day's saving isn't taken back, once the homes are added up and rounded, is only tested.
 
 **Missing readings are estimated and labeled, and never treated as a fall in demand.** A silent
-district is taken to move with those that reported. It's proved that:
+district is taken to move with those that reported. If none did, demand rises as the thermostats and
+the weather forecast suggest, and otherwise holds. It's proved that:
 
 - Every gap gets an estimate that's marked as one, and demand includes it.
-- An estimate rises or falls by the same share as the reports did, rounded up to a kilowatt.
-- Demand can't fall unless a district reports less than its last figure, or rise unless one reports
-  more. That last figure may itself have been an estimate.
+- If any meter reports, an estimate rises or falls by the same share as the reports did, rounded up
+  to a kilowatt. Demand then can't rise unless a district reports more than its last figure.
+- Demand can't fall unless a district reports less than its last figure. That last figure may itself
+  have been an estimate.
 - The forecast's correction learns from a sample that no estimate can change. When every meter is
-  silent, both demand and the correction stay where they were.
+  silent, the correction stays where it was, and no district's figure falls.
 - A step counts as measured only if all of it was, and otherwise as partly or wholly estimated.
 
 That the page shows those labels is only tested, and so is how close the estimates come. In the
-tests of a storm and an outage together, demand is within 2% in any step that has a reading. But
-some steps then have none, and demand is held while the real one moves. That has been as much as 18%
-out, so it could hide a peak or a shortfall.
+tests of a storm and an outage together, demand is never 2% too low. It's never 2% too high either,
+except in a step with no readings, where it's held while a storm lowers the real one. That has been
+as much as 18% too high, so it can show a shortfall that wasn't there.
 
 **The desk's plan makes no second peak in its forecast.** It's proved that:
 

@@ -88,10 +88,10 @@ pub fn Day.advance(edit self) {
       and (old self).leads_to(@alone[old @now], old @alone, [])
   }
 
-  // A step in which every meter is silent moves neither demand nor the forecast's correction.
+  // A step in which every meter is silent can't lower demand, or move the forecast's correction.
   claim if 0 < old @now < steps_per_day
       and @managed[old @now].survey.source() == :wholly_estimated {
-    @managed[old @now].survey.total() == @managed[old @now - 1].survey.total()
+    @managed[old @now].survey.is_at_least(@managed[old @now - 1].survey)
       and identical(@correction.degrees, old @correction.degrees)
   }
 
@@ -133,11 +133,16 @@ fn Day.live_through_step(self, past: [Record], schedules: [Schedule]) -> Record 
     heat = weather.actual(@scenario, @storm, @now).heat()
     drawn = town.other_demand(@now, heat) + result.blocks.sum(homes => homes.kilowatts())
     reports = town.reports(town.district_loads(drawn, @scenario.seed, @now), @losses())
-    result.survey == previous.survey.next(reports)
+    filled = previous.survey.next(reports)
+    if filled.source() == :wholly_estimated {
+      result.survey == filled.raised_to(@likely_demand(past, result.blocks))
+    } else {
+      result.survey == filled
+    }
   }
 
   claim if past.last() is some(previous) and result.survey.source() == :wholly_estimated {
-    result.survey.total() == previous.survey.total()
+    result.survey.is_at_least(previous.survey)
   }
 
   sky = weather.actual(@scenario, @storm, @now)
@@ -151,7 +156,24 @@ fn Day.live_through_step(self, past: [Record], schedules: [Schedule]) -> Record 
     blocks,
   }
 
-  Record { survey: previous.survey.next(town.reports(loads, @losses())), blocks }
+  survey = previous.survey.next(town.reports(loads, @losses()))
+  if survey.source() != :wholly_estimated { return Record { survey, blocks } }
+  Record { survey: survey.raised_to(@likely_demand(past, blocks)), blocks }
+}
+
+// Demand in a step with no readings: the last figure that had any, and the change that's expected
+// since. The thermostats still report, so that takes in any rebound.
+fn Day.likely_demand(self, past: [Record], blocks: [Block]) -> Size {
+  heard = past.find_last_where(record => record.survey.source() != :wholly_estimated)
+    else panic("the day opened with no readings")
+  change = @expected_demand(@now, blocks) - @expected_demand(heard, past[heard].blocks)
+  past[heard].survey.total() + change
+}
+
+// This leaves out the correction, which adds the same to every step, and so changes no difference.
+fn Day.expected_demand(self, step: Int, blocks: [Block]) -> Int {
+  heat = weather.expected(@scenario.forecast_high, @storm, step).heat()
+  town.other_demand(step, heat) + blocks.sum(homes => homes.kilowatts())
 }
 
 fn Day.losses(self) -> List<Bool> {

@@ -132,6 +132,7 @@ pub fn Survey.next(self, reports: [Size?]) -> Survey {
   }
 
   claim if reports.all(report => report is none) { result.total() == @total() }
+  claim if result.source() == :wholly_estimated { result.is_at_least(self) }
 
   trend = @trend(reports)
   var readings = List<Reading>()
@@ -150,6 +151,39 @@ pub fn Survey.next(self, reports: [Size?]) -> Survey {
       some(kilowatts) => :measured(kilowatts)
       none => :estimated(trend.carry(@readings[i].kilowatts()))
     })
+  }
+
+  Survey { readings }
+}
+
+// Whether no district's figure has fallen since `earlier`.
+pub spec fn Survey.is_at_least(self, earlier: Survey) -> Bool {
+  @readings.size == earlier.readings.size
+    and every i, reading in @readings { reading.kilowatts() >= earlier.readings[i].kilowatts() }
+}
+
+// Raises every estimate by the same share, if it takes that to bring demand up to `least`. It's for
+// a step in which no meter reported, so there's no trend to follow.
+pub fn Survey.raised_to(self, least: Size) -> Survey {
+  require @source() == :wholly_estimated
+  claim result.readings.size == @readings.size
+  claim every reading in result.readings { reading is :estimated(_) }
+  claim result.is_at_least(self)
+
+  // Demand becomes the higher of the two, apart from each estimate's being rounded up.
+  spec raised = result.readings.sum(reading => reading.kilowatts())
+  claim if 0 < @total() < least { least <= raised < least + @readings.size } else { result == self }
+
+  if not (0 < @total() < least) { return self }
+  trend = Trend { before: @total(), after: least }
+  var readings = List<Reading>()
+  for i, reading in @readings {
+    invariant readings.sum(it => it.kilowatts()) * trend.before
+      >= @readings[..i].sum(it => it.kilowatts()) * trend.after
+    invariant (readings.sum(it => it.kilowatts()) - i) * trend.before + i
+      <= @readings[..i].sum(it => it.kilowatts()) * trend.after
+
+    readings.push(:estimated(trend.carry(reading.kilowatts())))
   }
 
   Survey { readings }

@@ -29,6 +29,12 @@ test "when every meter is silent demand holds, and then catches up" {
   expect dark.next([150, none, none]).total() == 900
 }
 
+test "estimates are raised by the same share to a likely demand, and never lowered to one" {
+  dark = start().next([none, none, none])
+  expect dark.raised_to(660).readings == [:estimated(110), :estimated(220), :estimated(330)]
+  expect dark.raised_to(540) == dark
+}
+
 test "a district that comes back replaces its estimate" {
   expect start().next([100, 200, none]).next([100, 200, 290]).readings[2] == :measured(290)
 }

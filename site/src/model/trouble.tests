@@ -47,7 +47,7 @@ fn real_peaks(today: Day) -> (Int, Int) {
   (real_peak(today, today.managed), real_peak(today, today.alone))
 }
 
-test "demand is within 2% if any meter reported, and holds if none did" {
+test "demand is within 2%, unless no meter reported and it was held so as not to fall" {
   set_time_limit(120s)
   var today = Day(each(Scenario.all))
   trouble = Trouble { storm: at(13) + 2 * each(0..24), outage: at(each(13, 15, 17)) }
@@ -61,10 +61,11 @@ test "demand is within 2% if any meter reported, and holds if none did" {
     real = real_demands(today, past)
     for step, record in past {
       if record.survey.estimated_count() == 10 {
-        expect record.survey.total() == past[step - 1].survey.total()
-      } else {
-        expect (record.survey.total() - real[step]).abs() * 50 < real[step]
+        expect record.survey.total() >= past[step - 1].survey.total()
+        if record.survey.total() == past[step - 1].survey.total() { continue }
       }
+
+      expect (record.survey.total() - real[step]).abs() * 50 < real[step]
     }
   }
 }
@@ -95,11 +96,11 @@ test "whichever readings are missing, demand is never shown 2% under what the to
   }
 }
 
-test "while no meter reports, demand misses the climb after a storm, and then catches up" {
+test "while no meter reports, demand follows the climb after a storm" {
   today = on_autopilot(:false_alarm, Trouble { storm: at(16), outage: at(16) })
   (real, six) = (real_demands(today, today.alone), at(18))
   expect today.alone[six - 3..=six].all(record => record.survey.estimated_count() == 10)
-  expect today.alone[six].survey.total() * 100 / real[six] == 92
+  expect today.alone[six].survey.total() * 100 / real[six] == 99
   expect (today.alone[six + 1].survey.total() - real[six + 1]).abs() * 100 < real[six + 1]
 }
 

@@ -65,7 +65,9 @@ view Shortcoming() {
         " for any that didn't, demand is {words.power(@latest.total())}."
       </p>
       <p class="muted">
-        "A silent district is taken to rise and fall with those that reported. The forecast learns only from real readings."
+        "A silent district is taken to rise and fall with those that reported."
+        " If none did, demand follows any rise that's expected, but never falls."
+        " The forecast learns only from real readings."
       </p>
     </figcaption>
     <div class="picture">
