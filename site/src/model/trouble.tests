@@ -2,9 +2,10 @@
 import ./clock { Step, at, steps_per_day }
 import ./day { Day, Record }
 import ./group { Group }
-import ./helpers { real_demands }
+import ./helpers { demands, real_demands }
+import ./outcome { Outcome }
 import ./proposal
-import ./schedule { Call }
+import ./schedule { Call, Schedule }
 import ./supply { Generator }
 import ./weather { Scenario }
 
@@ -27,9 +28,9 @@ fn review(edit today: Day) {
   if proposal.propose(today) is some(plan) { today.adopt(plan.schedules) }
 }
 
-fn on_autopilot(scenario: Scenario, trouble: Trouble) -> Day {
+fn on_autopilot(scenario: Scenario, trouble: Trouble, until: Step = steps_per_day) -> Day {
   var today = Day(scenario)
-  while not today.is_over() {
+  while today.now < until {
     if today.now % 3 == 0 { review(edit today) }
     if trouble.strike(edit today) { review(edit today) }
     today.advance()
@@ -140,6 +141,20 @@ test "the forecast keeps up with the steam after a storm, though few meters repo
   trouble = Trouble { storm: at(15, minute: 20), outage: at(each(13..=17)) }
   (managed, alone) = real_peaks(on_autopilot(:false_alarm, trouble))
   expect managed <= alone < 745_000
+}
+
+fn rest_of(today: Day, schedules: [Schedule]) -> Outcome {
+  Outcome.of(demands(today.course(schedules)), today.supplies(), from: today.now)
+}
+
+// Three calls are still to come, and one's rebound would top the peak without them by 0.1 MW.
+test "one call's second peak doesn't cost the desk all of its calls to come" {
+  trouble = Trouble { storm: at(14, minute: 30), loss: (at(13), Generator.steam_unit) }
+  today = on_autopilot(:false_alarm, trouble, until: at(17))
+  plan = proposal.propose(today) else panic("no plan")
+  (before, after) = (rest_of(today, today.schedules), rest_of(today, plan.schedules))
+  expect after.peak.kilowatts < before.peak.kilowatts
+  expect after.energy_short < before.energy_short * 5 / 4
 }
 
 // README.md gives these two days, as limits of what the desk can promise.
