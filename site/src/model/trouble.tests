@@ -157,6 +157,24 @@ test "one call's second peak doesn't cost the desk all of its calls to come" {
   expect after.energy_short < before.energy_short * 5 / 4
 }
 
+// A flatter day can be short for a little longer. A megawatt-hour is 6000 kilowatts for one step.
+test "a new plan adds at most 1 MWh to a shortfall, and 1 more for each MW off the peak" {
+  set_time_limit(5m)
+  trouble = Trouble { storm: at(13) + 3 * each(0..11), loss: (at(13), each(Generator.all)) }
+  var today = Day(each(Scenario.all))
+  while not today.is_over() {
+    is_due = trouble.strike(edit today) or today.now % 3 == 0
+    if is_due and proposal.propose(today) is some(plan) {
+      (before, after) = (rest_of(today, today.schedules), rest_of(today, plan.schedules))
+      cut = max(before.peak.kilowatts - after.peak.kilowatts, 0)
+      expect after.energy_short - before.energy_short <= 6000 + 6 * cut
+      today.adopt(plan.schedules)
+    }
+
+    today.advance()
+  }
+}
+
 // README.md gives these two days, as limits of what the desk can promise.
 test "a forecast that's too low can still let the rebound make a real second peak" {
   trouble = Trouble { storm: at(15, minute: 50), outage: at(17), loss: (at(15), Generator.peaker) }
