@@ -84,7 +84,8 @@ as much as 18% too high, so it can show a shortfall that wasn't there.
 - If the calls that are already scheduled would top that peak, the desk offers a plan that doesn't.
 
 Those hold because each plan is checked whenever the desk is asked for one. That the planner finds
-good plans is only tested.
+good plans is only tested, and so is that a new plan adds little to a shortfall. If it finds none
+that passes, the desk offers to drop all of the calls to come, whatever that leaves short.
 
 **That's no promise about the real day.** The forecast can be wrong, and the peak that a plan is
 held to includes the rebound of calls that have begun. In the tests, following the desk doesn't
@@ -92,8 +93,8 @@ raise the real peak on any of the three days, with each kind of trouble, or with
 and a lost generator together at a range of times. But it can, and two Wednesdays on autopilot are
 kept as tests of the limits:
 
-- Lose 15 MW at 3:00 PM, then press Thunderstorm at 3:50 PM and Meter outage at 5:00 PM. The
-  forecast runs low, and the rebound makes a real second peak, of 723.1 MW against 720.3.
+- Lose 15 MW and press Meter outage at 1:00 PM, then press Thunderstorm at 3:50 PM. The forecast
+  runs low, and the rebound makes a real second peak, of 723.1 MW against 720.3.
 - Press Thunderstorm at 3:30 PM and Meter outage at 6:00 PM. The verdict is a second peak, of 737 MW
   against 736, because it goes by the meters. Both are labeled as partly estimated, and the real
   peaks were 735.8 and 736.0.

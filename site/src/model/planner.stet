@@ -14,6 +14,9 @@ const max_rounds = 12
 const cost_per_call = 60.0
 const cost_per_step = 12.0
 
+// What it costs to top a ceiling, which outweighs the rest.
+const cost_per_kilowatt_over = 10_000.0
+
 // The cost of one step's demand. It's the cube of the megawatts over the target, so a high peak
 // costs much more than the same energy spread out.
 fn strain(demand: Int, target: Int) -> F64 {
@@ -32,7 +35,12 @@ pub fn cost(demand: [Int], schedules: [Schedule], now: Step, target: Int) -> F64
 
 // `demand` has the chosen options' effects in it. Adding them up is exact, unless a group's
 // second call starts before its first rebound is over.
-data Search { target: Int, demand: List<Int> }
+data Search { target: Int, ceiling: Int?, demand: List<Int> }
+
+fn Search.cost_of_step(self, demand: Int) -> F64 {
+  over = if @ceiling is some(most) { max(demand - most, 0) } else { 0 }
+  strain(demand, @target) + cost_per_kilowatt_over * F64(over)
+}
 
 fn Search.apply(edit self, option: Option, sign: Int) {
   for i, change in option.effect { @demand[option.from + i] += sign * change }
@@ -42,7 +50,7 @@ fn Search.cost_of_adding(self, option: Option) -> F64 {
   var total = trouble(option.call)
   for i, change in option.effect {
     before = @demand[option.from + i]
-    total += strain(before + change, @target) - strain(before, @target)
+    total += @cost_of_step(before + change) - @cost_of_step(before)
   }
 
   total
@@ -84,14 +92,20 @@ fn Search.replan(edit self, menu: Menu, old_choice: [Option], group: Group) -> L
   chosen
 }
 
-// The schedules that come closest to keeping demand under `target` from now on.
-pub fn stagger(outlook: Outlook, schedules: [Schedule], target: Int) -> List<Schedule> {
+// The schedules that come closest to keeping demand under `target` from now on. If there's a
+// `ceiling`, keeping under that comes first.
+pub fn stagger(
+  outlook: Outlook,
+  schedules: [Schedule],
+  target: Int,
+  ceiling: Int? = none,
+) -> List<Schedule> {
   claim schedule.revises(result, schedules, outlook.now)
 
   quiet = List.filled(outlook.now, 0) + outlook.project([]).map(point => point.demand)
   (from, until) = strained_span(quiet, target)
   menus = schedules.map(plan => Menu(outlook, plan, from, until))
-  var search = Search { target, demand: quiet }
+  var search = Search { target, ceiling, demand: quiet }
   var choices = List.filled(schedules.size, List<Option>())
 
   for _ in 0..max_rounds {

@@ -51,15 +51,22 @@ pub fn propose(today: Day) -> Plan? {
   quiet = plan_of(today, no_new_calls(today))
   found = plan_of(today, planner.stagger(today.outlook(), today.schedules, target))
   (current_peak, quiet_peak) = (peak_from(current, today.now), peak_from(quiet, today.now))
-  if current_peak > quiet_peak { return if_under(found, today.now, quiet_peak) else quiet }
+  if current_peak > quiet_peak {
+    return held_under(today, found, target, quiet_peak) else quiet
+  }
 
   // It may let the peak rise only as far as the target, by dropping calls that aren't needed.
   ceiling = min(quiet_peak, max(current_peak, target))
-  if is_worth_changing(current, found, today.now, target) {
-    if_under(found, today.now, ceiling)
-  } else {
-    none
-  }
+  if not is_worth_changing(current, found, today.now, target) { return none }
+  plan = try held_under(today, found, target, ceiling)
+  if is_worth_changing(current, plan, today.now, target) { plan } else { none }
+}
+
+// If the plan that was found tops the ceiling, the planner tries again with that as its first aim.
+fn held_under(today: Day, take found: Plan, target: Int, ceiling: Int) -> Plan? {
+  if if_under(found, today.now, ceiling) is some(plan) { return plan }
+  schedules = planner.stagger(today.outlook(), today.schedules, target, ceiling: ceiling)
+  if_under(plan_of(today, schedules), today.now, ceiling)
 }
 
 // This is the check that stops a rebound from making a second, higher peak.

@@ -175,9 +175,14 @@ test "a new plan adds at most 1 MWh to a shortfall, and 1 more for each MW off t
   }
 }
 
+test "a call that's no longer needed after a storm warning is released before it can make a peak" {
+  trouble = Trouble { storm: at(15, minute: 50), outage: at(17), loss: (at(15), Generator.peaker) }
+  expect real_peaks(on_autopilot(:false_alarm, trouble)) == (720_254, 720_254)
+}
+
 // README.md gives these two days, as limits of what the desk can promise.
 test "a forecast that's too low can still let the rebound make a real second peak" {
-  trouble = Trouble { storm: at(15, minute: 50), outage: at(17), loss: (at(15), Generator.peaker) }
+  trouble = Trouble { storm: at(15, minute: 50), outage: at(13), loss: (at(13), Generator.peaker) }
   expect real_peaks(on_autopilot(:false_alarm, trouble)) == (723_056, 720_254)
 }
 
