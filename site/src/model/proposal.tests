@@ -1,4 +1,5 @@
 import ./clock { at }
+import ./group { Group }
 import ./helpers { demands, hours, real_demands, run_until }
 import ./supply { Generator }
 import ./weather { Scenario }
@@ -45,6 +46,25 @@ test "a scheduled call is dropped if its rebound would make a second peak" {
   quiet = demands(today.course([]))[today.now..]
   expect peak_of(quiet) < peak_of(demands(today.course(today.schedules))[today.now..]) < 725_000
   expect (propose(today) else panic("no plan")).demand[today.now..] == quiet
+}
+
+// Calls a group for as long as it can be before `release`, and runs on to a storm warning.
+fn warned_during_call(who: Group, release: Step, warning: Step) -> Day {
+  var today = Day(:false_alarm)
+  end = min(release, who.terms.closes)
+  start = max(max(end - who.terms.max_steps, who.terms.opens), today.now)
+  if start < end { today.revise(who, [Call { start, end }]) }
+  while today.now < warning { today.advance() }
+  today.add_storm()
+  today
+}
+
+// There's power to spare, so only the second peak is wrong with it.
+test "a call that has begun gets another release, if its rebound would make a second peak" {
+  today = warned_during_call(:bluebonnet, at(18), at(15, minute: 50))
+  alone = peak_of(demands(today.course_left_alone()))
+  expect alone + 10_000 < peak_of(demands(today.course(today.schedules))) < 725_000
+  expect peak_of((propose(today) else panic("no plan")).demand) <= alone
 }
 
 test "a plan that has gone stale is refused whole" {
