@@ -37,10 +37,22 @@ spec fn has_no_second_peak(today: Day, schedules: [Schedule]) -> Bool {
   }
 }
 
+// Whether a forecast stays under the peak of the day left alone, or else under the scheduled one.
+spec fn makes_no_new_peak(today: Day, schedules: [Schedule]) -> Bool {
+  (course, current) = (today.course(schedules), today.course(today.schedules))
+  every step in today.now..clock.steps_per_day {
+    (any point in today.course_left_alone() { course[step].demand <= point.demand })
+      or any other in today.now..clock.steps_per_day {
+        course[step].demand <= current[other].demand
+      }
+  }
+}
+
 // A better plan than the one that's scheduled, if the planner can find one.
 pub fn propose(today: Day) -> Plan? {
   claim if result is some(plan) { plan.is_forecast_for(today) and plan.fits(today) }
   claim if result is some(plan) { has_no_second_peak(today, plan.schedules) }
+  claim if result is some(plan) { makes_no_new_peak(today, plan.schedules) }
 
   // The forecast moves, so what's scheduled is left to stand only while it passes the same check.
   claim if result is none { has_no_second_peak(today, today.schedules) }

@@ -67,6 +67,15 @@ test "a call that has begun gets another release, if its rebound would make a se
   expect peak_of((propose(today) else panic("no plan")).demand) <= alone
 }
 
+test "whichever group is called when a storm comes, taking the desk's advice leaves no second peak" {
+  set_time_limit(5m)
+  warning = at(15, minute: each(30, 50))
+  var today = warned_during_call(each(Group.all), at(17) + 2 * each(0..5), warning)
+  if propose(today) is some(plan) { today.adopt(plan.schedules) }
+  expect peak_of(demands(today.course(today.schedules)))
+    <= peak_of(demands(today.course_left_alone()))
+}
+
 test "a plan that has gone stale is refused whole" {
   var today = Day(:heat_dome)
   plan = propose(today) else panic("no plan")
