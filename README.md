@@ -82,10 +82,14 @@ as much as 18% too high, so it can show a shortfall that wasn't there.
 - A plan's demand is the forecast for its own calls, and the day that it was made for accepts it.
 - The staggered plan's forecast never tops the peak still to come if no more calls were begun.
 - If the calls that are already scheduled would top that peak, the desk offers a plan that doesn't.
+- The staggered plan tops the peak of the day left alone only if what's scheduled already does, and
+  never by more.
 
 Those hold because each plan is checked whenever the desk is asked for one. That the planner finds
 good plans is only tested, and so is that a new plan adds little to a shortfall. If it finds none
-that passes, the desk offers to drop all of the calls to come, whatever that leaves short.
+that passes, the desk offers to drop all of the calls to come, whatever that leaves short. When a
+call that has begun would top the day left alone, the desk looks for another release. It's only
+tested that it finds one, and there isn't always one to find.
 
 **That's no promise about the real day.** The forecast can be wrong, and the peak that a plan is
 held to includes the rebound of calls that have begun. In the tests, following the desk doesn't

@@ -63,12 +63,20 @@ pub fn propose(today: Day) -> Plan? {
   quiet = plan_of(today, no_new_calls(today))
   found = plan_of(today, planner.stagger(today.outlook(), today.schedules, target))
   (current_peak, quiet_peak) = (peak_from(current, today.now), peak_from(quiet, today.now))
+
+  // A call that has begun is part of the quiet plan, so only the day left alone shows up its
+  // rebound.
+  alone_peak = peak_left_alone(today)
+  if current_peak > alone_peak {
+    if held_under(today, found, target, min(alone_peak, quiet_peak)) is some(plan) { return plan }
+  }
+
   if current_peak > quiet_peak {
     return held_under(today, found, target, quiet_peak) else quiet
   }
 
-  // It may let the peak rise only as far as the target, by dropping calls that aren't needed.
-  ceiling = min(quiet_peak, max(current_peak, target))
+  // It may let the peak rise by dropping calls that aren't needed, but only as far as the target.
+  ceiling = min(quiet_peak, max(current_peak, min(target, alone_peak)))
   if not is_worth_changing(current, found, today.now, target) { return none }
   plan = try held_under(today, found, target, ceiling)
   if is_worth_changing(current, plan, today.now, target) { plan } else { none }
@@ -98,6 +106,13 @@ fn peak_from(plan: Plan, now: Step) -> Int {
   claim every step in now..plan.demand.size { plan.demand[step] <= result }
 
   plan.demand[now..].max() else panic("the day is over")
+}
+
+fn peak_left_alone(today: Day) -> Int {
+  claim any point in today.course_left_alone() { point.demand == result }
+  claim every point in today.course_left_alone() { point.demand <= result }
+
+  today.course_left_alone().map(point => point.demand).max() else panic("the day has no steps")
 }
 
 // The forecast shifts a little with every reading, and a plan shouldn't change for that.
