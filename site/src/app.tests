@@ -53,6 +53,18 @@ test "choosing another day stops the clock and starts afresh" {
   expect figure(tab, "correction") == ["−3.3°F", "on this morning's 108°F"]
 }
 
+test "the key for ten minutes doesn't throw the day away while the list of days has the focus" {
+  tab = open_tab("/")
+  tab.type("Day", "Tuesday: the heat dome")
+  tab.click("Schedule this plan")
+  skip_hours(tab, 1)
+
+  // Asking for a box moves the test to Chromium, whose lists pick an option by its first letter.
+  _ = tab.bounding_box("Day")
+  tab.press_in("Day", "m")
+  expect time(tab) == "2:10 PM" and tab.count(css(".call")) == 7
+}
+
 test "the keys move the clock, but not from behind a dialog" {
   tab = open_tab("/")
   tab.press("h")
