@@ -1,4 +1,5 @@
 import test_tabs { css, open_tab, wait }
+import ./model/clock
 import ./model/day { Day }
 import ./model/helpers { demands }
 import ./model/outlook
@@ -63,6 +64,23 @@ test "the key for ten minutes doesn't throw the day away while the list of days 
   _ = tab.bounding_box("Day")
   tab.press_in("Day", "m")
   expect time(tab) == "2:10 PM" and tab.count(css(".call")) == 7
+}
+
+test "wherever the focus is, the shortcuts work, and only Enter or Space can lose any work" {
+  set_time_limit(5m)
+  tab = open_tab("/")
+  tab.type("Day", "Tuesday: the heat dome")
+  tab.click("Schedule this plan")
+  _ = tab.bounding_box("Day")
+  tab.focus("Day")
+  scheduled = tab.texts(css(".call"))
+
+  // That's more presses of Tab than the page has controls.
+  for step in clock.at(13) + 1..=clock.at(13) + 30 {
+    for key in ["down", "up", "end", "t", "w", "escape", "m"] { tab.press(key) }
+    expect time(tab) == clock.time_text(step) and tab.texts(css(".call")) == scheduled
+    tab.press("tab")
+  }
 }
 
 test "the keys move the clock, but not from behind a dialog" {
