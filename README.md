@@ -127,7 +127,7 @@ When demand passes supply the shortfall is reported, but nobody's power is cut.
 - desk.stet, offer.stet and cursor.stet in site/src/ hold the page's state.
 - site/src/views/ draws it.
 
-The page uses Stet's look, icons, data tables, dialogs, tabs, toasts and shortcuts. Stet has no part
-for charts. Two parts that might have fitted were left out. widgets/range_slider can't draw a new
-call, move a whole one or hold two in a lane. widgets/tooltips is tied to an element, and the chart's
-readout has to follow a time.
+The page uses Stet's look, icons, data tables, dialogs, menus, tabs, toasts and shortcuts. Stet has
+no part for charts. Two parts that might have fitted were left out. widgets/range_slider can't draw a
+new call, move a whole one or hold two in a lane. widgets/tooltips is tied to an element, and the
+chart's readout has to follow a time.

@@ -23,7 +23,7 @@ hgroup {
 
 h1 { font-size: 1.25rem; margin: 0 }
 hgroup p { margin: 0; color: var(--muted-foreground) }
-select { width: auto }
+.days span { overflow: hidden; text-overflow: ellipsis }
 
 main {
   display: grid;
@@ -58,7 +58,7 @@ aside > :global(:first-child) { min-height: 332px }
 
 @media (max-width: 700px) {
   .desk { padding-inline: 8px }
-  select { flex: 1; min-width: 0 }
+  .days { flex: 1; min-width: 0 }
   hgroup { width: 100% }
   .board { --gutter-start: 34px; --gutter-end: 0px; padding-inline: 10px }
 }

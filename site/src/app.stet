@@ -1,3 +1,5 @@
+import icons { Icon }
+import widgets/menus
 import widgets/shortcuts
 import widgets/toasts
 import ./desk
@@ -62,12 +64,27 @@ view Masthead() {
       <h1>"Heat Wave Peak Desk"</h1>
       <p>"Caliche Valley Power & Light, Texas"</p>
     </hgroup>
-    <select aria-label="Day" value={desk.scenario} on.change={desk.start_day(value)}>
-      for choice in Scenario.all {
-        <option value={choice.name}>{choice.label}</option>
-      }
-    </select>
+    <DayList/>
     <button on.click={desk.start_day(desk.scenario)}>"Start over"</button>
     <button on.click={run(:help)}>"Help"</button>
   </header>
+}
+
+// Picking a day throws away the one in progress. A plain <select> would do that on an arrow key or
+// a letter, and M is both a shortcut and Monday.
+view DayList() {
+  fn pick(choice: Scenario) {
+    if choice != desk.scenario { desk.start_day(choice) }
+  }
+
+  <menus.Menu class="days" popup_class="dark" popup_label="Day">
+    view label() {
+      <span>{desk.scenario.label}</span><Icon name={icons.chevron_down}/>
+    }
+    for choice in Scenario.all {
+      <menus.RadioItem checked={choice == desk.scenario} on.click={pick(choice)}>
+        {choice.label}
+      </menus.RadioItem>
+    }
+  </menus.Menu>
 }

@@ -3,7 +3,7 @@ import ./model/clock
 import ./model/day { Day }
 import ./model/helpers { demands }
 import ./model/outlook
-import ./reading { figure, heights, is_drawn_from, skip_hours, time }
+import ./reading { figure, heights, is_drawn_from, pick_day, skip_hours, time }
 
 with test_tabs
 
@@ -48,31 +48,38 @@ test "choosing another day stops the clock and starts afresh" {
   tab = open_tab("/")
   tab.click("Play")
   wait(2s)
-  tab.type("Day", "Wednesday: a false alarm?")
+  pick_day(tab, "Wednesday: a false alarm?")
   wait(2s)
   expect time(tab) == "1:00 PM"
   expect figure(tab, "correction") == ["−3.3°F", "on this morning's 108°F"]
 }
 
+test "picking the day that's in progress leaves it as it is" {
+  tab = open_tab("/")
+  skip_hours(tab, 1)
+  pick_day(tab, "Monday: hotter than they said")
+  expect time(tab) == "2:00 PM"
+}
+
 test "the key for ten minutes doesn't throw the day away while the list of days has the focus" {
   tab = open_tab("/")
-  tab.type("Day", "Tuesday: the heat dome")
+  pick_day(tab, "Tuesday: the heat dome")
   tab.click("Schedule this plan")
   skip_hours(tab, 1)
 
   // Asking for a box moves the test to Chromium, whose lists pick an option by its first letter.
-  _ = tab.bounding_box("Day")
-  tab.press_in("Day", "m")
+  _ = tab.bounding_box(css(".days"))
+  tab.press_in(css(".days"), "m")
   expect time(tab) == "2:10 PM" and tab.count(css(".call")) == 7
 }
 
 test "wherever the focus is, the shortcuts work, and only Enter or Space can lose any work" {
   set_time_limit(5m)
   tab = open_tab("/")
-  tab.type("Day", "Tuesday: the heat dome")
+  pick_day(tab, "Tuesday: the heat dome")
   tab.click("Schedule this plan")
-  _ = tab.bounding_box("Day")
-  tab.focus("Day")
+  _ = tab.bounding_box(css(".days"))
+  tab.focus(css(".days"))
   scheduled = tab.texts(css(".call"))
 
   // That's more presses of Tab than the page has controls.

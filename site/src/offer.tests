@@ -1,7 +1,7 @@
 import test_tabs { css, open_tab, wait }
 import ./model/day { Day }
 import ./model/helpers { demands }
-import ./reading { advice, figure, heights, is_drawn_from, skip_hours }
+import ./reading { advice, figure, heights, is_drawn_from, pick_day, skip_hours }
 
 with test_tabs
 
@@ -64,7 +64,7 @@ test "the offer is put away while the day plays, and comes back with the desk's 
 
 test "the autopilot gets through the heat dome" {
   tab = open_tab("/")
-  tab.type("Day", "Tuesday: the heat dome")
+  pick_day(tab, "Tuesday: the heat dome")
   tab.click("Let the desk replan by itself")
   expect tab.count(css(".offer")) == 0
   skip_hours(tab, 11)

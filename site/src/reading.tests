@@ -31,3 +31,8 @@ pub fn rows(tab: BrowserTab, columns: Int) -> List<Text> {
 pub fn skip_hours(tab: BrowserTab, count: Int) {
   for _ in 0..count { tab.click("+1 hour") }
 }
+
+pub fn pick_day(tab: BrowserTab, label: Str) {
+  tab.click(css(".days"))
+  tab.click(css("[role=menuitemradio]", text: label))
+}

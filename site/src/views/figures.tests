@@ -1,6 +1,6 @@
 // The labels on estimates, wherever a reading is shown.
 import test_tabs { BrowserTab, css, open_tab }
-import ../reading { figure, heights, rows, skip_hours }
+import ../reading { figure, heights, pick_day, rows, skip_hours }
 
 with test_tabs
 
@@ -11,7 +11,7 @@ fn skip_steps(tab: BrowserTab, count: Int) {
 // On this day no meter at all is heard from at 5:40 PM.
 fn storm_and_outage_at_five() -> BrowserTab {
   tab = open_tab("/")
-  tab.type("Day", "Wednesday: a false alarm?")
+  pick_day(tab, "Wednesday: a false alarm?")
   skip_hours(tab, 4)
   tab.click("Thunderstorm")
   tab.click("Meter outage")
@@ -59,7 +59,7 @@ test "a margin from a step with no readings is labeled, on both days" {
 
 test "each day's peak is labeled by its own readings" {
   tab = open_tab("/")
-  tab.type("Day", "Tuesday: the heat dome")
+  pick_day(tab, "Tuesday: the heat dome")
   tab.click(css(".offer.at_once"))
   tab.click("Schedule this plan")
   skip_hours(tab, 11)

@@ -3,7 +3,7 @@ import ../model/clock { at }
 import ../model/day { Day }
 import ../model/helpers { demands, run_until }
 import ../model/proposal
-import ../reading { rows, skip_hours, time }
+import ../reading { pick_day, rows, skip_hours, time }
 
 with test_tabs
 
@@ -54,7 +54,7 @@ test "following the first plan keeps the lights on, and the figures are the day'
   expect (alone.sum() - managed.sum()) / 600 == 118
 
   tab.click("Next day")
-  expect tab.value("Day") == "heat_dome" and tab.count(css(".call")) == 0
+  expect tab.texts(css(".days")) == ["Tuesday: the heat dome"] and tab.count(css(".call")) == 0
 }
 
 test "calling everyone at once ends in a second peak" {
@@ -69,7 +69,7 @@ test "calling everyone at once ends in a second peak" {
 // The real peaks were 735.8 and 736.0 MW, as model/trouble.tests shows.
 test "the verdict goes by the meters, and says when its peaks are estimated" {
   tab = open_tab("/")
-  tab.type("Day", "Wednesday: a false alarm?")
+  pick_day(tab, "Wednesday: a false alarm?")
   tab.click("Let the desk replan by itself")
   for _ in 0..15 { tab.click("+10 min") }
   tab.click("Thunderstorm")
