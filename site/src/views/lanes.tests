@@ -61,6 +61,18 @@ test "a call that's released early still counts" {
   expect calls(tab, "pecan") == ["2:00–3:00"]
 }
 
+test "a call that has begun can be made longer without a pointer" {
+  tab = open_tab("/")
+  tab.click("Pecan")
+  add_call(tab, "2:00 PM", "2 h")
+  tab.click("Done")
+  skip_hours(tab, 2)
+  tab.click("Pecan")
+  tab.type("Release at", "5:30 PM")
+  tab.click("Done")
+  expect calls(tab, "pecan") == ["2:00–5:30"]
+}
+
 test "canceling the calls to come leaves those that have begun, and takes off the autopilot" {
   tab = open_tab("/")
   tab.click("Let the desk replan by itself")
