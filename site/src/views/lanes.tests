@@ -1,4 +1,8 @@
 import test_tabs { BrowserTab, css, open_tab, role, wait }
+import ../model/clock { Step }
+import ../model/drag { Drag }
+import ../model/helpers { hours }
+import ../model/schedule { Call, Schedule }
 import ../reading { calls, figure, heights, skip_hours, time }
 
 with test_tabs
@@ -71,6 +75,38 @@ test "a call that has begun can be made longer without a pointer" {
   tab.type("Release at", "5:30 PM")
   tab.click("Done")
   expect calls(tab, "pecan") == ["2:00–5:30"]
+}
+
+// The times to which a drag of its end can move the release of a group's first call.
+fn draggable_releases(plan: Schedule, now: Step) -> List<Text> {
+  held = Drag.begin(plan, now, F64(plan.calls[0].end))
+  ends = List.filled_by(clock.steps_per_day + 1, to => {
+    Drag { ..held, to }.draft(plan, now).plan.calls[0].end
+  })
+
+  Set.of(ends).keys().map(end => clock.time_text(end))
+}
+
+// The call is in progress after one hour, has just ended after two, and is long over after three.
+test "the form can move a release to just the times that a drag can" {
+  set_time_limit(5m)
+  who = each(Group.bluebonnet, Group.pecan, Group.roadrunner, Group.yucca)
+  made: List<Call> = if who == :yucca { [hours(14, 16), hours(18, 19)] } else { [hours(14, 16)] }
+  var plan = Schedule(who)
+  plan.revise(made, 0)
+  tab = open_tab("/")
+  tab.click(who.label)
+  for call in made {
+    add_call(tab, clock.time_text(call.start), clock.length_text(call.length()))
+  }
+
+  tab.click("Done")
+  hour = 14 + each(1, 2, 3)
+  skip_hours(tab, hour - 13)
+  tab.click(who.label)
+  offered = tab.texts(css(".calls option"))
+  expect (if offered.is_empty() { ["4:00 PM"] } else { offered })
+    == draggable_releases(plan, clock.at(hour))
 }
 
 test "canceling the calls to come leaves those that have begun, and takes off the autopilot" {
