@@ -17,7 +17,7 @@ pages are experimental, and it has only been tried in Chromium.
   Schedule one, or let the desk replan by itself.
 - **Press Play.** Each ten minutes of meter readings corrects the forecast. Pause to get a new plan.
 - **Call groups yourself.** Drag in a group's lane to draw, move or stretch a call, or pick its name
-  for a form. Either takes over from the desk's replanning.
+  for a form that does the same. Either takes over from the desk's replanning.
 - **Make trouble:** a thunderstorm, a lost generator, or an outage of the meters' radio.
 - **Compare.** An identical day runs beside yours with nobody called. Point at the chart to read
   both, and to see the houses at that time. There's a verdict at midnight, and three days to try.

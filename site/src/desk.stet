@@ -151,6 +151,11 @@ pub fn withdraw(who: Group, call: Call) {
   change_call(who, call, kept) catch _ { panic("a call couldn't be cut short") }
 }
 
+// `end` is one of those that `Schedule.releases_for` gives.
+pub fn move_release(who: Group, call: Call, end: Step) {
+  change_call(who, call, Call { ..call, end }) catch _ { panic("a release couldn't be moved") }
+}
+
 pub fn cancel_calls_to_come() {
   for plan in copy @today.schedules {
     for call in plan.calls {

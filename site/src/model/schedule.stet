@@ -114,6 +114,17 @@ pub fn Schedule.swapping(self, removed: Call?, added: Call?) -> List<Call> {
   calls.sorted_by(call => call.start)
 }
 
+// The times at which one of the calls could end instead. There are none once it's in the past.
+pub fn Schedule.releases_for(self, call: Call, now: Step) -> List<Step> {
+  var ends = List<Step>()
+  if call.end < now { return ends }
+  for end in max(now, call.start + 1)..=@group.terms.closes {
+    if breach(@swapping(call, Call { ..call, end }), @group.terms) is none { ends.push(end) }
+  }
+
+  ends
+}
+
 // Drops the calls that haven't begun.
 pub fn Schedule.begun(self, now: Step) -> List<Call> {
   claim every call in result { call.start < now and @calls.has(call) }

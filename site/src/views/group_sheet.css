@@ -27,5 +27,9 @@ polyline {
 .now { position: absolute; inset-block: 0; border-left: 1px solid #ffc15e66 }
 .calls { outline: none }
 .calls:empty { display: none }
+.calls li { flex-wrap: wrap }
+.calls li > div { flex: 1 0 10em }
+.calls .release { display: flex; flex: none; flex-direction: row; align-items: center; gap: 8px }
+.release select { width: auto }
 form { display: grid; grid-template-columns: 1fr 1fr auto; align-items: end; gap: 8px }
 form button { align-self: end }

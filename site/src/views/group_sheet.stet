@@ -63,6 +63,7 @@ view Calls(group: Group) {
           "{clock.time_text(call.start)} to {clock.time_text(call.end)}"
           <small>{clock.length_text(call.length())}</small>
         </div>
+        if call.start < desk.now <= call.end { <Release group={group} call={call}/> }
         if call.end <= desk.now {
           <span class="badge">"Over"</span>
         } else if call.start < desk.now {
@@ -78,6 +79,18 @@ view Calls(group: Group) {
       </li>
     }
   </ul>
+}
+
+// A call that has begun can't be canceled and made again, so this is how it's changed.
+view Release(group: Group, call: Call) {
+  <label class="release">
+    "Release at"
+    <select value={call.end} on.change={desk.move_release(group, call, value)}>
+      for end in desk.today.schedule_of(group).releases_for(call, desk.now) {
+        <option value="{end}">{clock.time_text(end)}</option>
+      }
+    </select>
+  </label>
 }
 
 view NewCall(group: Group) {
