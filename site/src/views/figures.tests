@@ -57,6 +57,17 @@ test "a margin from a step with no readings is labeled, on both days" {
   expect rows(tab, 3)[1] == "Tightest margin | 2 MW short ({when}) | 2 MW short ({when})"
 }
 
+test "the report says so when its shortfall is only an estimate" {
+  tab = storm_and_outage_at_five()
+  skip_steps(tab, 4)
+  tab.click(css(".turbine"))
+  skip_steps(tab, 1)
+  tab.click(css(".turbine"))
+  skip_hours(tab, 7)
+  expect tab.texts(css(".report h2")) == ["The town ran short"]
+  expect tab.has_text(css(".side:first-child"), "2 MW short at the tightest, wholly estimated")
+}
+
 test "each day's peak is labeled by its own readings" {
   tab = open_tab("/")
   pick_day(tab, "Tuesday: the heat dome")
