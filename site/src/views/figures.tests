@@ -1,5 +1,7 @@
 // The labels on estimates, wherever a reading is shown.
 import test_tabs { BrowserTab, css, open_tab }
+import ../model/clock { at }
+import ../model/day { Day, Record }
 import ../reading { figure, heights, pick_day, rows, skip_hours }
 
 with test_tabs
@@ -66,6 +68,51 @@ test "the report says so when its shortfall is only an estimate" {
   skip_hours(tab, 7)
   expect tab.texts(css(".report h2")) == ["The town ran short"]
   expect tab.has_text(css(".side:first-child"), "2 MW short at the tightest, wholly estimated")
+}
+
+fn label_in(text: Str) -> Text {
+  if text.contains("wholly estimated") { return "wholly" }
+  if text.contains("partly estimated") { "partly" } else { "measured" }
+}
+
+fn label_of(record: Record) -> Text {
+  match record.survey.readings.count(reading => reading is :estimated(_)) {
+    0 => "measured"
+    10 => "wholly"
+    else => "partly"
+  }
+}
+
+// Losing 60 MW for one step makes that the tightest. The three steps have 1, 0 and 10 estimates.
+test "wherever a day's peak or its tightest margin is given, it has the label of its own step" {
+  set_time_limit(5m)
+  var today = Day(:false_alarm)
+  tab = open_tab("/")
+  pick_day(tab, today.scenario.label)
+  tightest = at(16) + each(0, 3, 10)
+  while not today.is_over() {
+    if today.now == at(17) {
+      today.add_storm()
+      today.set_radio_down(true)
+      tab.click("Thunderstorm")
+      tab.click("Meter outage")
+    }
+
+    if today.now == tightest or today.now == tightest + 1 { tab.click(css(".steam_unit")) }
+    steps = if today.now < at(16) or today.now >= at(18) { 6 } else { 1 }
+    tab.press(if steps == 6 { "h" } else { "m" })
+    for _ in 0..steps { today.advance() }
+  }
+
+  peak = today.managed.max_by(record => record.survey.total()) else panic("no steps")
+  peaks = [figure(tab, "peak")[1], tab.attribute(css(".plot svg"), "aria-label") else ""]
+    + rows(tab, 3)[0].split('|').list()[1..].map(cell => "{cell}")
+    + tab.texts(css(".side .muted"))
+  margins = [figure(tab, "margin")[1]]
+    + rows(tab, 3)[1].split('|').list()[1..].map(cell => "{cell}")
+    + tab.texts(css(".side small"))
+  expect peaks.map(text => label_in(text)) == List.filled(6, label_of(peak))
+  expect margins.map(text => label_in(text)) == List.filled(5, label_of(today.managed[tightest]))
 }
 
 test "each day's peak is labeled by its own readings" {
