@@ -75,7 +75,8 @@ the weather forecast suggest, and otherwise holds. It's proved that:
 That the page shows those labels is only tested, and so is how close the estimates come. In the
 tests of a storm and an outage together, demand is never 2% too low. It's never 2% too high either,
 except in a step with no readings, where it's held while a storm lowers the real one. That has been
-as much as 18% too high, so it can show a shortfall that wasn't there.
+as much as 18% too high, so it can show a shortfall that wasn't there. Smaller errors have hidden a
+real one of up to 4 MW. So the verdict gives each day's tightest margin, and says if it's estimated.
 
 **The desk's plan makes no second peak in its forecast.** It's proved that:
 

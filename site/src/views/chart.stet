@@ -4,6 +4,7 @@ import ../model/clock { steps_per_day }
 import ../model/supply
 import ../model/weather { Storm }
 import ../offer
+import ./figures
 import ./plot { Scale }
 import ./readout { Probe }
 import ./words
@@ -61,7 +62,7 @@ pub view Chart() {
 view Drawing() {
   live targets = desk.supplies.map(kilowatts => kilowatts - supply.reserve)
   live summary = "Demand peaks at {words.power(desk.whole_day.peak.kilowatts)}"
-    + " at {clock.time_text(desk.whole_day.peak.at)}"
+    + " ({figures.when(desk.whole_day.peak.at)})"
 
   <svg viewBox={@scale.view_box()} preserveAspectRatio="none" role="img" aria-label={@summary}>
     <polygon class="reserve" points={plot.excess(desk.supplies, @targets)}/>

@@ -45,9 +45,13 @@ pub fn coverage(survey: Survey) -> Text {
   }
 }
 
-// A figure that's over says so if any of it was estimated.
 pub fn when(step: Step) -> Text {
-  source = desk.today.source_of(step) else return "forecast for {clock.time_text(step)}"
-  time = "at {clock.time_text(step)}"
-  if words.caveat(source) is some(caveat) { "{time}, {caveat}" } else { time }
+  time = clock.time_text(step)
+  if step < desk.now { labeled("at {time}", step) } else { "forecast for {time}" }
+}
+
+// A figure from a step that's over says so if any of it was estimated.
+pub fn labeled(figure: Str, step: Step) -> Text {
+  source = desk.today.source_of(step) else return figure
+  if words.caveat(source) is some(caveat) { "{figure}, {caveat}" } else { figure }
 }

@@ -3,6 +3,7 @@ import ../desk
 import ../model/clock
 import ../model/outcome { Outcome }
 import ../model/weather { Scenario }
+import ./figures
 import ./words
 
 table Verdict   | headline: Str                      | tone: Literal {
@@ -58,6 +59,9 @@ view Side(title: Str, day: Outcome) {
     } else {
       <span class="is-short">"short for {clock.length_text(day.steps_short)}"</span>
     }
+    <small>
+      {figures.labeled("{words.margin(day.tightest.kilowatts)} at the tightest", day.tightest.at)}
+    </small>
   </div>
 }
 

@@ -22,13 +22,15 @@ test "following the first plan keeps the lights on, and the figures are the day'
   tab = open_tab("/")
   tab.click("Schedule this plan")
   skip_hours(tab, 11)
-  expect tab.texts(css(".report h2, .report p, .side b, .side span:last-child")) == [
+  expect tab.texts(css(".report h2, .report p, .side b, .side span:last-of-type, .side small")) == [
     "You kept the lights on",
     "Counting the rebound, your peak was 33 MW lower than on the day left alone.",
     "737 MW",
     "never short",
+    "8 MW spare at the tightest, partly estimated",
     "770 MW",
     "short for 2 h 20 min",
+    "25 MW short at the tightest, partly estimated",
   ]
   expect rows(tab, 3) == [
     "Peak demand | 737 MW (at 6:40 PM, partly estimated) | 770 MW (at 5:30 PM, partly estimated)",
