@@ -103,7 +103,7 @@ pub fn stagger(
   claim schedule.revises(result, schedules, outlook.now)
 
   quiet = List.filled(outlook.now, 0) + outlook.project([]).map(point => point.demand)
-  (from, until) = strained_span(quiet, target)
+  (from, until) = strained_span(quiet, min(target, ceiling else target))
   menus = schedules.map(plan => Menu(outlook, plan, from, until))
   var search = Search { target, ceiling, demand: quiet }
   var choices = List.filled(schedules.size, List<Option>())

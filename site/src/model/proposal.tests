@@ -76,6 +76,20 @@ test "whichever group is called when a storm comes, taking the desk's advice lea
     <= peak_of(demands(today.course_left_alone()))
 }
 
+test "another group is called to cover a second peak, when it's too late to move the release" {
+  var today = Day(:false_alarm)
+  today.revise(:pecan, [Call { start: at(16), end: at(18, minute: 10) }])
+  today.revise(:yucca, [Call { start: at(14, minute: 50), end: at(17, minute: 20) }])
+  while today.now < at(18, minute: 10) {
+    if today.now == at(15, minute: 50) { today.add_storm() }
+    today.advance()
+  }
+
+  alone = peak_of(demands(today.course_left_alone()))
+  expect alone < peak_of(demands(today.course(today.schedules))[today.now..]) < 725_000
+  expect peak_of((propose(today) else panic("no plan")).demand[today.now..]) <= alone
+}
+
 test "a plan that has gone stale is refused whole" {
   var today = Day(:heat_dome)
   plan = propose(today) else panic("no plan")
