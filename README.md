@@ -11,6 +11,19 @@ pages are experimental, and it has only been tried in Chromium.
     stet run --watch    # serves it at http://127.0.0.1:8080
     stet release        # writes the site to site/dist
 
+## Open questions for the owner
+
+- **Should the verdict hedge when estimates could change it?** It goes by the meters, and labels the
+  figures that it rests on. It could say "too close to call", or go by what the town really drew.
+- **May demand be estimated to fall when no meter reports?** The spec says that missing readings are
+  never a fall, so it's held, even as a storm cools the town. It then drops when a meter comes back,
+  though the town may be climbing by then. Following the forecast down would be closer.
+- **Should plans keep a margin under the day left alone?** They may come right up to its forecast
+  peak, so a low forecast can still make a small second one. A margin would mean more calls.
+- **Which comes first, no second peak or the least shortfall?** The peak does, when they conflict.
+- **Should a day in progress be kept?** A reload, Start over or picking another day ends it without
+  asking.
+
 ## Using it
 
 - **Pick a plan.** The desk offers staggered starts and releases, beside calling everyone at once.
@@ -72,13 +85,15 @@ the weather forecast suggest, and otherwise holds. It's proved that:
   silent, the correction stays where it was, and no district's figure falls.
 - A step counts as measured only if all of it was, and otherwise as partly or wholly estimated.
 
-That the page shows those labels is only tested, and so is how close the estimates come. In the
-tests of a storm and an outage together, demand is never 2% too low. It's never 2% too high either,
-except in a step with no readings, where it's held while a storm lowers the real one. That has been
-as much as 18% too high, so it can show a shortfall that wasn't there. Smaller errors have hidden a
-real one of up to 4 MW. So the verdict gives each day's tightest margin, and says if it's estimated.
+That the page shows those labels is only tested. So is how far demand rises when no meter reports,
+and how close the estimates come. In the tests of a storm and an outage together, demand is never 2%
+too low. It's never 2% too high either, except in a step with no readings, where it's held while a
+storm lowers the real one. That has been as much as 18% too high, so it can show a shortfall that
+wasn't there. Smaller errors have hidden a real one of up to 4 MW. So the verdict gives each day's
+tightest margin, and says if it's estimated.
 
-**The desk's plan makes no second peak in its forecast.** It's proved that:
+**The desk's plan adds no second peak to its forecast.** Calls that have begun may already have made
+one. It's proved that:
 
 - A plan's demand is the forecast for its own calls, and the day that it was made for accepts it.
 - The staggered plan's forecast never tops the peak still to come if no more calls were begun.
@@ -89,8 +104,8 @@ real one of up to 4 MW. So the verdict gives each day's tightest margin, and say
 Those hold because each plan is checked whenever the desk is asked for one. That the planner finds
 good plans is only tested, and so is that a new plan adds little to a shortfall. If it finds none
 that passes, the desk offers to drop all of the calls to come, whatever that leaves short. When a
-call that has begun would top the day left alone, the desk looks for another release. It's only
-tested that it finds one, and there isn't always one to find.
+call that has begun would top the day left alone, the desk looks for other releases or calls that
+wouldn't. It's only tested that it finds them. There aren't always any, and it can miss by a few MW.
 
 **That's no promise about the real day.** The forecast can be wrong, and the peak that a plan is
 held to includes the rebound of calls that have begun. In the tests, following the desk doesn't
