@@ -1,5 +1,7 @@
 // Helpers for reading the page back.
-import test_tabs { BrowserTab, css }
+import test_tabs { BrowserTab, css, open_tab }
+import ./model/clock { Step }
+import ./model/weather { Scenario }
 
 pub fn figure(tab: BrowserTab, id: Str) -> List<Text> { tab.texts(css("#{id} dd")) }
 
@@ -35,4 +37,18 @@ pub fn skip_hours(tab: BrowserTab, count: Int) {
 pub fn pick_day(tab: BrowserTab, label: Str) {
   tab.click(css(".days"))
   tab.click(css("[role=menuitemradio]", text: label))
+}
+
+pub fn open_day(scenario: Scenario) -> BrowserTab {
+  tab = open_tab("/")
+  pick_day(tab, scenario.label)
+  tab
+}
+
+pub fn skip_to(tab: BrowserTab, step: Step) {
+  shown = time(tab)
+  now = List.filled_by(step + 1, earlier => clock.time_text(earlier)).find(shown)
+    else panic("that time has passed")
+  skip_hours(tab, (step - now) / clock.steps_per_hour)
+  for _ in 0..(step - now) % clock.steps_per_hour { tab.click("+10 min") }
 }

@@ -1,9 +1,9 @@
-import test_tabs { css, open_tab }
+import test_tabs { BrowserTab, css, open_tab }
 import ../model/clock { at }
 import ../model/day { Day }
 import ../model/helpers { demands, run_until }
 import ../model/proposal
-import ../reading { pick_day, rows, skip_hours, time }
+import ../reading { open_day, pick_day, rows, skip_hours, skip_to, time }
 
 with test_tabs
 
@@ -85,4 +85,81 @@ test "the verdict goes by the meters, and says when its peaks are estimated" {
     "736 MW",
     "partly estimated",
   ]
+}
+
+fn on_autopilot(scenario: Scenario) -> BrowserTab {
+  tab = open_day(scenario)
+  tab.click("Let the desk replan by itself")
+  tab
+}
+
+// The headline, the sentence that compares the peaks, and then each day's three figures.
+fn verdict_at_midnight(tab: BrowserTab) -> List<Text> {
+  skip_to(tab, at(24))
+  tab.texts(css(".report h2, .report h2 + p, .side > b, .side > span:not(.muted), .side > small"))
+}
+
+test "a shortfall that was only estimated isn't in the verdict" {
+  tab = on_autopilot(:heat_dome)
+  skip_to(tab, at(13, minute: 30))
+  tab.click("Meter outage")
+  expect verdict_at_midnight(tab) == [
+    "You kept the lights on",
+    "Counting the rebound, your peak was 39 MW lower than on the day left alone.",
+    "744 MW",
+    "never short",
+    "1 MW spare at the tightest",
+    "783 MW",
+    "short for 3 h 20 min",
+    "38 MW short at the tightest",
+  ]
+}
+
+test "a shortfall that the estimates hid is in the verdict" {
+  tab = on_autopilot(:scorcher)
+  skip_to(tab, at(14))
+  tab.click("Thunderstorm")
+  skip_to(tab, at(15, minute: 30))
+  tab.click("Meter outage")
+  expect verdict_at_midnight(tab) == [
+    "The town ran short",
+    "Counting the rebound, your peak was 48 MW lower than on the day left alone.",
+    "749 MW",
+    "short for 30 min",
+    "4 MW short at the tightest",
+    "797 MW",
+    "short for 2 h 20 min",
+    "52 MW short at the tightest",
+  ]
+}
+
+test "a second peak that was only estimated isn't in the verdict" {
+  tab = on_autopilot(:false_alarm)
+  skip_to(tab, at(15, minute: 30))
+  tab.click("Thunderstorm")
+  skip_to(tab, at(18))
+  tab.click("Meter outage")
+  expect verdict_at_midnight(tab) == [
+    "There was enough power all along",
+    "Counting the rebound, your peak was 1 MW lower than on the day left alone.",
+    "735 MW",
+    "never short",
+    "10 MW spare at the tightest",
+    "736 MW",
+    "never short",
+    "9 MW spare at the tightest",
+  ]
+}
+
+test "with no calls, both days ran short, with or without an outage" {
+  tab = open_day(:false_alarm)
+  skip_to(tab, at(14))
+  if each(true, false) { tab.click("Meter outage") }
+  skip_to(tab, at(16))
+  tab.click(css(".peaker"))
+  each_day: List<Text> = ["735 MW", "short for 50 min", "5 MW short at the tightest"]
+  expect verdict_at_midnight(tab)
+    == ["The town ran short", "Your peak was the same as on the day left alone."]
+      + each_day
+      + each_day
 }
