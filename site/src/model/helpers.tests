@@ -20,3 +20,9 @@ pub fn real_demands(today: Day, past: [Record]) -> List<Int> {
     town.other_demand(step, heat) + past[step].blocks.sum(homes => homes.kilowatts())
   })
 }
+
+// What the meters would have added up to at each step, if no reading had been lost.
+pub fn metered_demands(today: Day, past: [Record]) -> List<Int> {
+  real = real_demands(today, past)
+  List.filled_by(real.size, step => town.district_loads(real[step], today.scenario.seed, step).sum())
+}

@@ -1,8 +1,9 @@
 import test_tabs { BrowserTab, css, open_tab }
 import ../model/clock { at }
 import ../model/day { Day }
-import ../model/helpers { demands, run_until }
+import ../model/helpers { demands, metered_demands, run_until }
 import ../model/proposal
+import ../offer { Choice }
 import ../reading { open_day, pick_day, rows, skip_hours, skip_to, time }
 
 with test_tabs
@@ -162,4 +163,66 @@ test "with no calls, both days ran short, with or without an outage" {
     == ["The town ran short", "Your peak was the same as on the day left alone."]
       + each_day
       + each_day
+}
+
+// The same eight texts, worked out from each day's demand and the supply.
+fn verdict_for(managed: [Int], alone: [Int], supplies: [Int]) -> List<Text> {
+  var peaks = List<Int>(), were_short = List<Bool>(), sides = List<Text>()
+  for demand in [managed, alone] {
+    peak = ((demand.max() else panic("no steps")) + 999) / 1000
+    spares = List.filled_by(demand.size, step => supplies[step] - demand[step])
+    (least, steps_short) = (spares.min() else panic("no steps"), spares.count(spare => spare < 0))
+    peaks.push(peak)
+    were_short.push(steps_short > 0)
+    sides.push("{peak} MW")
+    if steps_short == 0 {
+      sides += ["never short", "{least / 1000} MW spare at the tightest"]
+    } else {
+      sides.push("short for {clock.length_text(steps_short)}")
+      sides.push("{(999 - least) / 1000} MW short at the tightest")
+    }
+  }
+
+  headline: Text = match (peaks[0] > peaks[1], were_short[0], were_short[1]) {
+    (true, _, _) => "The rebound made a second peak"
+    (_, true, _) => "The town ran short"
+    (_, _, true) => "You kept the lights on"
+    else => "There was enough power all along"
+  }
+
+  way = if peaks[0] < peaks[1] { "lower" } else { "higher" }
+  sentence: Text = if peaks[0] == peaks[1] {
+    "Your peak was the same as on the day left alone."
+  } else {
+    "Counting the rebound, your peak was {(peaks[0] - peaks[1]).abs()} MW {way} than on the day left alone."
+  }
+
+  [headline, sentence] + sides
+}
+
+// Only the page has the outage. The answer comes from a day without one, and from no estimate.
+test "whichever readings were lost, the verdict is the one that every meter would have given" {
+  set_time_limit(5m)
+  var today = Day(each(Scenario.all))
+  tab = open_day(today.scenario)
+  if each(none, some(Choice.staggered), some(Choice.at_once)) is some(choice) {
+    plan = if choice == :staggered { proposal.propose(today) } else { proposal.all_at_once(today) }
+    today.adopt((plan else panic("no plan")).schedules)
+    tab.click(css(".offer.{choice.name}"))
+    tab.click("Schedule this plan")
+  }
+
+  if each(true, false) { tab.click("Meter outage") }
+  if each(true, false) {
+    run_until(edit today, 16)
+    today.add_storm()
+    today.set_lost(:peaker, true)
+    skip_to(tab, today.now)
+    tab.click("Thunderstorm")
+    tab.click(css(".peaker"))
+  }
+
+  run_until(edit today, 24)
+  (managed, alone) = (metered_demands(today, today.managed), metered_demands(today, today.alone))
+  expect verdict_at_midnight(tab) == verdict_for(managed, alone, today.supplies())
 }
