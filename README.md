@@ -13,8 +13,6 @@ pages are experimental, and it has only been tried in Chromium.
 
 ## Open questions for the owner
 
-- **Should the verdict hedge when estimates could change it?** It goes by the meters, and labels the
-  figures that it rests on. It could say "too close to call", or go by what the town really drew.
 - **May demand be estimated to fall when no meter reports?** The spec says that missing readings are
   never a fall, so it's held, even as a storm cools the town. It then drops when a meter comes back,
   though the town may be climbing by then. Following the forecast down would be closer.
@@ -68,7 +66,7 @@ This rests on the model's air conditioners being big enough for the hottest day 
 - In each step, a home saves exactly the heat that it kept out by being warmer. That's never
   negative, so no later rebound takes a home's saving back.
 - The peak reported for a day is the highest of its steps, and every step that's short is counted.
-  Both go by the meters, estimates and all.
+  The verdict goes by the complete readings, and everything else by the estimates.
 
 That a whole day's saving isn't taken back, once the homes are added up and rounded, is only tested.
 
@@ -89,8 +87,22 @@ That the page shows those labels is only tested. So is how far demand rises when
 and how close the estimates come. In the tests of a storm and an outage together, demand is never 2%
 too low. It's never 2% too high either, except in a step with no readings, where it's held while a
 storm lowers the real one. That has been as much as 18% too high, so it can show a shortfall that
-wasn't there. Smaller errors have hidden a real one of up to 4 MW. So the verdict gives each day's
-tightest margin, and says if it's estimated.
+wasn't there. Smaller errors have hidden a real one of up to 4 MW, until midnight.
+
+**The verdict goes by complete readings.** Meters keep their readings, and the lost ones come in at
+midnight. The report's headline, its comparison of the peaks, and each day's peak, time short and
+tightest margin count them. Under those it keeps the peak and tightest margin that the desk showed,
+each with its own step's label. The rest of the page keeps its labeled estimates, even after
+midnight, and the savings don't go by the meters at all. It's proved that:
+
+- Two days with the same calls, weather and supply stay alike from step to step, and have the same
+  figures at midnight, whichever readings each of them lost. On autopilot, lost readings can still
+  change the calls.
+- The day gives those figures at midnight and never before. It stores no late reading, and can't
+  work one out until then, so no forecast, plan or figure can take one from it.
+
+That a late reading is just what its meter would have reported is only tested, and so is the wording
+that's chosen for the figures. The meters can differ a little from what the town really drew.
 
 **The desk's plan adds no second peak to its forecast.** Calls that have begun may already have made
 one. It's proved that:
@@ -110,14 +122,10 @@ wouldn't. It's only tested that it finds them. There aren't always any, and it c
 **That's no promise about the real day.** The forecast can be wrong, and the peak that a plan is
 held to includes the rebound of calls that have begun. In the tests, following the desk doesn't
 raise the real peak on any of the three days, with each kind of trouble, or with a storm, an outage
-and a lost generator together at a range of times. But it can, and two Wednesdays on autopilot are
-kept as tests of the limits:
-
-- Lose 15 MW and press Meter outage at 1:00 PM, then press Thunderstorm at 3:50 PM. The forecast
-  runs low, and the rebound makes a real second peak, of 723.1 MW against 720.3.
-- Press Thunderstorm at 3:30 PM and Meter outage at 6:00 PM. The verdict is a second peak, of 737 MW
-  against 736, because it goes by the meters. Both are labeled as partly estimated, and the real
-  peaks were 735.8 and 736.0.
+and a lost generator together at a range of times. But it can, and one Wednesday on autopilot is
+kept as a test of that limit. Lose 15 MW and press Meter outage at 1:00 PM, then press Thunderstorm
+at 3:50 PM. The forecast runs low, and the rebound makes a real second peak, of 723.1 MW against
+720.3.
 
 **Calls can't touch the day left alone.** It's proved that its homes are never called, that it has
 the same weather and loses the same readings as yours, and that what happens in it doesn't depend on

@@ -47,7 +47,8 @@ view Page() {
         <Lanes/>
       </section>
       <aside>
-        if desk.rest_of_day is some(rest) { <Advice rest={rest}/> } else { <Report/> }
+        if desk.rest_of_day is some(rest) { <Advice rest={rest}/> }
+        if desk.reckoning is some(final) { <Report final={final}/> }
         <Trouble/>
         <Ledger/>
       </aside>

@@ -49,6 +49,9 @@ pub live alone_course = @today.course_left_alone()
 pub live alone_demand = @alone_course.map(point => point.demand)
 pub live left_alone = Outcome.of(@alone_demand, @supplies)
 
+// The late readings are for the report alone.
+pub live reckoning = @today.reckoning()
+
 pub live rest_of_day: Outcome? = if @is_over {
   none
 } else {

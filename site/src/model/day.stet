@@ -5,6 +5,7 @@ import ./clock { Step, steps_per_day }
 import ./correction { Correction }
 import ./group { Group }
 import ./meters { Reading, Source, Survey }
+import ./outcome { Outcome }
 import ./outlook { Outlook, Point }
 import ./schedule { Call, Schedule }
 import ./supply { Generator }
@@ -333,6 +334,73 @@ spec fn begins_with(course: [Point], past: [Record]) -> Bool {
 fn Day.course_after(self, past: [Record], schedules: [Schedule]) -> List<Point> {
   past.map(record => Point { demand: record.survey.total(), blocks: record.blocks })
     + @outlook_after(past).project(schedules)
+}
+
+// What both days came to, by their complete readings.
+pub data Reckoning { managed: Outcome, alone: Outcome }
+
+// Meters keep their readings, and the lost ones come in at midnight. This is the only way to them.
+pub fn Day.reckoning(self) -> Reckoning? {
+  claim (result is none) == (@now < steps_per_day)
+
+  if not @is_over() { return none }
+  Reckoning {
+    managed: Outcome.of(@complete_demand(@managed), @supplies()),
+    alone: Outcome.of(@complete_demand(@alone), @supplies()),
+  }
+}
+
+fn Day.complete_demand(self, past: [Record]) -> List<Int> {
+  proved require @is_over()
+
+  List.filled_by(past.size, step => @kept_readings(step, past[step].blocks).sum())
+}
+
+// What each district's meter read in a step, whether or not that reached the desk. It's worked out
+// again and not stored, so that until midnight the day holds no late reading for anything to use.
+fn Day.kept_readings(self, step: Int, blocks: [Block]) -> List<Size> {
+  proved require @is_over()
+
+  heat = weather.actual(@scenario, @storm, step).heat()
+  drawn = town.other_demand(step, heat) + blocks.sum(homes => homes.kilowatts())
+  town.district_loads(drawn, @scenario.seed, step)
+}
+
+// Two days with the same calls, weather and supply stay that way, whichever readings each loses.
+pub fn lost_readings_change_no_home(take one: Day, take other: Day) -> ProofOnly<Bool> {
+  claim result
+
+  spec were_alike = one.has_same_town(other)
+  one.advance()
+  other.advance()
+  proof_only(if were_alike { one.has_same_town(other) })
+}
+
+// And they come to the same at midnight.
+pub proof fn lost_readings_change_no_verdict(one: Day, other: Day) {
+  require one.has_same_town(other)
+  claim one.reckoning() == other.reckoning()
+
+  if one.is_over() {
+    prove one.complete_demand(one.managed) == other.complete_demand(other.managed)
+    prove one.complete_demand(one.alone) == other.complete_demand(other.alone)
+  }
+}
+
+// Whether they differ only in the meters' radio, what reached the desk and what it learned.
+spec fn Day.has_same_town(self, other: Day) -> Bool {
+  identical(self, Day {
+    ..other,
+    is_radio_down: @is_radio_down,
+    correction: @correction,
+    managed: @managed,
+    alone: @alone,
+  })
+    and @now == other.now
+    and every step in 0..@now {
+      identical(@managed[step].blocks, other.managed[step].blocks)
+        and identical(@alone[step].blocks, other.alone[step].blocks)
+    }
 }
 
 // Two days that differ only in their calls, and in what came of those, have the same day left alone

@@ -109,3 +109,21 @@ test "the day stops at midnight" {
   expect day.is_over() and not day.can_add_storm()
   expect day.course(day.schedules).size == steps_per_day
 }
+
+// A storm is added to the day after some of its steps are over, and mustn't change those.
+test "a late reading is just what its meter would have reported" {
+  set_time_limit(120s)
+  var day = Day(each(Scenario.all))
+  day.adopt((proposal.all_at_once(day) else panic("no plan")).schedules)
+  run_until(edit day, each(13, 16, 19, 23))
+  day.add_storm()
+  run_until(edit day, 24)
+  for past in [day.managed, day.alone] {
+    for step, record in past {
+      kept = day.kept_readings(step, record.blocks)
+      for i, reading in record.survey.readings {
+        expect reading is :estimated(_) or reading == :measured(kept[i])
+      }
+    }
+  }
+}

@@ -24,5 +24,8 @@ pub fn real_demands(today: Day, past: [Record]) -> List<Int> {
 // What the meters would have added up to at each step, if no reading had been lost.
 pub fn metered_demands(today: Day, past: [Record]) -> List<Int> {
   real = real_demands(today, past)
-  List.filled_by(real.size, step => town.district_loads(real[step], today.scenario.seed, step).sum())
+  List.filled_by(
+    real.size,
+    step => town.district_loads(real[step], today.scenario.seed, step).sum(),
+  )
 }

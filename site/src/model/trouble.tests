@@ -180,15 +180,17 @@ test "a call that's no longer needed after a storm warning is released before it
   expect real_peaks(on_autopilot(:false_alarm, trouble)) == (720_254, 720_254)
 }
 
-// README.md gives these two days, as limits of what the desk can promise.
+// README.md gives this day, as a limit of what the desk can promise.
 test "a forecast that's too low can still let the rebound make a real second peak" {
   trouble = Trouble { storm: at(15, minute: 50), outage: at(13), loss: (at(13), Generator.peaker) }
   expect real_peaks(on_autopilot(:false_alarm, trouble)) == (723_056, 720_254)
 }
 
-test "estimates can show a second peak that wasn't quite there" {
+test "estimates can show a second peak that wasn't quite there, until the late readings are in" {
   today = on_autopilot(:false_alarm, Trouble { storm: at(15, minute: 30), outage: at(18) })
   expect real_peaks(today) == (735_833, 736_015)
   expect [today.managed, today.alone].map(past => past.map(record => record.survey.total()).max())
     == [736_502, 735_111]
+  final = today.reckoning() else panic("it isn't midnight")
+  expect final.managed.peak.kilowatts < final.alone.peak.kilowatts
 }

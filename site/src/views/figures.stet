@@ -51,7 +51,7 @@ pub fn when(step: Step) -> Text {
 }
 
 // A figure from a step that's over says so if any of it was estimated.
-pub fn labeled(figure: Str, step: Step) -> Text {
+fn labeled(figure: Str, step: Step) -> Text {
   source = desk.today.source_of(step) else return figure
   if words.caveat(source) is some(caveat) { "{figure}, {caveat}" } else { figure }
 }

@@ -59,15 +59,15 @@ test "a margin from a step with no readings is labeled, on both days" {
   expect rows(tab, 3)[1] == "Tightest margin | 2 MW short ({when}) | 2 MW short ({when})"
 }
 
-test "the report says so when its shortfall is only an estimate" {
+test "a shortfall from a step with no readings is labeled in the report, and isn't its verdict" {
   tab = storm_and_outage_at_five()
   skip_steps(tab, 4)
   tab.click(css(".turbine"))
   skip_steps(tab, 1)
   tab.click(css(".turbine"))
   skip_hours(tab, 7)
-  expect tab.texts(css(".report h2")) == ["The town ran short"]
-  expect tab.has_text(css(".side:first-child"), "2 MW short at the tightest, wholly estimated")
+  expect tab.texts(css(".report h2")) == ["There was enough power all along"]
+  expect tab.texts(css(".shown small:last-child")) == List.filled(2, "2 MW short wholly estimated")
 }
 
 fn label_in(text: Str) -> Text {
@@ -107,10 +107,10 @@ test "wherever a day's peak or its tightest margin is given, it has the label of
   peak = today.managed.max_by(record => record.survey.total()) else panic("no steps")
   peaks = [figure(tab, "peak")[1], tab.attribute(css(".plot svg"), "aria-label") else ""]
     + rows(tab, 3)[0].split('|').list()[1..].map(cell => "{cell}")
-    + tab.texts(css(".side .muted"))
+    + tab.texts(css(".shown small:first-of-type"))
   margins = [figure(tab, "margin")[1]]
     + rows(tab, 3)[1].split('|').list()[1..].map(cell => "{cell}")
-    + tab.texts(css(".side small"))
+    + tab.texts(css(".shown small:last-of-type"))
   expect peaks.map(text => label_in(text)) == List.filled(6, label_of(peak))
   expect margins.map(text => label_in(text)) == List.filled(5, label_of(today.managed[tightest]))
 }
@@ -123,9 +123,8 @@ test "each day's peak is labeled by its own readings" {
   skip_hours(tab, 11)
 
   // Every meter reported at 6:20 PM, and one was silent at 5:20 PM.
-  expect tab.texts(css(".side:first-child > b, .side:first-child .muted")) == ["841 MW"]
-  expect tab.texts(css(".side:last-child > b, .side:last-child .muted"))
-    == ["783 MW", "partly estimated"]
+  expect tab.texts(css(".shown small:first-of-type"))
+    == ["841 MW peak", "783 MW peak partly estimated"]
   expect figure(tab, "peak") == ["841 MW", "at 6:20 PM"]
   expect rows(tab, 3)[0]
     == "Peak demand | 841 MW (at 6:20 PM) | 783 MW (at 5:20 PM, partly estimated)"

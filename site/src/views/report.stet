@@ -1,9 +1,9 @@
-// The verdict at midnight.
+// The verdict at midnight, when the late readings are in.
 import ../desk
-import ../model/clock
+import ../model/clock { Step }
+import ../model/day { Reckoning }
 import ../model/outcome { Outcome }
 import ../model/weather { Scenario }
-import ./figures
 import ./words
 
 table Verdict   | headline: Str                      | tone: Literal {
@@ -22,23 +22,25 @@ fn verdict(managed: Outcome, alone: Outcome) -> Verdict {
   if alone.steps_short > 0 { :saved_the_day } else { :no_danger }
 }
 
-fn peak_change() -> Text {
-  cut = words.megawatts(desk.left_alone.peak.kilowatts)
-    - words.megawatts(desk.whole_day.peak.kilowatts)
+fn peak_change(managed: Outcome, alone: Outcome) -> Text {
+  cut = words.megawatts(alone.peak.kilowatts) - words.megawatts(managed.peak.kilowatts)
   if cut == 0 { return "Your peak was the same as on the day left alone." }
   "Counting the rebound, your peak was {cut.abs()} MW {if cut > 0 { "lower" } else { "higher" }} than on the day left alone."
 }
 
-pub view Report() {
-  live found = verdict(desk.whole_day, desk.left_alone)
+pub view Report(final: Reckoning) {
+  live found = verdict(final.managed, final.alone)
   live next = Scenario.all[(Int(desk.scenario) + 1) % Scenario.all.size]
 
   <section class="panel report" aria-label="The day's report">
     <h2 class={@found.tone} role="status">{@found.headline}</h2>
-    <p>{peak_change()}</p>
+    <p>{peak_change(final.managed, final.alone)}</p>
+    <p class="late">
+      "The late readings are in, and the verdict counts them. The rest of the page keeps its estimates."
+    </p>
     <div class="sides">
-      <Side title="Your day" day={desk.whole_day}/>
-      <Side title="Left alone" day={desk.left_alone}/>
+      <Side title="Your day" day={final.managed} shown={desk.whole_day}/>
+      <Side title="Left alone" day={final.alone} shown={desk.left_alone}/>
     </div>
     <div class="sides">
       <button on.click={desk.start_day(desk.scenario)}>"Try it again"</button>
@@ -47,22 +49,33 @@ pub view Report() {
   </section>
 }
 
-view Side(title: Str, day: Outcome) {
+// `day` goes by the complete readings, and `shown` by the estimates that stood in for the late
+// ones.
+view Side(title: Str, day: Outcome, shown: Outcome) {
   <div class="side">
     <h3 class="eyebrow">{title}</h3>
     <b>{words.power(day.peak.kilowatts)}</b>
-    if desk.today.source_of(day.peak.at) is some(source) and words.caveat(source) is some(caveat) {
-      <span class="muted">{caveat}</span>
-    }
     if day.steps_short == 0 {
       <span class="is-safe">"never short"</span>
     } else {
       <span class="is-short">"short for {clock.length_text(day.steps_short)}"</span>
     }
-    <small>
-      {figures.labeled("{words.margin(day.tightest.kilowatts)} at the tightest", day.tightest.at)}
-    </small>
+    <span>"{words.margin(day.tightest.kilowatts)} at the tightest"</span>
+    <div class="shown">
+      <h4>"The desk showed"</h4>
+      <Labeled figure="{words.power(shown.peak.kilowatts)} peak" step={shown.peak.at}/>
+      <Labeled figure={words.margin(shown.tightest.kilowatts)} step={shown.tightest.at}/>
+    </div>
   </div>
+}
+
+view Labeled(figure: Str, step: Step) {
+  <small>
+    {figure}
+    if desk.today.source_of(step) is some(source) and words.caveat(source) is some(caveat) {
+      " " <span class="is-estimate">{caveat}</span>
+    }
+  </small>
 }
 
 test "a higher peak is blamed on the rebound even when there was power to spare" {

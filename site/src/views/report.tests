@@ -4,15 +4,27 @@ import ../model/day { Day }
 import ../model/helpers { demands, metered_demands, run_until }
 import ../model/proposal
 import ../offer { Choice }
-import ../reading { open_day, pick_day, rows, skip_hours, skip_to, time }
+import ../reading { figure, open_day, rows, skip_hours, skip_to, time }
 
 with test_tabs
+
+// The headline, the sentence that compares the peaks, and then each day's three figures.
+fn verdict_at_midnight(tab: BrowserTab) -> List<Text> {
+  skip_to(tab, at(24))
+  tab.texts(css(".report h2, .report h2 + p, .side > b, .side > span"))
+}
+
+// The peak and the tightest margin of your day, and then of the day left alone.
+fn shown(tab: BrowserTab) -> List<Text> { tab.texts(css(".shown small")) }
 
 test "doing nothing gives the same day as the one left alone" {
   tab = open_tab("/")
   skip_hours(tab, 11)
-  expect tab.texts(css(".report h2, .report p"))
-    == ["The town ran short", "Your peak was the same as on the day left alone."]
+  expect tab.texts(css(".report h2, .report p")) == [
+    "The town ran short",
+    "Your peak was the same as on the day left alone.",
+    "The late readings are in, and the verdict counts them. The rest of the page keeps its estimates.",
+  ]
   expect rows(tab, 3).size == 7
   expect rows(tab, 3).all(row => row.split('|').list()[1].trim() == row.split('|').list()[2].trim())
   tab.click("Try it again")
@@ -22,16 +34,21 @@ test "doing nothing gives the same day as the one left alone" {
 test "following the first plan keeps the lights on, and the figures are the day's own" {
   tab = open_tab("/")
   tab.click("Schedule this plan")
-  skip_hours(tab, 11)
-  expect tab.texts(css(".report h2, .report p, .side b, .side span:last-of-type, .side small")) == [
+  expect verdict_at_midnight(tab) == [
     "You kept the lights on",
     "Counting the rebound, your peak was 33 MW lower than on the day left alone.",
     "737 MW",
     "never short",
-    "8 MW spare at the tightest, partly estimated",
+    "8 MW spare at the tightest",
     "770 MW",
     "short for 2 h 20 min",
-    "25 MW short at the tightest, partly estimated",
+    "25 MW short at the tightest",
+  ]
+  expect shown(tab) == [
+    "737 MW peak partly estimated",
+    "8 MW spare partly estimated",
+    "770 MW peak partly estimated",
+    "25 MW short partly estimated",
   ]
   expect rows(tab, 3) == [
     "Peak demand | 737 MW (at 6:40 PM, partly estimated) | 770 MW (at 5:30 PM, partly estimated)",
@@ -66,38 +83,13 @@ test "calling everyone at once ends in a second peak" {
   tab.click("Schedule this plan")
   skip_hours(tab, 11)
   expect tab.texts(css(".report h2")) == ["The rebound made a second peak"]
-  expect tab.has_text(css(".report p"), "MW higher than on the day left alone")
-}
-
-// The real peaks were 735.8 and 736.0 MW, as model/trouble.tests shows.
-test "the verdict goes by the meters, and says when its peaks are estimated" {
-  tab = open_tab("/")
-  pick_day(tab, "Wednesday: a false alarm?")
-  tab.click("Let the desk replan by itself")
-  for _ in 0..15 { tab.click("+10 min") }
-  tab.click("Thunderstorm")
-  for _ in 0..15 { tab.click("+10 min") }
-  tab.click("Meter outage")
-  skip_hours(tab, 6)
-  expect tab.texts(css(".report h2, .side b, .side .muted")) == [
-    "The rebound made a second peak",
-    "737 MW",
-    "partly estimated",
-    "736 MW",
-    "partly estimated",
-  ]
+  expect tab.has_text(css(".report h2 + p"), "MW higher than on the day left alone")
 }
 
 fn on_autopilot(scenario: Scenario) -> BrowserTab {
   tab = open_day(scenario)
   tab.click("Let the desk replan by itself")
   tab
-}
-
-// The headline, the sentence that compares the peaks, and then each day's three figures.
-fn verdict_at_midnight(tab: BrowserTab) -> List<Text> {
-  skip_to(tab, at(24))
-  tab.texts(css(".report h2, .report h2 + p, .side > b, .side > span:not(.muted), .side > small"))
 }
 
 test "a shortfall that was only estimated isn't in the verdict" {
@@ -114,6 +106,12 @@ test "a shortfall that was only estimated isn't in the verdict" {
     "short for 3 h 20 min",
     "38 MW short at the tightest",
   ]
+
+  // Everything else still has the estimates.
+  expect shown(tab)[..2] == ["746 MW peak partly estimated", "1 MW short partly estimated"]
+  when = "at 3:10 PM, partly estimated"
+  expect figure(tab, "peak") == ["746 MW", when] and figure(tab, "margin") == ["1 MW short", when]
+  expect rows(tab, 3)[2] == "Time short of supply | 10 min | 3 h 20 min"
 }
 
 test "a shortfall that the estimates hid is in the verdict" {
@@ -149,6 +147,12 @@ test "a second peak that was only estimated isn't in the verdict" {
     "736 MW",
     "never short",
     "9 MW spare at the tightest",
+  ]
+  expect shown(tab) == [
+    "737 MW peak partly estimated",
+    "8 MW spare partly estimated",
+    "736 MW peak partly estimated",
+    "9 MW spare partly estimated",
   ]
 }
 
@@ -225,4 +229,16 @@ test "whichever readings were lost, the verdict is the one that every meter woul
   run_until(edit today, 24)
   (managed, alone) = (metered_demands(today, today.managed), metered_demands(today, today.alone))
   expect verdict_at_midnight(tab) == verdict_for(managed, alone, today.supplies())
+}
+
+test "the report fits a phone, with what the desk showed in smaller type under each day" {
+  tab = open_tab("/")
+  tab.resize(360, 740)
+  skip_hours(tab, 11)
+  expect ["html", ".report", ".side:first-child", ".side:last-child"].all(
+    part => not tab.overflows_horizontally(css(part))
+  )
+  final = tab.bounding_box(css(".side:first-child > .is-short"))
+  label = tab.bounding_box(css(".side:first-child small:last-child .is-estimate"))
+  expect label.y > final.y and label.height < final.height
 }
