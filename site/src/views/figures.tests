@@ -115,7 +115,7 @@ test "wherever a day's peak or its tightest margin is given, it has the label of
   expect margins.map(text => label_in(text)) == List.filled(5, label_of(today.managed[tightest]))
 }
 
-test "each day's peak is labeled by its own readings" {
+test "each day's peak and tightest margin are labeled by their own readings" {
   tab = open_tab("/")
   pick_day(tab, "Tuesday: the heat dome")
   tab.click(css(".offer.at_once"))
@@ -123,9 +123,24 @@ test "each day's peak is labeled by its own readings" {
   skip_hours(tab, 11)
 
   // Every meter reported at 6:20 PM, and one was silent at 5:20 PM.
-  expect tab.texts(css(".shown small:first-of-type"))
-    == ["841 MW peak", "783 MW peak partly estimated"]
+  expect tab.texts(css(".report h2")) == ["The rebound made a second peak"]
+  expect tab.texts(css(".side:first-child .shown small")) == ["841 MW peak", "96 MW short"]
+  expect tab.texts(css(".side:last-child .shown small"))
+    == ["783 MW peak partly estimated", "38 MW short partly estimated"]
   expect figure(tab, "peak") == ["841 MW", "at 6:20 PM"]
   expect rows(tab, 3)[0]
     == "Peak demand | 841 MW (at 6:20 PM) | 783 MW (at 5:20 PM, partly estimated)"
+  expect rows(tab, 3)[1]
+    == "Tightest margin | 96 MW short (at 6:20 PM) | 38 MW short (at 5:20 PM, partly estimated)"
+}
+
+// Every meter reported at 3:30 PM. The late readings move the peak to 6:40 PM, in the outage.
+test "what the desk showed keeps its own label, when the late readings move the peak" {
+  tab = open_tab("/")
+  tab.click("Schedule this plan")
+  skip_hours(tab, 3)
+  tab.click("Meter outage")
+  skip_hours(tab, 8)
+  expect figure(tab, "peak") == ["737 MW", "at 3:30 PM"]
+  expect tab.texts(css(".side:first-child .shown small")) == ["737 MW peak", "8 MW spare"]
 }
