@@ -77,6 +77,18 @@ test "a call that has begun can be made longer without a pointer" {
   expect calls(tab, "pecan") == ["2:00–5:30"]
 }
 
+test "moving a release in the form takes off the autopilot, which then leaves it alone" {
+  tab = open_tab("/")
+  tab.click("Let the desk replan by itself")
+  skip_hours(tab, 4)
+  tab.click("Pecan")
+  tab.type("Release at", "6:00 PM")
+  tab.click("Done")
+  expect not tab.is_checked("Let the desk replan by itself")
+  skip_hours(tab, 1)
+  expect calls(tab, "pecan") == ["3:50–6:00"]
+}
+
 // The times to which a drag of its end can move the release of a group's first call.
 fn draggable_releases(plan: Schedule, now: Step) -> List<Text> {
   held = Drag.begin(plan, now, F64(plan.calls[0].end))
@@ -202,4 +214,33 @@ test "a lane's agreed hours and its calls line up with the chart's clock" {
     expect (9.0 + 15.0 * (box.x - chart.x) / chart.width).is_near(from, 0.02)
     expect (15.0 * box.width / chart.width).is_near(to - from, 0.02)
   }
+}
+
+// At 4 PM Pecan's call has begun, Yucca's is still to come, and Roadrunner has none.
+test "every other way to change a call by hand takes off the autopilot too" {
+  tab = open_tab("/")
+  tab.click("Let the desk replan by itself")
+  skip_hours(tab, 3)
+  before = tab.texts(css(".call"))
+  match each("add", "cancel", "release", "drag") {
+    "add" => {
+      tab.click("Roadrunner")
+      add_call(tab, "5:00 PM", "1 h")
+    }
+    "cancel" => {
+      tab.click("Yucca")
+      tab.click(css(".calls button"))
+    }
+    "release" => {
+      tab.click("Pecan")
+      tab.click("Release now")
+    }
+    else => {
+      start_dragging(tab, "roadrunner", 17, 18)
+      tab.pointer_up()
+    }
+  }
+
+  tab.press("escape")
+  expect tab.texts(css(".call")) != before and not tab.is_checked("Let the desk replan by itself")
 }
