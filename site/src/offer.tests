@@ -1,7 +1,8 @@
 import test_tabs { css, open_tab, wait }
+import ./model/clock { at }
 import ./model/day { Day }
 import ./model/helpers { demands }
-import ./reading { advice, figure, heights, is_drawn_from, pick_day, skip_hours }
+import ./reading { advice, figure, heights, is_drawn_from, pick_day, skip_hours, skip_to }
 
 with test_tabs
 
@@ -113,4 +114,18 @@ test "the chart shades what's eased and the rebound, and the forecast's range wi
   range = heights(tab, ".range")
   expect (range[48 - 23] - managed[48] - 13_100).abs() < 50
   expect (range.reversed()[48 - 23] - managed[48] + 13_100).abs() < 50
+}
+
+// Three of Monday's five calls are over by then.
+fn storm_at_seven() -> test_tabs.BrowserTab {
+  tab = open_tab("/")
+  tab.click("Schedule this plan")
+  skip_to(tab, at(19))
+  tab.click("Thunderstorm")
+  tab
+}
+
+test "an offer counts the calls that are over, since its saving does" {
+  tab = storm_at_seven()
+  expect tab.texts(css(".offer small:last-child")) == ["5 calls, 11.9 MWh saved after rebound"]
 }
