@@ -2,7 +2,10 @@ import test_tabs { css, open_tab, wait }
 import ./model/clock { at }
 import ./model/day { Day }
 import ./model/helpers { demands }
-import ./reading { advice, figure, heights, is_drawn_from, pick_day, skip_hours, skip_to }
+import ./model/weather { Scenario }
+import ./reading {
+  advice, figure, heights, is_drawn_from, open_day, pick_day, rows, skip_hours, skip_to,
+}
 
 with test_tabs
 
@@ -128,4 +131,24 @@ fn storm_at_seven() -> test_tabs.BrowserTab {
 test "an offer counts the calls that are over, since its saving does" {
   tab = storm_at_seven()
   expect tab.texts(css(".offer small:last-child")) == ["5 calls, 11.9 MWh saved after rebound"]
+}
+
+// A day whose calls are to come, in progress or over, depending on the hour, and that's just lost
+// enough power to need a new plan.
+fn day_in_trouble(scenario: Scenario, hour: Int) -> test_tabs.BrowserTab {
+  tab = open_day(scenario)
+  tab.click("Schedule this plan")
+  skip_to(tab, at(hour))
+  tab.click(css(".steam_unit"))
+  tab
+}
+
+test "an offer's count and its saving are both the whole day's, as it is once that's scheduled" {
+  set_time_limit(5m)
+  tab = day_in_trouble(each(Scenario.all), each(14, 17, 19))
+  offered = tab.texts(css(".offer.staggered small:last-child"))
+  tab.click("Schedule this plan")
+  saved = rows(tab, 3)[4].split('|').list()[1].trim()
+  expect offered
+    == ["{tab.count(css(".call")).with_noun("call", "calls")}, {saved} saved after rebound"]
 }
