@@ -25,7 +25,8 @@ pages are experimental, and it has only been tried in Chromium.
 ## Using it
 
 - **Pick a plan.** The desk offers staggered starts and releases, beside calling everyone at once.
-  Schedule one, or let the desk replan by itself.
+  Schedule one, or let the desk replan by itself. An offer's count of calls and its saving are both
+  for the whole day.
 - **Press Play.** Each ten minutes of meter readings corrects the forecast. Pause to get a new plan.
 - **Call groups yourself.** Drag in a group's lane to draw, move or stretch a call, or pick its name
   for a form that does the same. Either takes over from the desk's replanning.

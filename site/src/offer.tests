@@ -4,7 +4,7 @@ import ./model/day { Day }
 import ./model/helpers { demands }
 import ./model/weather { Scenario }
 import ./reading {
-  advice, figure, heights, is_drawn_from, open_day, pick_day, rows, skip_hours, skip_to,
+  add_call, advice, figure, heights, is_drawn_from, open_day, pick_day, rows, skip_hours, skip_to,
 }
 
 with test_tabs
@@ -133,13 +133,23 @@ test "an offer counts the calls that are over, since its saving does" {
   expect tab.texts(css(".offer small:last-child")) == ["5 calls, 11.9 MWh saved after rebound"]
 }
 
+fn call_by_hand(tab: test_tabs.BrowserTab, who: Str, start: Str, length: Str) {
+  tab.click(who)
+  add_call(tab, start, length)
+  tab.click("Done")
+}
+
 // A day whose calls are to come, in progress or over, depending on the hour, and that's just lost
 // enough power to need a new plan.
 fn day_in_trouble(scenario: Scenario, hour: Int) -> test_tabs.BrowserTab {
   tab = open_day(scenario)
-  tab.click("Schedule this plan")
+  call_by_hand(tab, "Mesquite", "2:00 PM", "1 h")
+  call_by_hand(tab, "Pecan", "4:00 PM", "2 h")
+  call_by_hand(tab, "Yucca", "6:00 PM", "30 min")
+  call_by_hand(tab, "Yucca", "9:00 PM", "30 min")
   skip_to(tab, at(hour))
   tab.click(css(".steam_unit"))
+  tab.click(css(".turbine"))
   tab
 }
 

@@ -52,3 +52,10 @@ pub fn skip_to(tab: BrowserTab, step: Step) {
   skip_hours(tab, (step - now) / clock.steps_per_hour)
   for _ in 0..(step - now) % clock.steps_per_hour { tab.click("+10 min") }
 }
+
+// The group's sheet has to be open.
+pub fn add_call(tab: BrowserTab, start: Str, length: Str) {
+  tab.type("Start", start)
+  tab.type("For", length)
+  tab.click("Add call")
+}

@@ -71,7 +71,7 @@ view Offers() {
 view Offer(choice: Choice, plan: Plan) {
   live rest = Outcome.of(plan.demand, desk.supplies, from: desk.now)
   live saved = Savings.of_town(desk.alone_course, desk.today.course(plan.schedules)).in_tenths()
-  live calls = plan.schedules.sum(it => it.calls.count(call => call.end > desk.now))
+  live calls = plan.schedules.sum(it => it.calls.size)
   live is_second_peak = @rest.peak.kilowatts > desk.left_alone.peak.kilowatts
 
   <button

@@ -3,15 +3,9 @@ import ../model/clock { Step }
 import ../model/drag { Drag }
 import ../model/helpers { hours }
 import ../model/schedule { Call, Schedule }
-import ../reading { calls, figure, heights, skip_hours, time }
+import ../reading { add_call, calls, figure, heights, skip_hours, time }
 
 with test_tabs
-
-fn add_call(tab: BrowserTab, start: Str, length: Str) {
-  tab.type("Start", start)
-  tab.type("For", length)
-  tab.click("Add call")
-}
 
 test "a call made by hand shows in its lane, its tally and its homes' warmth" {
   tab = open_tab("/")
