@@ -162,3 +162,43 @@ test "an offer's count and its saving are both the whole day's, as it is once th
   expect offered
     == ["{tab.count(css(".call")).with_noun("call", "calls")}, {saved} saved after rebound"]
 }
+
+fn titles(tab: test_tabs.BrowserTab) -> List<Text> { tab.texts(css(".offer > b:first-child")) }
+
+// Each as the group, what happens to its call, and the times.
+fn changes(tab: test_tabs.BrowserTab) -> List<Text> {
+  tab.texts(css(".changes li > *")).chunks(3).map(parts => parts.join(" "))
+}
+
+test "an offer that only cancels a call says so" {
+  tab = open_day(:false_alarm)
+  skip_to(tab, at(16))
+  tab.click("Thunderstorm")
+  skip_to(tab, at(17))
+  call_by_hand(tab, "Yucca", "6:00 PM", "30 min")
+  expect titles(tab) == ["Cancel calls", "Everyone at once"]
+  expect changes(tab) == ["Yucca canceled 6:00–6:30"]
+  tab.click("Schedule this plan")
+  expect tab.count(css(".call")) == 0
+}
+
+test "an offer lists the releases that it moves and the calls that it adds, and no others" {
+  tab = open_tab("/")
+  tab.click("Schedule this plan")
+  skip_to(tab, at(17))
+  tab.click(css(".turbine"))
+  expect titles(tab) == ["Staggered"]
+  expect changes(tab) == [
+    "Bluebonnet moved 4:20–6:50 to 4:20–7:20",
+    "Pecan moved 4:00–7:10 to 4:00–7:40",
+    "Armadillo moved 3:40–7:20 to 3:40–7:40",
+    "Roadrunner new 5:00–6:00",
+    "Yucca moved 5:00–6:10 to 5:00–8:00",
+    "Live Oak new 6:00–7:00",
+    "Firefly new 5:00–8:00",
+  ]
+}
+
+test "an offer doesn't list the calls that are over" {
+  expect changes(storm_at_seven()) == ["Pecan moved 4:00–7:10 to 4:00–7:30"]
+}
