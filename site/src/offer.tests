@@ -1,10 +1,12 @@
 import test_tabs { css, open_tab, wait }
 import ./model/clock { at }
 import ./model/day { Day }
+import ./model/group { Group }
 import ./model/helpers { demands }
 import ./model/weather { Scenario }
 import ./reading {
-  add_call, advice, figure, heights, is_drawn_from, open_day, pick_day, rows, skip_hours, skip_to,
+  add_call, advice, calls, figure, heights, is_drawn_from, open_day, pick_day, rows, skip_hours,
+  skip_to,
 }
 
 with test_tabs
@@ -201,4 +203,35 @@ test "an offer lists the releases that it moves and the calls that it adds, and 
 
 test "an offer doesn't list the calls that are over" {
   expect changes(storm_at_seven()) == ["Pecan moved 4:00–7:10 to 4:00–7:30"]
+}
+
+// Every call in the lanes, as its group and its times.
+fn all_calls(tab: test_tabs.BrowserTab) -> List<Text> {
+  Group.all.flat_map(who => calls(tab, who.name).map(times => "{who.label} {times}"))
+}
+
+// "Everyone at once" is only on offer at 2 PM, before any call has begun.
+test "scheduling an offer makes just the changes that it listed" {
+  set_time_limit(5m)
+  (hour, picked) = each(
+    (14, Choice.at_once),
+    (14, Choice.staggered),
+    (17, Choice.staggered),
+    (19, Choice.staggered),
+  )
+  tab = day_in_trouble(each(Scenario.all), hour)
+  tab.click(css(".offer.{picked.name}"))
+  var taken_off = List<Text>(), put_on = List<Text>()
+  for parts in tab.texts(css(".changes li > *")).chunks(3) {
+    times = parts[2].split_text(" to ").list().map(span => "{parts[0]} {span}")
+    expect times.size == if parts[1] == "moved" { 2 } else { 1 }
+    if parts[1] != "new" { taken_off.push(times[0]) }
+    if parts[1] != "canceled" { put_on.push(times[times.size - 1]) }
+  }
+
+  before = all_calls(tab)
+  tab.click("Schedule this plan")
+  after = all_calls(tab)
+  expect put_on.sorted() == after.filter(call => not before.has(call)).sorted()
+  expect taken_off.sorted() == before.filter(call => not after.has(call)).sorted()
 }
