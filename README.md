@@ -128,6 +128,17 @@ kept as a test of that limit. Lose 15 MW and press Meter outage at 1:00 PM, then
 at 3:50 PM. The forecast runs low, and the rebound makes a real second peak, of 723.1 MW against
 720.3.
 
+**An offer says what it would change.** Once the day has any call, the picked offer lists each call
+that's new, canceled or moved, with its times. If a group both loses a call and gains one, that's a
+move, and those that start closest together are paired first. A plan that does nothing but cancel is
+titled "Cancel calls". It's proved that:
+
+- A group's changes name every call that it would lose or gain, and none that stays as it is.
+- Scheduling one of the desk's plans gives the day exactly that plan's calls.
+
+Which calls are paired as a move, the title, and that the page lists the changes of the plan that it
+then schedules, are only tested.
+
 **Calls can't touch the day left alone.** It's proved that its homes are never called, that it has
 the same weather and loses the same readings as yours, and that what happens in it doesn't depend on
 your calls. Its forecast does, slightly, since both days use the correction that's learned from your
@@ -153,6 +164,7 @@ When demand passes supply the shortfall is reported, but nobody's power is cut.
 - site/src/views/ draws it.
 
 The page uses Stet's look, icons, data tables, dialogs, menus, tabs, toasts and shortcuts. Stet has
-no part for charts. Two parts that might have fitted were left out. widgets/range_slider can't draw a
+no part for charts. Three parts that might have fitted were left out. widgets/range_slider can't draw a
 new call, move a whole one or hold two in a lane. widgets/tooltips is tied to an element, and the
-chart's readout has to follow a time.
+chart's readout has to follow a time. extra/data_table isn't used for an offer's changes, which are a
+few short lines in a narrow panel, with no headings and nothing to sort.

@@ -1,5 +1,7 @@
 // The plans that are on offer while the clock is stopped, and which of them is being looked at.
 import ./desk
+import ./model/change { Change }
+import ./model/group { Group }
 import ./model/proposal { Plan }
 
 pub table Choice | label: Str {
@@ -23,6 +25,13 @@ pub fn plan_for(wanted: Choice) -> Plan? {
     :staggered => @staggered
     :at_once => @at_once
   }
+}
+
+// It goes by the day's own calls and not a drag's, since those are what the plan would replace.
+pub fn changes_by(offered: Plan) -> List<(Group, Change)> {
+  offered.schedules.flat_map(after => {
+    change.between(desk.today.schedule_of(after.group), after).map(found => (after.group, found))
+  })
 }
 
 pub fn choose(wanted: Choice) { @choice = wanted }

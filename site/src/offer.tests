@@ -205,6 +205,24 @@ test "an offer doesn't list the calls that are over" {
   expect changes(storm_at_seven()) == ["Pecan moved 4:00–7:10 to 4:00–7:30"]
 }
 
+test "changes are listed once the day has any call, even one that's over" {
+  tab = open_tab("/")
+  expect titles(tab).size == 2 and tab.count(css(".changes")) == 0
+  call_by_hand(tab, "Roadrunner", "1:00 PM", "10 min")
+  skip_hours(tab, 1)
+  expect changes(tab).size == tab.count(css(".lane .offered")) == 7
+  expect changes(tab).all(line => line.contains(" new "))
+}
+
+test "a long list of changes fits a phone" {
+  tab = open_tab("/")
+  tab.resize(360, 740)
+  pick_at_once(tab)
+  tab.click("Schedule this plan")
+  expect changes(tab).size == 8
+  expect ["html", ".changes"].all(part => not tab.overflows_horizontally(css(part)))
+}
+
 // Every call in the lanes, as its group and its times.
 fn all_calls(tab: test_tabs.BrowserTab) -> List<Text> {
   Group.all.flat_map(who => calls(tab, who.name).map(times => "{who.label} {times}"))

@@ -6,6 +6,7 @@ import ../model/proposal { Plan }
 import ../model/savings { Savings }
 import ../model/supply
 import ../offer { Choice }
+import ./changes { Changes }
 import ./run_sheet { RunSheet }
 import ./words
 
@@ -57,6 +58,9 @@ fn note(spare: Int) -> Text {
 }
 
 view Offers() {
+  // A first call that's still being dragged doesn't count, or the list would move its lane.
+  live has_calls = desk.today.schedules.any(it => not it.calls.is_empty())
+
   <p class="note">
     "Volunteers can ease their cooling, but their homes draw extra power afterward."
   </p>
@@ -65,6 +69,7 @@ view Offers() {
       if offer.plan_for(choice) is some(plan) { <Offer choice={choice} plan={plan}/> }
     }
   </div>
+  if @has_calls and offer.plan_for(offer.choice) is some(picked) { <Changes plan={picked}/> }
   <button class="primary" on.click={offer.accept()}>"Schedule this plan"</button>
 }
 
@@ -72,6 +77,7 @@ view Offer(choice: Choice, plan: Plan) {
   live rest = Outcome.of(plan.demand, desk.supplies, from: desk.now)
   live saved = Savings.of_town(desk.alone_course, desk.today.course(plan.schedules)).in_tenths()
   live calls = plan.schedules.sum(it => it.calls.size)
+  live only_cancels = offer.changes_by(plan).all(((_, change)) => change is :canceled(_))
   live is_second_peak = @rest.peak.kilowatts > desk.left_alone.peak.kilowatts
 
   <button
@@ -79,7 +85,7 @@ view Offer(choice: Choice, plan: Plan) {
     aria-pressed={offer.choice == choice}
     on.click={offer.choose(choice)}
   >
-    <b>{choice.label}</b>
+    <b>if @only_cancels { "Cancel calls" } else { {choice.label} }</b>
     <b class={words.margin_tone(@rest.tightest.kilowatts)}>
       {words.margin(@rest.tightest.kilowatts)}
     </b>

@@ -1,0 +1,29 @@
+// What scheduling an offer would do to the day's calls.
+import ../model/change { Change }
+import ../model/group { Group }
+import ../model/proposal { Plan }
+import ../offer
+import ./words
+
+pub view Changes(plan: Plan) {
+  <div class="changes">
+    <h3 class="eyebrow">"What this plan changes"</h3>
+    <ul>
+      for i, (who, change) in offer.changes_by(plan) key i { <Row group={who} change={change}/> }
+    </ul>
+  </div>
+}
+
+view Row(group: Group, change: Change) {
+  <li>
+    <b>{group.label}</b>
+    match change {
+      :new(call) => { <span class="new">"new"</span><span>{words.span(call)}</span> }
+      :canceled(call) => { <span class="canceled">"canceled"</span><span>{words.span(call)}</span> }
+      :moved(from, to) => {
+        <span>"moved"</span>
+        <span><span class="muted">"{words.span(from)} to"</span> " {words.span(to)}"</span>
+      }
+    }
+  </li>
+}
