@@ -39,7 +39,8 @@ aside {
   gap: 12px;
 }
 
-/* The advice keeps its height as offers come and go, so the buttons under it stay put. */
+/* The advice keeps its height as offers come and go, so the buttons under it stay put. Only a
+   list of changes makes it taller. */
 aside > :global(:first-child) { min-height: 332px }
 
 @media (max-width: 1020px) {

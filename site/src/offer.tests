@@ -253,3 +253,25 @@ test "scheduling an offer makes just the changes that it listed" {
   expect put_on.sorted() == after.filter(call => not before.has(call)).sorted()
   expect taken_off.sorted() == before.filter(call => not after.has(call)).sorted()
 }
+
+// Without its list the advice is shorter, which puts "Restore 30 MW" under the pointer. Stet's
+// pages drop the rest of a double click when that happens.
+test "a double click on Schedule does nothing more than a click, under a long list of changes" {
+  tab = open_tab("/")
+  tab.click("Schedule this plan")
+  tab.click(css(".turbine"))
+  pressed = tab.bounding_box("Schedule this plan")
+  tab.double_click("Schedule this plan")
+  under = tab.bounding_box(css(".turbine"))
+  expect under.y < pressed.y + pressed.height / 2.0 < under.y + under.height
+  expect tab.count(css(".offer")) == 0 and tab.texts(css(".turbine span")) == ["Restore 30 MW"]
+}
+
+// Calling everyone at once brings the desk's next offer, whose list is just as long.
+test "a double click doesn't schedule a second offer, whose changes haven't been seen" {
+  tab = open_tab("/")
+  call_by_hand(tab, "Pecan", "4:00 PM", "1 h")
+  pick_at_once(tab)
+  tab.double_click("Schedule this plan")
+  expect tab.count(css(".call")) == 8 and titles(tab) == ["Staggered"]
+}

@@ -70,7 +70,8 @@ view Offers() {
     }
   </div>
   if @has_calls and offer.plan_for(offer.choice) is some(picked) { <Changes plan={picked}/> }
-  <button class="primary" on.click={offer.accept()}>"Schedule this plan"</button>
+  // The second click of a double click could schedule the next offer, unseen.
+  <button class="primary" on.click={if event.click_count <= 1 { offer.accept() }}>"Schedule this plan"</button>
 }
 
 view Offer(choice: Choice, plan: Plan) {
