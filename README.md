@@ -11,17 +11,6 @@ pages are experimental, and it has only been tried in Chromium.
     stet run --watch    # serves it at http://127.0.0.1:8080
     stet release        # writes the site to site/dist
 
-## Open questions for the owner
-
-- **May demand be estimated to fall when no meter reports?** The spec says that missing readings are
-  never a fall, so it's held, even as a storm cools the town. It then drops when a meter comes back,
-  though the town may be climbing by then. Following the forecast down would be closer.
-- **Should plans keep a margin under the day left alone?** They may come right up to its forecast
-  peak, so a low forecast can still make a small second one. A margin would mean more calls.
-- **Which comes first, no second peak or the least shortfall?** The peak does, when they conflict.
-- **Should a day in progress be kept?** A reload, Start over or picking another day ends it without
-  asking.
-
 ## Using it
 
 - **Pick a plan.** The desk offers staggered starts and releases, beside calling everyone at once.
@@ -33,6 +22,7 @@ pages are experimental, and it has only been tried in Chromium.
 - **Make trouble:** a thunderstorm, a lost generator, or an outage of the meters' radio.
 - **Compare.** An identical day runs beside yours with nobody called. Point at the chart to read
   both, and to see the houses at that time. There's a verdict at midnight, and three days to try.
+- **Start again.** A reload, Start over or picking another day ends the day without asking.
 
 ## The rules, and how they're kept
 
@@ -73,7 +63,8 @@ That a whole day's saving isn't taken back, once the homes are added up and roun
 
 **Missing readings are estimated and labeled, and never treated as a fall in demand.** A silent
 district is taken to move with those that reported. If none did, demand rises as the thermostats and
-the weather forecast suggest, and otherwise holds. It's proved that:
+the weather forecast suggest, and otherwise holds. It's never estimated to fall then, even as a storm
+cools the town, so it can drop when a meter comes back. It's proved that:
 
 - Every gap gets an estimate that's marked as one, and demand includes it.
 - If any meter reports, an estimate rises or falls by the same share as the reports did, rounded up
@@ -102,11 +93,12 @@ midnight, and the savings don't go by the meters at all. It's proved that:
 - The day gives those figures at midnight and never before. It stores no late reading, and can't
   work one out until then, so no forecast, plan or figure can take one from it.
 
-That a late reading is just what its meter would have reported is only tested, and so is the wording
-that's chosen for the figures. The meters can differ a little from what the town really drew.
+That a late reading is just what its meter would have reported is only tested. So is adding the
+readings up, and choosing the headline. The meters can differ a little from what the town really drew.
 
 **The desk's plan adds no second peak to its forecast.** Calls that have begun may already have made
-one. It's proved that:
+one. When the two conflict, having no second peak comes before having the least shortfall. It's
+proved that:
 
 - A plan's demand is the forecast for its own calls, and the day that it was made for accepts it.
 - The staggered plan's forecast never tops the peak still to come if no more calls were begun.
@@ -120,13 +112,13 @@ that passes, the desk offers to drop all of the calls to come, whatever that lea
 call that has begun would top the day left alone, the desk looks for other releases or calls that
 wouldn't. It's only tested that it finds them. There aren't always any, and it can miss by a few MW.
 
-**That's no promise about the real day.** The forecast can be wrong, and the peak that a plan is
-held to includes the rebound of calls that have begun. In the tests, following the desk doesn't
-raise the real peak on any of the three days, with each kind of trouble, or with a storm, an outage
-and a lost generator together at a range of times. But it can, and one Wednesday on autopilot is
-kept as a test of that limit. Lose 15 MW and press Meter outage at 1:00 PM, then press Thunderstorm
-at 3:50 PM. The forecast runs low, and the rebound makes a real second peak, of 723.1 MW against
-720.3.
+**That's no promise about the real day.** The forecast can be wrong, and plans keep no extra margin
+under the day left alone. The peak that a plan is held to also includes the rebound of calls that
+have begun. In the tests, following the desk doesn't raise the real peak on any of the three days,
+with each kind of trouble, or with a storm, an outage and a lost generator together at a range of
+times. But it can, and one Wednesday on autopilot is kept as a test of that limit. Lose 15 MW and
+press Meter outage at 1:00 PM, then press Thunderstorm at 3:50 PM. The forecast runs low, and the
+rebound makes a real second peak, of 723.1 MW against 720.3.
 
 **An offer says what it would change.** Once the day has any call, the picked offer lists each call
 that's new, canceled or moved, with its times. If a group both loses a call and gains one, that's a
