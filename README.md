@@ -57,7 +57,7 @@ This rests on the model's air conditioners being big enough for the hottest day 
 - In each step, a home saves exactly the heat that it kept out by being warmer. That's never
   negative, so no later rebound takes a home's saving back.
 - The peak reported for a day is the highest of its steps, and every step that's short is counted.
-  The verdict goes by the complete readings, and everything else by the estimates.
+  That holds whether it's given the estimates or, for the verdict, the complete readings.
 
 That a whole day's saving isn't taken back, once the homes are added up and rounded, is only tested.
 

@@ -275,3 +275,10 @@ test "a double click doesn't schedule a second offer, whose changes haven't been
   tab.double_click("Schedule this plan")
   expect tab.count(css(".call")) == 8 and titles(tab) == ["Staggered"]
 }
+
+test "Enter schedules a plan, though it's no click at all" {
+  tab = open_tab("/")
+  _ = tab.bounding_box(css(".advice"))
+  tab.press_in("Schedule this plan", "enter")
+  expect tab.count(css(".call")) == 5
+}

@@ -70,8 +70,11 @@ view Offers() {
     }
   </div>
   if @has_calls and offer.plan_for(offer.choice) is some(picked) { <Changes plan={picked}/> }
+
   // The second click of a double click could schedule the next offer, unseen.
-  <button class="primary" on.click={if event.click_count <= 1 { offer.accept() }}>"Schedule this plan"</button>
+  <button class="primary" on.click={if event.click_count <= 1 { offer.accept() }}>
+    "Schedule this plan"
+  </button>
 }
 
 view Offer(choice: Choice, plan: Plan) {
@@ -86,7 +89,9 @@ view Offer(choice: Choice, plan: Plan) {
     aria-pressed={offer.choice == choice}
     on.click={offer.choose(choice)}
   >
-    <b>if @only_cancels { "Cancel calls" } else { {choice.label} }</b>
+    <b>
+      if @only_cancels { "Cancel calls" } else { {choice.label} }
+    </b>
     <b class={words.margin_tone(@rest.tightest.kilowatts)}>
       {words.margin(@rest.tightest.kilowatts)}
     </b>

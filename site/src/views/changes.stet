@@ -18,8 +18,12 @@ view Row(group: Group, change: Change) {
   <li>
     <b>{group.label}</b>
     match change {
-      :new(call) => { <span class="new">"new"</span><span>{words.span(call)}</span> }
-      :canceled(call) => { <span class="canceled">"canceled"</span><span>{words.span(call)}</span> }
+      :new(call) => {
+        <span class="new">"new"</span><span>{words.span(call)}</span>
+      }
+      :canceled(call) => {
+        <span class="canceled">"canceled"</span><span>{words.span(call)}</span>
+      }
       :moved(from, to) => {
         <span>"moved"</span>
         <span><span class="muted">"{words.span(from)} to"</span> " {words.span(to)}"</span>
