@@ -7,7 +7,7 @@ import ./words
 
 pub view Changes(plan: Plan) {
   <div class="changes">
-    <h3 class="eyebrow">"What this plan changes"</h3>
+    <h3 class="eyebrow">"What the picked plan changes"</h3>
     <ul>
       for i, (who, change) in offer.changes_by(plan) key i { <Row group={who} change={change}/> }
     </ul>
