@@ -63,8 +63,8 @@ That a whole day's saving isn't taken back, once the homes are added up and roun
 
 **Missing readings are estimated and labeled, and never treated as a fall in demand.** A silent
 district is taken to move with those that reported. If none did, demand rises as the thermostats and
-the weather forecast suggest, and otherwise holds. It's never estimated to fall then, even as a storm
-cools the town, so it can drop when a meter comes back. It's proved that:
+the weather forecast suggest, and otherwise holds. It's never estimated to fall then, even as a
+storm cools the town, so it can drop when a meter comes back. It's proved that:
 
 - Every gap gets an estimate that's marked as one, and demand includes it.
 - If any meter reports, an estimate rises or falls by the same share as the reports did, rounded up
@@ -94,7 +94,8 @@ midnight, and the savings don't go by the meters at all. It's proved that:
   work one out until then, so no forecast, plan or figure can take one from it.
 
 That a late reading is just what its meter would have reported is only tested. So is adding the
-readings up, and choosing the headline. The meters can differ a little from what the town really drew.
+readings up, and choosing the headline. The meters can differ a little from what the town really
+drew.
 
 **The desk's plan adds no second peak to its forecast.** Calls that have begun may already have made
 one. When the two conflict, having no second peak comes before having the least shortfall. It's
@@ -156,7 +157,7 @@ When demand passes supply the shortfall is reported, but nobody's power is cut.
 - site/src/views/ draws it.
 
 The page uses Stet's look, icons, data tables, dialogs, menus, tabs, toasts and shortcuts. Stet has
-no part for charts. Three parts that might have fitted were left out. widgets/range_slider can't draw a
-new call, move a whole one or hold two in a lane. widgets/tooltips is tied to an element, and the
-chart's readout has to follow a time. extra/data_table isn't used for an offer's changes, which are a
-few short lines in a narrow panel, with no headings and nothing to sort.
+no part for charts. Three parts that might have fitted were left out. widgets/range_slider can't
+draw a new call, move a whole one or hold two in a lane. widgets/tooltips is tied to an element, and
+the chart's readout has to follow a time. extra/data_table isn't used for an offer's changes, which
+are a few short lines in a narrow panel, with no headings and nothing to sort.
