@@ -20,9 +20,31 @@ pages are experimental, and it has only been tried in Chromium.
 - **Call groups yourself.** Drag in a group's lane to draw, move or stretch a call, or pick its name
   for a form that does the same. Either takes over from the desk's replanning.
 - **Make trouble:** a thunderstorm, a lost generator, or an outage of the meters' radio.
-- **Compare.** An identical day runs beside yours with nobody called. Point at the chart to read
-  both, and to see the houses at that time. There's a verdict at midnight, and three days to try.
+- **Buy power** when the volunteers aren't enough: by hand, by taking the desk's advice, or by
+  letting the desk buy it.
+- **Compare.** An identical day runs beside yours with nobody called and nothing bought. Point at
+  the chart to read both, and to see the houses at that time. There's a verdict at midnight, and
+  three days to try.
 - **Start again.** A reload, Start over or picking another day ends the day without asking.
+
+## Buying power
+
+A neighbor sells blocks of 5 MW, over a line that carries 40 MW in all.
+
+- **An order** costs $600 a MWh, and is for a whole hour that starts from 2 PM to 11 PM. It can be
+  changed for free until half an hour before, so at 4:30 for 5 PM, and then it's firm.
+- **A rush** costs $3,000 a MWh, and flows from now to the end of the hour under way, on top of
+  what's flowing. It can be taken back until the clock moves, and then it's firm.
+- **Firm power is paid for in full.** At midnight the report says how much was needed: in each ten
+  minutes, the demand above the town's own supply, up to what was bought, by the complete readings.
+- **Bought power counts in every margin of your day.** It isn't a saving, and doesn't excuse a
+  second peak. The desk plans its calls as if nothing were bought.
+- **The advice** is the fewest blocks that leave 5 MW spare, or else a full line: rushed for the
+  coming ten minutes, and ordered for each open hour's tightest ten. It goes by the calls that are
+  scheduled, and not by an offer or a drag. Like an offer, it's put away while the day plays, so
+  that it can't change as you reach for it.
+- **"Let the desk buy power"** keeps your purchases equal to the advice, after any replanning.
+  Changing a purchase by hand turns it off. A change that's refused doesn't, and nor does a call.
 
 ## The rules, and how they're kept
 
