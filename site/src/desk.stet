@@ -38,6 +38,8 @@ pub live schedules: List<Schedule> = @today.schedules.map(plan => {
 pub live scenario = @today.scenario
 pub live now = @today.now
 pub live is_over = @today.is_over()
+pub live purchases = @today.purchases
+pub live own_supplies = @today.own_supplies()
 pub live supplies = @today.supplies()
 pub live morning = outlook.morning_forecast(@scenario.forecast_high)
 
@@ -47,7 +49,7 @@ pub live demand = @course.map(point => point.demand)
 pub live whole_day = Outcome.of(@demand, @supplies)
 pub live alone_course = @today.course_left_alone()
 pub live alone_demand = @alone_course.map(point => point.demand)
-pub live left_alone = Outcome.of(@alone_demand, @supplies)
+pub live left_alone = Outcome.of(@alone_demand, @own_supplies)
 
 // The late readings are for the report alone.
 pub live reckoning = @today.reckoning()

@@ -1,5 +1,5 @@
 // A day at the desk. It runs the town twice, through the same weather and the same lost readings:
-// once with the forecaster's calls, and once left alone.
+// once with the forecaster's calls and purchases, and once left alone.
 import ./block { Block }
 import ./clock { Step, steps_per_day }
 import ./correction { Correction }
@@ -7,6 +7,7 @@ import ./group { Group }
 import ./meters { Reading, Source, Survey }
 import ./outcome { Outcome }
 import ./outlook { Outlook, Point }
+import ./purchases { Period, Purchases }
 import ./schedule { Call, Schedule }
 import ./supply { Generator }
 import ./town { District }
@@ -28,6 +29,7 @@ pub type Day {
   pub readonly scenario: Scenario,
   pub readonly now: Step = 0,
   pub readonly schedules: List<Schedule> = Group.all.map(Schedule.new),
+  pub readonly purchases: Purchases = Purchases(),
   pub readonly storm: Storm? = none,
   pub readonly lost: List<Generator> = [],
   pub readonly is_radio_down: Bool = false,
@@ -55,6 +57,10 @@ pub type Day {
       and identical(@alone[..old @now], (old @alone)[..])
   }
   claim every method except [advance] { @now == old @now }
+  // Firm power is never taken back or added to, and nothing is rushed ahead of time.
+  claim every method { (old @purchases).can_become(@purchases, old @now) }
+  claim every step: Period { step <= @now or @purchases.blocks(:rush(step)) == 0 }
+  claim every method except [buy] { identical(@purchases, old @purchases) }
 
 spec fn Record.obeys(self, schedules: [Schedule], step: Int) -> Bool {
   @blocks.size == schedules.size and every i, homes in @blocks {
@@ -103,7 +109,7 @@ pub fn Day.advance(edit self) {
   expected = @outlook().project(@schedules, until: @now + 1)[0].demand
   record = @live_through_step(@managed, @schedules)
   twin = @live_through_step(@alone, [])
-  available = @supply_now()
+  available = @own_supply_now()
   if @storm is some(storm) and storm.is_unsettling(@now) { @correction.unsettle() }
   @correction.learn(expected, town.sample(record.survey))
   @managed.push(record)
@@ -256,6 +262,17 @@ pub fn Day.adopt(edit self, schedules: [Schedule]) {
   @schedules = revised
 }
 
+// Replaces the day's purchases, or fails with a Refusal and changes nothing.
+pub fn Day.buy(edit self, wanted: Purchases) {
+  // Purchases always fit the line, so only what's no longer open can stand in the way.
+  claim succeeds == (old @purchases).can_become(wanted, @now)
+  claim if fails { identical(self, old self) }
+  claim if succeeds { identical(self, Day { ..old self, purchases: wanted }) }
+
+  if @purchases.breach(wanted, @now) is some(refusal) { fail refusal }
+  @purchases = wanted
+}
+
 // There's one storm to a day, and it has to arrive before midnight.
 pub fn Day.can_add_storm(self) -> Bool { @storm is none and @now + storm_notice < steps_per_day }
 
@@ -281,11 +298,22 @@ pub fn Day.source_of(self, step: Step) -> Source? {
   @managed.get(step)?.survey.source()
 }
 
-pub fn Day.supply_now(self) -> Int { supply.available(@lost) }
+pub fn Day.own_supply_now(self) -> Int { supply.available(@lost) }
 
-// The supply at each step of the day. A generator that's lost is expected to stay out.
+// The town's own supply at each step, which is all that the day left alone has. A generator that's
+// lost is expected to stay out.
+pub fn Day.own_supplies(self) -> List<Int> {
+  @supplied + List.filled(steps_per_day - @now, @own_supply_now())
+}
+
+// Your day's supply at each step, with what's bought.
 pub fn Day.supplies(self) -> List<Int> {
-  @supplied + List.filled(steps_per_day - @now, @supply_now())
+  claim result.size == steps_per_day and every step: Period {
+    result[step] == @own_supplies()[step] + @purchases.flow(step)
+  }
+
+  own = @own_supplies()
+  List.filled_by(steps_per_day, step => own[step] + @purchases.flow(step))
 }
 
 fn Day.corrected_high(self) -> F64 { @scenario.forecast_high + @correction.degrees }
@@ -336,17 +364,20 @@ fn Day.course_after(self, past: [Record], schedules: [Schedule]) -> List<Point> 
     + @outlook_after(past).project(schedules)
 }
 
-// What both days came to, by their complete readings.
-pub data Reckoning { managed: Outcome, alone: Outcome }
+// What both days came to, by their complete readings. `needed` is how much of the bought energy
+// met demand that the town's own supply couldn't, in kilowatts for one step.
+pub data Reckoning { managed: Outcome, alone: Outcome, needed: Int }
 
 // Meters keep their readings, and the lost ones come in at midnight. This is the only way to them.
 pub fn Day.reckoning(self) -> Reckoning? {
   claim (result is none) == (@now < steps_per_day)
 
   if not @is_over() { return none }
+  (demand, own) = (@complete_demand(@managed), @own_supplies())
   Reckoning {
-    managed: Outcome.of(@complete_demand(@managed), @supplies()),
-    alone: Outcome.of(@complete_demand(@alone), @supplies()),
+    managed: Outcome.of(demand, @supplies()),
+    alone: Outcome.of(@complete_demand(@alone), own),
+    needed: @purchases.needed(demand, own),
   }
 }
 

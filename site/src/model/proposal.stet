@@ -58,7 +58,9 @@ pub fn propose(today: Day) -> Plan? {
   claim if result is none { has_no_second_peak(today, today.schedules) }
 
   if today.is_over() { return none }
-  target = today.supply_now() - supply.reserve - cushion
+
+  // Volunteers come first, so calls are planned as if nothing were bought.
+  target = today.own_supply_now() - supply.reserve - cushion
   current = plan_of(today, today.schedules)
   quiet = plan_of(today, no_new_calls(today))
   found = plan_of(today, planner.stagger(today.outlook(), today.schedules, target))
@@ -147,7 +149,7 @@ pub fn all_at_once(today: Day) -> Plan? {
 
   var schedules = no_new_calls(today)
   if today.is_over() or schedules.any(plan => not plan.calls.is_empty()) { return none }
-  peak = Outcome.of(plan_of(today, schedules).demand, today.supplies(), from: today.now).peak
+  peak = Outcome.of(plan_of(today, schedules).demand, today.own_supplies(), from: today.now).peak
   start = max(peak.at - clock.steps_per_hour, today.now)
   for edit plan in schedules {
     call_what_fits(edit plan, start, start + 2 * clock.steps_per_hour, today.now)

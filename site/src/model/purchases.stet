@@ -123,6 +123,13 @@ pub fn Purchases.rushed(self, step: Period) -> Int {
 // The whole day's energy, in kilowatts for one step.
 pub fn Purchases.energy(self) -> Int { List.filled_by(steps_per_day, step => @flow(step)).sum() }
 
+// How much of that energy met demand above the town's own supply.
+pub fn Purchases.needed(self, demand: [Int], own: [Int]) -> Int {
+  require demand.size == own.size == steps_per_day
+
+  List.filled_by(steps_per_day, step => min(max(demand[step] - own[step], 0), @flow(step))).sum()
+}
+
 // The same purchases with this many blocks for one lot. It fails if the line couldn't carry them.
 pub fn Purchases.having(self, lot: Lot, blocks: Size) -> Purchases {
   spec added = (blocks - @blocks(lot)) * 5000

@@ -3,7 +3,7 @@
 // The desk tries to keep this much to spare.
 pub const reserve = 15_000
 
-// What the plants that can't be lost give, along with the power that's bought in.
+// What the plants that can't be lost give, along with the utility's standing contracts.
 const firm_supply = 640_000
 
 pub table Generator | label: Str   | kilowatts: Int {

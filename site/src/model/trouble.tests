@@ -119,8 +119,8 @@ test "a shortfall still shows when its step has no readings" {
   step = today.now
   today.advance()
   expect today.source_of(step) == :wholly_estimated
-  expect real_demands(today, today.managed)[step] > today.supply_now() + 20_000
-  expect today.managed[step].survey.total() > today.supply_now()
+  expect real_demands(today, today.managed)[step] > today.own_supply_now() + 20_000
+  expect today.managed[step].survey.total() > today.own_supply_now()
 }
 
 test "with a storm, an outage and a lost generator, the autopilot doesn't raise the real peak" {

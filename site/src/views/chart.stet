@@ -44,15 +44,15 @@ pub view Chart() {
       if desk.today.storm is some(storm) { <StormBand storm={storm}/> }
       <Drawing/>
       <Gaps/>
-      <span class="reserve-label" style.top="{@scale.down(desk.today.supply_now())}%">
+      <span class="reserve-label" style.top="{@scale.down(desk.today.own_supply_now())}%">
         "{words.power(supply.reserve)} reserve"
       </span>
       <Probe/>
       <button class="zoom small" on.click={@is_zoomed = not @is_zoomed}>
         if @is_zoomed { "Zoom out" } else { "Zoom in" }
       </button>
-      <span class="supply-label" style.top="{@scale.down(desk.today.supply_now())}%">
-        "Supply " <b>{words.power(desk.today.supply_now())}</b>
+      <span class="supply-label" style.top="{@scale.down(desk.today.own_supply_now())}%">
+        "Supply " <b>{words.power(desk.today.own_supply_now())}</b>
       </span>
     </div>
     <Hours/>
