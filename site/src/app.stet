@@ -12,11 +12,20 @@ import ./views/help { Action, Help }
 import ./views/lanes { Lanes }
 import ./views/ledger { Ledger }
 import ./views/details { Details }
+import ./views/power { Power }
+import ./views/power_sheet { PowerSheet }
 import ./views/report { Report }
 import ./views/scene { Scene }
 import ./views/trouble { Trouble }
 
 var shows_help = false
+var shows_power_sheet = false
+
+// The clock waits, so that an hour doesn't close while it's being ordered.
+fn open_power_sheet() {
+  desk.pause()
+  @shows_power_sheet = true
+}
 
 fn run(command: Action) {
   match command {
@@ -50,11 +59,13 @@ view Page() {
         if desk.rest_of_day is some(rest) { <Advice rest={rest}/> }
         if desk.reckoning is some(final) { <Report final={final}/> }
         <Trouble/>
+        <Power on.open={open_power_sheet()}/>
         <Ledger/>
       </aside>
       <section class="panel details"><Details/></section>
     </main>
     if @shows_help { <Help on.close={@shows_help = false}/> }
+    if @shows_power_sheet { <PowerSheet on.close={@shows_power_sheet = false}/> }
     <toasts.ToastList/>
   </div>
 }

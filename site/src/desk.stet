@@ -7,6 +7,7 @@ import ./model/group { Group }
 import ./model/outcome { Outcome }
 import ./model/outlook
 import ./model/proposal { Plan }
+import ./model/purchases { Lot }
 import ./model/schedule { Call, Refusal, Schedule }
 import ./model/supply { Generator }
 import ./model/weather { Scenario }
@@ -38,7 +39,7 @@ pub live schedules: List<Schedule> = @today.schedules.map(plan => {
 pub live scenario = @today.scenario
 pub live now = @today.now
 pub live is_over = @today.is_over()
-pub live purchases = @today.purchases
+pub live bought = @today.purchases
 pub live own_supplies = @today.own_supplies()
 pub live supplies = @today.supplies()
 pub live morning = outlook.morning_forecast(@scenario.forecast_high)
@@ -167,6 +168,11 @@ pub fn cancel_calls_to_come() {
       if call.start >= @now { withdraw(plan.group, call) }
     }
   }
+}
+
+// Sets the blocks for one lot, or fails with the reason that it can't.
+pub fn buy_by_hand(lot: Lot, blocks: Size) {
+  @today.buy(@today.purchases.having(lot, blocks))
 }
 
 pub fn begin_drag(who: Group, position: F64) {

@@ -59,3 +59,13 @@ pub fn add_call(tab: BrowserTab, start: Str, length: Str) {
   tab.type("For", length)
   tab.click("Add call")
 }
+
+// The whole day's bought energy, the bill, and the part of it that's firm.
+pub fn totals(tab: BrowserTab) -> List<Text> { tab.texts(css(".power .totals dd")) }
+
+// Each order is an hour of the afternoon and its megawatts.
+pub fn order(tab: BrowserTab, orders: [(Int, Int)]) {
+  tab.click("Order or rush")
+  for (hour, megawatts) in orders { tab.type("{hour} PM hour", "{megawatts} MW") }
+  tab.click("Done")
+}

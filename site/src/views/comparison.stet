@@ -53,7 +53,7 @@ pub view Comparison() {
   live table = data_table.table(@lines, line => line.measure, @columns)
 
   <p class="muted">
-    "The day left alone has the same weather, generators and lost readings, but nobody is called."
+    "The day left alone has the same weather, generators and lost readings, but nobody is called and nothing is bought."
     " On both days, the peak, margin and shortfall count the estimates for those readings."
     if not desk.is_over { " The hours after {clock.time_text(desk.now)} are forecast." }
   </p>

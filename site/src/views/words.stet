@@ -2,6 +2,7 @@
 import ../model/clock
 import ../model/group { Group, Terms }
 import ../model/meters { Source }
+import ../model/purchases { Lot }
 import ../model/schedule { Call, Refusal, Schedule }
 import ../model/supply
 
@@ -31,6 +32,17 @@ pub fn caveat(source: Source) -> Text? {
 // `tenths` is in tenths of a megawatt-hour.
 pub fn energy(tenths: Int) -> Text {
   "{if tenths < 0 { "−" } else { "" }}{tenths.abs() / 10}.{tenths.abs() % 10} MWh"
+}
+
+pub fn blocks(count: Int) -> Text { power(count * purchases.block_kilowatts) }
+
+pub fn dollars(amount: Int) -> Text { "${amount.with_commas()}" }
+
+pub fn lot(bought_for: Lot) -> Text {
+  match bought_for {
+    :rush(_) => "Rush until {clock.short_time_text(bought_for.end())}"
+    :order(_) => "{clock.short_time_text(bought_for.start())} hour"
+  }
 }
 
 pub fn signed_degrees(degrees: F64) -> Text {
@@ -66,6 +78,14 @@ pub fn refusal(who: Group, why: Refusal) -> Text {
     :too_long => "{who.label} agreed to only {clock.length_text(who.terms.max_steps)} a day."
     :no_rest => "{who.label} needs an hour's rest between calls."
     :changes_the_past => "That time has already passed."
+  }
+}
+
+pub fn power_refusal(why: purchases.Refusal) -> Text {
+  match why {
+    :line_is_full => "The line is full. It carries 40 MW in all."
+    :order_is_firm => "An hour's order is firm with less than half an hour to go."
+    :rush_is_firm => "There's nothing to take back. A rush is firm once the clock moves."
   }
 }
 

@@ -1,0 +1,101 @@
+import test_tabs { BrowserTab, css, open_tab, role, wait }
+import ../model/clock { at }
+import ../reading { advice, figure, order, rows, skip_to, time, totals }
+
+with test_tabs
+
+test "orders add to your day's supply, and not to the day left alone's" {
+  tab = open_tab("/")
+  expect totals(tab) == ["0.0 MWh", "$0", "$0"]
+  order(tab, [(4, 20), (5, 30), (6, 15)])
+  expect totals(tab) == ["65.0 MWh", "$39,000", "$0"]
+  expect advice(tab).starts_with("Tight, with") and figure(tab, "margin")[0].ends_with("spare")
+  expect rows(tab, 3)[1].ends_with("| 17 MW short (forecast for 5:20 PM)")
+  expect rows(tab, 3)[4] == "Energy saved after rebound | 0.0 MWh | 0.0 MWh"
+}
+
+fn terms(tab: BrowserTab, hour: Int) -> List<Text> { tab.texts(css("#order-{hour} small")) }
+
+// The 5 PM hour is raised at the last moment, and it's now 4:40.
+fn firm_at_five() -> BrowserTab {
+  tab = open_tab("/")
+  order(tab, [(5, 30)])
+  skip_to(tab, at(16, minute: 30))
+  order(tab, [(5, 35)])
+  expect totals(tab) == ["35.0 MWh", "$21,000", "$0"]
+  tab.click("+10 min")
+  tab
+}
+
+test "an order can be changed until half an hour before, and is then firm" {
+  tab = firm_at_five()
+  expect totals(tab) == ["35.0 MWh", "$21,000", "$21,000"]
+  tab.click("Order or rush")
+  expect tab.is_disabled("5 PM hour") and terms(tab, 17) == ["Closed at 4:30 PM", "Firm"]
+  expect terms(tab, 16) == ["Closed at 3:30 PM"]
+  expect terms(tab, 18) == ["Open until 5:30 PM", "14 MW short"]
+  expect tab.texts(css("#order-18 option")) == List.filled_by(9, blocks => "{blocks * 5} MW")
+  tab.type("6 PM hour", "40 MW")
+  expect terms(tab, 18) == ["Open until 5:30 PM", "26 MW spare", "The line is full"]
+  expect totals(tab) == ["75.0 MWh", "$45,000", "$21,000"]
+  tab.type("6 PM hour", "0 MW")
+  expect totals(tab) == ["35.0 MWh", "$21,000", "$21,000"]
+}
+
+fn supply_shown(tab: BrowserTab) -> Text { tab.texts(css(".readout dd")).last() else "" }
+
+test "a rush flows to the end of the hour, and can be taken back until the clock moves" {
+  tab = firm_at_five()
+  skip_to(tab, at(17, minute: 20))
+  tab.click("Order or rush")
+  tab.click("Rush 5 MW")
+  expect totals(tab) == ["38.3 MWh", "$31,000", "$21,000"]
+  expect tab.texts(css(".flowing")) == [
+    "Until 6:00 PM the line carries 40 MW, of which 5 MW is rushed and 5 MW can be taken back. Supply is 785 MW, which leaves the coming ten minutes 15 MW spare.",
+  ]
+  tab.click("Rush 5 MW")
+  expect tab.texts(role(:alert)) == ["The line is full. It carries 40 MW in all."]
+  expect totals(tab) == ["38.3 MWh", "$31,000", "$21,000"]
+  tab.click("Take back 5 MW")
+  expect totals(tab) == ["35.0 MWh", "$21,000", "$21,000"] and tab.count(role(:alert)) == 0
+  tab.click("Rush 5 MW")
+  tab.click("Done")
+
+  var supplies = List<Text>()
+  for _ in 0..5 {
+    tab.press_in("Time to inspect", "right")
+    supplies.push(supply_shown(tab))
+  }
+
+  expect supplies == ["785 MW", "785 MW", "785 MW", "785 MW", "745 MW"]
+  tab.click("+10 min")
+  tab.click("Order or rush")
+  tab.click("Take back 5 MW")
+  expect tab.texts(role(:alert))
+    == ["There's nothing to take back. A rush is firm once the clock moves."]
+  expect totals(tab) == ["38.3 MWh", "$31,000", "$31,000"]
+}
+
+test "the clock waits for the form, and nothing can be bought at midnight" {
+  tab = open_tab("/")
+  tab.click("Play")
+  tab.click("Order or rush")
+  wait(2s)
+  expect time(tab) == "1:00 PM" and tab.is_visible("Rush 5 MW")
+  tab.click("Done")
+  skip_to(tab, at(24))
+  tab.click("Order or rush")
+  expect tab.is_visible("The day is over, so nothing more can be bought.")
+  expect not tab.is_visible("Rush 5 MW") and tab.is_disabled("11 PM hour")
+}
+
+test "power can be bought by keyboard alone, on a phone" {
+  tab = open_tab("/")
+  tab.resize(360, 740)
+  _ = tab.bounding_box(css(".power"))
+  tab.press_in("Order or rush", "enter")
+  for key in ["tab", "enter", "enter", "tab", "enter", "tab", "down", "down"] { tab.press(key) }
+  expect ["html", "dialog"].all(part => not tab.overflows_horizontally(css(part)))
+  tab.press("escape")
+  expect totals(tab) == ["15.0 MWh", "$21,000", "$0"] and tab.is_focused("Order or rush")
+}
