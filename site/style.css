@@ -11,6 +11,8 @@
   --rebound: #ff8a4c;
   --short: #ff6470;
   --estimate: #b9a2ff;
+  --ordered: #62b0ff;
+  --rushed: #d3ec62;
   --panel: #141a24;
   --line: #ffffff17;
   --font-size: 14px;

@@ -13,6 +13,7 @@ import ./views/lanes { Lanes }
 import ./views/ledger { Ledger }
 import ./views/details { Details }
 import ./views/power { Power }
+import ./views/power_lane { PowerLane }
 import ./views/power_sheet { PowerSheet }
 import ./views/report { Report }
 import ./views/scene { Scene }
@@ -54,6 +55,7 @@ view Page() {
         <Figures/>
         <Chart/>
         <Lanes/>
+        <PowerLane on.open={open_power_sheet()}/>
       </section>
       <aside>
         if desk.rest_of_day is some(rest) { <Advice rest={rest}/> }

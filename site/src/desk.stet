@@ -61,6 +61,7 @@ pub live rest_of_day: Outcome? = if @is_over {
   Outcome.of(@demand, @supplies, from: @now)
 }
 
+pub live has_bought = @bought.energy() > 0
 pub live has_calls = @schedules.any(plan => not plan.calls.is_empty())
 pub live has_calls_to_come = @today.schedules.any(plan => plan.calls != plan.begun(@now))
 live is_running_short = (@rest_of_day?.steps_short else 0) > 0

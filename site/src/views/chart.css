@@ -2,7 +2,7 @@
 
 .plot {
   position: relative;
-  height: clamp(220px, 100vh - 580px, 460px);
+  height: clamp(220px, 100vh - 640px, 460px);
 }
 
 svg {
@@ -22,10 +22,13 @@ polyline.metered { stroke: var(--demand); stroke-width: 3 }
 polyline.forecast { stroke: var(--demand); stroke-width: 2; stroke-dasharray: 6 4 }
 polyline.morning { stroke: #71809a; stroke-width: 1.5; stroke-dasharray: 1 4; stroke-linecap: round }
 polyline.supply { stroke: var(--supply); stroke-width: 1.5 }
+polyline.bought { stroke: var(--ordered); stroke-width: 1.5 }
 polyline.alone { stroke: var(--alone); stroke-width: 1.5 }
 polyline.offered { stroke: var(--offer); stroke-width: 2.5 }
 polygon.eased { fill: var(--eased); opacity: 0.3 }
 polygon.rebound { fill: var(--rebound); opacity: 0.4 }
+polygon.ordered { fill: var(--ordered); opacity: 0.3 }
+polygon.rushed { fill: var(--rushed); opacity: 0.3 }
 polygon.reserve { fill: #ffffff14 }
 polygon.range { fill: #ffc15e1c }
 polygon.shortfall { fill: var(--short); opacity: 0.8 }
@@ -115,6 +118,7 @@ polygon.shortfall { fill: var(--short); opacity: 0.8 }
 .key.morning { border-top: 2px dotted #71809a }
 .key.offered { border-top: 3px solid var(--offer) }
 .key.alone { border-top: 2px solid var(--alone) }
+.key.bought { height: 9px; border-top: 2px solid var(--ordered); background: color-mix(in srgb, var(--ordered) 30%, transparent) }
 .key.eased { width: 10px; height: 10px; background: var(--eased); opacity: 0.5 }
 .key.rebound { width: 10px; height: 10px; background: var(--rebound); opacity: 0.6 }
 .key.estimated { width: 5px; height: 10px; background: var(--estimate) }

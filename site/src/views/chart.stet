@@ -52,20 +52,28 @@ pub view Chart() {
         if @is_zoomed { "Zoom out" } else { "Zoom in" }
       </button>
       <span class="supply-label" style.top="{@scale.down(desk.today.own_supply_now())}%">
-        "Supply " <b>{words.power(desk.today.own_supply_now())}</b>
+        {supply_name()} " " <b>{words.power(desk.today.own_supply_now())}</b>
       </span>
     </div>
     <Hours/>
   </div>
 }
 
+// The white line is the town's own supply, which is all that there is until something's bought.
+fn supply_name() -> Text { if desk.has_bought { "Own supply" } else { "Supply" } }
+
 view Drawing() {
   live targets = desk.supplies.map(kilowatts => kilowatts - supply.reserve)
+  live with_orders = List.filled_by(steps_per_day, step => desk.own_supplies[step] + desk.bought.ordered(step))
   live summary = "Demand peaks at {words.power(desk.whole_day.peak.kilowatts)}"
     + " ({figures.when(desk.whole_day.peak.at)})"
 
   <svg viewBox={@scale.view_box()} preserveAspectRatio="none" role="img" aria-label={@summary}>
-    <polygon class="reserve" points={plot.excess(desk.supplies, @targets)}/>
+    <polygon class="reserve" points={plot.band(desk.supplies, @targets)}/>
+    if desk.has_bought {
+      <polygon class="ordered" points={plot.band(@with_orders, desk.own_supplies)}/>
+      <polygon class="rushed" points={plot.band(desk.supplies, @with_orders)}/>
+    }
     <polygon class="range" points={plot.excess(@likely_high, @likely_low, from: desk.now - 1)}/>
     if desk.has_calls {
       <polygon class="eased" points={plot.excess(desk.alone_demand, desk.demand)}/>
@@ -74,7 +82,8 @@ view Drawing() {
     }
     <polygon class="shortfall" points={plot.excess(desk.demand, desk.supplies)}/>
     <polyline class="morning" points={plot.line(desk.morning)}/>
-    <polyline class="supply" points={plot.stairs(desk.supplies)}/>
+    if desk.has_bought { <polyline class="bought" points={plot.stairs(desk.supplies)}/> }
+    <polyline class="supply" points={plot.stairs(desk.own_supplies)}/>
     <polyline class="forecast" points={plot.line(desk.demand, from: desk.now - 1)}/>
     if offer.plan is some(plan) {
       <polyline
@@ -129,6 +138,7 @@ view Legend() {
       <li><i class="key eased"></i>"Eased"</li>
       <li><i class="key rebound"></i>"Rebound"</li>
     }
+    if desk.has_bought { <li><i class="key bought"></i>"With bought power"</li> }
     <li><i class="key morning"></i>"Morning forecast"</li>
     <li><i class="key estimated"></i>"Estimated readings"</li>
   </ul>

@@ -37,8 +37,15 @@ pub fn line(values: [Int], from: Int = 0, until: Int = steps_per_day) -> Text {
 }
 
 // A line that holds each value for the whole of its step.
-pub fn stairs(values: [Int]) -> Text {
-  List.filled_by(values.size, i => "{i},{y(values[i])} {i + 1},{y(values[i])}").join(" ")
+pub fn stairs(values: [Int]) -> Text { stair_corners(values).join(" ") }
+
+fn stair_corners(values: [Int]) -> List<Text> {
+  List.filled_by(2 * values.size, i => "{(i + 1) / 2},{y(values[i / 2])}")
+}
+
+// The area between two such lines.
+pub fn band(upper: [Int], lower: [Int]) -> Text {
+  (stair_corners(upper) + stair_corners(lower).reversed()).join(" ")
 }
 
 // The area where `upper` is above `lower`.
@@ -52,4 +59,5 @@ expect Scale { low: 450, high: 550 }.ticks(50) == [450, 500, 550]
 expect Scale { low: 400, high: 800 }.down(700) == 25.0
 expect line([1000, 2500, 4000], from: 1, until: 3) == "1.5,-2.50 2.5,-4.00"
 expect stairs([1000, 2000]) == "0,-1.00 1,-1.00 1,-2.00 2,-2.00"
+expect band([3000], [1000]) == "0,-3.00 1,-3.00 1,-1.00 0,-1.00"
 expect excess([1000, 3000], [2000, 2000]) == "0.5,-2.00 1.5,-3.00 1.5,-2.00 0.5,-2.00"

@@ -51,6 +51,15 @@ view Readout(step: Step) {
           <dt>"Left alone"</dt><dd>{words.power(desk.alone_demand[step])}</dd>
         }
         <dt>"Morning forecast"</dt><dd>{words.power(desk.morning[step])}</dd>
+        if desk.bought.flow(step) > 0 {
+          <dt>"Own supply"</dt><dd>{words.power(desk.own_supplies[step])}</dd>
+          if desk.bought.ordered(step) > 0 {
+            <dt>"Ordered"</dt><dd>{words.power(desk.bought.ordered(step))}</dd>
+          }
+          if desk.bought.rushed(step) > 0 {
+            <dt>"Rushed"</dt><dd>{words.power(desk.bought.rushed(step))}</dd>
+          }
+        }
         <dt>"Supply"</dt><dd>{words.power(desk.supplies[step])}</dd>
       </dl>
     </div>
