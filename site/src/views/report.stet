@@ -3,6 +3,7 @@ import ../desk
 import ../model/clock { Step }
 import ../model/day { Reckoning }
 import ../model/outcome { Outcome }
+import ../model/savings
 import ../model/weather { Scenario }
 import ./words
 
@@ -28,6 +29,11 @@ fn peak_change(managed: Outcome, alone: Outcome) -> Text {
   "Counting the rebound, your peak was {cut.abs()} MW {if cut > 0 { "lower" } else { "higher" }} than on the day left alone."
 }
 
+fn purchase_text(needed: Int) -> Text {
+  bought = words.energy(savings.tenths(desk.bought.energy()))
+  "You bought {bought} for {words.dollars(desk.bought.bill())}, and {words.energy(savings.tenths(needed))} of that was needed."
+}
+
 pub view Report(final: Reckoning) {
   live found = verdict(final.managed, final.alone)
   live next = Scenario.all[(Int(desk.scenario) + 1) % Scenario.all.size]
@@ -42,6 +48,7 @@ pub view Report(final: Reckoning) {
       <Side title="Your day" day={final.managed} shown={desk.whole_day}/>
       <Side title="Left alone" day={final.alone} shown={desk.left_alone}/>
     </div>
+    if desk.has_bought { <p class="bought">{purchase_text(final.needed)}</p> }
     <div class="sides">
       <button on.click={desk.start_day(desk.scenario)}>"Try it again"</button>
       <button class="primary" on.click={desk.start_day(@next)}>"Next day"</button>

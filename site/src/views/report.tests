@@ -4,7 +4,7 @@ import ../model/day { Day }
 import ../model/helpers { demands, metered_demands, run_until }
 import ../model/proposal
 import ../offer { Choice }
-import ../reading { figure, open_day, rows, skip_hours, skip_to, time }
+import ../reading { figure, open_day, order, rows, skip_hours, skip_to, time }
 
 with test_tabs
 
@@ -167,6 +167,57 @@ test "with no calls, both days ran short, with or without an outage" {
     == ["The town ran short", "Your peak was the same as on the day left alone."]
       + each_day
       + each_day
+}
+
+fn bought(tab: BrowserTab) -> List<Text> { tab.texts(css(".report .bought")) }
+
+test "ordering ahead keeps the lights on, but lowers no peak and saves nothing" {
+  tab = open_tab("/")
+  order(tab, [(4, 20), (5, 30), (6, 15)])
+  expect verdict_at_midnight(tab) == [
+    "You kept the lights on",
+    "Your peak was the same as on the day left alone.",
+    "770 MW",
+    "never short",
+    "1 MW spare at the tightest",
+    "770 MW",
+    "short for 2 h 20 min",
+    "25 MW short at the tightest",
+  ]
+  expect bought(tab) == ["You bought 65.0 MWh for $39,000, and 34.7 MWh of that was needed."]
+  expect shown(tab)[1] == "1 MW spare" and shown(tab)[3].starts_with("25 MW short")
+  expect rows(tab, 3)[2..5] == [
+    "Time short of supply | 0 min | 2 h 20 min",
+    "Energy short | 0.0 MWh | 34.7 MWh",
+    "Energy saved after rebound | 0.0 MWh | 0.0 MWh",
+  ]
+
+  tab.click("Try it again")
+  skip_to(tab, at(24))
+  expect bought(tab) == []
+}
+
+test "what was needed goes by the complete readings" {
+  tab = open_day(:false_alarm)
+  order(tab, [(5, 10)])
+  skip_to(tab, at(14))
+  tab.click("Meter outage")
+  skip_to(tab, at(16))
+  tab.click(css(".peaker"))
+  expect verdict_at_midnight(tab) == [
+    "You kept the lights on",
+    "Your peak was the same as on the day left alone.",
+    "735 MW",
+    "never short",
+    "2 MW spare at the tightest",
+    "735 MW",
+    "short for 50 min",
+    "5 MW short at the tightest",
+  ]
+  expect bought(tab) == ["You bought 10.0 MWh for $6,000, and 2.1 MWh of that was needed."]
+
+  // By the desk's estimates, the town's own supply was enough.
+  expect rows(tab, 3)[2] == "Time short of supply | 0 min | 0 min"
 }
 
 // The same eight texts, worked out from each day's demand and the supply.
