@@ -58,7 +58,7 @@
 
 .bar {
   z-index: 1;
-  container-type: size;
+  container-type: inline-size;
   display: grid;
   place-content: center;
   font-size: 0.75rem;
@@ -66,8 +66,8 @@
   line-height: 1;
 }
 
-@container (width < 16px) or (height < 12px) {
-  span { display: none }
+@container (width < 16px) {
+  span { font-size: 0 }
 }
 
 @media (max-width: 700px) {

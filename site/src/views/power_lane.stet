@@ -43,7 +43,7 @@ view Bar(lot: Lot) {
     style.bottom="{share(@base)}%"
     style.height="{share(@kilowatts)}%"
   >
-    <span>{words.megawatts(@kilowatts)}</span>
+    if @kilowatts > block_kilowatts { <span>{words.megawatts(@kilowatts)}</span> }
   </div>
 }
 
