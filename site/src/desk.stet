@@ -1,5 +1,6 @@
 // The page's state: the day, its clock, and what follows from them.
 import widgets/toasts
+import ./model/buyer
 import ./model/clock { Step }
 import ./model/day { Day }
 import ./model/drag { Draft, Drag }
@@ -51,6 +52,9 @@ pub live whole_day = Outcome.of(@demand, @supplies)
 pub live alone_course = @today.course_left_alone()
 pub live alone_demand = @alone_course.map(point => point.demand)
 pub live left_alone = Outcome.of(@alone_demand, @own_supplies)
+
+// It goes by the day's own calls and not a drag's, since only those are scheduled.
+pub live buying_advice = buyer.advise(@today)
 
 // The late readings are for the report alone.
 pub live reckoning = @today.reckoning()
@@ -174,6 +178,11 @@ pub fn cancel_calls_to_come() {
 // Sets the blocks for one lot, or fails with the reason that it can't.
 pub fn buy_by_hand(lot: Lot, blocks: Size) {
   @today.buy(@today.purchases.having(lot, blocks))
+}
+
+pub fn take_buying_advice() {
+  advice = copy @buying_advice else return
+  @today.buy(advice.purchases) catch _ { panic("the advice would have changed firm power") }
 }
 
 pub fn begin_drag(who: Group, position: F64) {

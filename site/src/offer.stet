@@ -41,9 +41,12 @@ pub fn accept() {
   @choice = :staggered
 }
 
+live trouble = (desk.today.storm, desk.today.lost, desk.today.is_radio_down)
+
 // A glance at the obvious plan mustn't leave it chosen for the next time there's an offer.
+// Buying changes neither plan, so that leaves the choice alone.
 task forget_choice {
-  restart on desk.today
+  restart on desk.scenario, desk.now, desk.today.schedules, @trouble
 
   @choice = :staggered
 }

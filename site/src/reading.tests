@@ -76,3 +76,9 @@ pub fn bars(tab: BrowserTab) -> List<Text> {
     tab.attribute(css(".line > :nth-child({i + 1} of .bar)"), "aria-label") else panic("a bar has no label")
   })
 }
+
+// Each change that the advice lists, and then the bill.
+pub fn buying_advice(tab: BrowserTab) -> List<Text> {
+  tab.texts(css(".buying-advice li > *")).chunks(2).map(parts => parts.join(": "))
+    + tab.texts(css(".buying-advice p b"))
+}

@@ -1,5 +1,6 @@
-// What's been bought today.
+// What's been bought today, and the desk's advice on it.
 import ../desk
+import ../model/buyer { Advice }
 import ../model/savings
 import ./words
 
@@ -10,7 +11,35 @@ pub view Power(on.open) {
       <button class="small" on.click={on.open()}>"Order or rush"</button>
     </header>
     <Totals/>
+    if desk.buying_advice is some(advice) {
+      // It's put away while the day plays, when it could change between a look and a click.
+      if desk.is_playing {
+        <button on.click={desk.pause()}>"Pause for advice on buying"</button>
+      } else {
+        <Listing advice={advice}/>
+      }
+    }
   </section>
+}
+
+view Listing(advice: Advice) {
+  <div class="buying-advice">
+    <h3 class="eyebrow">"The desk's advice"</h3>
+    <ul>
+      for i, change in advice.changes key i {
+        <li>
+          <b class={if change.lot is :rush(_) { "rushed" } else { "ordered" }}>
+            {words.lot(change.lot)}
+          </b>
+          <span>
+            <span class="muted">"{words.blocks(change.from)} to"</span> " {words.blocks(change.to)}"
+          </span>
+        </li>
+      }
+    </ul>
+    <p>"The day's bill would be " <b>{words.dollars(advice.purchases.bill())}</b> "."</p>
+    <button on.click={desk.take_buying_advice()}>"Take the advice"</button>
+  </div>
 }
 
 pub view Totals() {

@@ -1,6 +1,6 @@
 import test_tabs { BrowserTab, css, open_tab, role, wait }
 import ../model/clock { at }
-import ../reading { advice, figure, order, rows, skip_to, time, totals }
+import ../reading { advice, bars, buying_advice, figure, order, rows, skip_to, time, totals }
 
 with test_tabs
 
@@ -98,4 +98,81 @@ test "power can be bought by keyboard alone, on a phone" {
   expect ["html", "dialog"].all(part => not tab.overflows_horizontally(css(part)))
   tab.press("escape")
   expect totals(tab) == ["15.0 MWh", "$21,000", "$0"] and tab.is_focused("Order or rush")
+}
+
+test "the advice lists its changes and its bill, and the desk plans its calls as if nothing were bought" {
+  tab = open_tab("/")
+  tab.click("Schedule this plan")
+  expect buying_advice(tab) == [] and not tab.is_visible("Take the advice")
+  skip_to(tab, at(17))
+  tab.click(css(".turbine"))
+  expect buying_advice(tab) == [
+    "Rush until 6 PM: 0 MW to 20 MW",
+    "6 PM hour: 0 MW to 30 MW",
+    "7 PM hour: 0 MW to 25 MW",
+    "$93,000",
+  ]
+  listed = tab.texts(css(".changes li"))
+  expect listed.size == 7 and tab.texts(css(".offer > b")) == ["Staggered", "13 MW short"]
+
+  tab.click("Take the advice")
+  expect buying_advice(tab) == [] and totals(tab) == ["75.0 MWh", "$93,000", "$0"]
+  expect bars(tab) == [
+    "20 MW rushed, 5:00 PM to 6:00 PM",
+    "30 MW ordered, 6:00 PM to 7:00 PM",
+    "25 MW ordered, 7:00 PM to 8:00 PM",
+  ]
+  expect tab.texts(css(".changes li")) == listed
+  expect tab.texts(css(".offer > b")) == ["Staggered", "8 MW spare"]
+
+  tab.click("Schedule this plan")
+  expect buying_advice(tab) == [
+    "Rush until 6 PM: 20 MW to 0 MW",
+    "6 PM hour: 30 MW to 20 MW",
+    "7 PM hour: 25 MW to 5 MW",
+    "$15,000",
+  ]
+  tab.click("Take the advice")
+  expect bars(tab) == ["20 MW ordered, 6:00 PM to 7:00 PM", "5 MW ordered, 7:00 PM to 8:00 PM"]
+}
+
+test "the advice leaves firm power alone, and counts it in the bill" {
+  tab = firm_at_five()
+  order(tab, [(9, 10)])
+  expect buying_advice(tab) == [
+    "Rush until 5 PM: 0 MW to 25 MW",
+    "6 PM hour: 0 MW to 20 MW",
+    "9 PM hour: 10 MW to 0 MW",
+    "$58,000",
+  ]
+}
+
+test "the advice is put away while the day plays" {
+  tab = open_tab("/")
+  tab.click("Play")
+  wait(600ms)
+  expect buying_advice(tab) == []
+  tab.click("Pause for advice on buying")
+  wait(2s)
+  expect time(tab) == "1:10 PM" and tab.is_visible("Take the advice")
+}
+
+test "the advice goes by the scheduled calls, and taking it leaves the picked offer picked" {
+  tab = open_tab("/")
+  before = buying_advice(tab)
+  tab.click(css(".offer.at_once"))
+  expect buying_advice(tab) == before
+  tab.click("Take the advice")
+  expect tab.attribute(css(".offer.at_once"), "aria-pressed") == "true"
+  tab.click("Meter outage")
+  expect tab.attribute(css(".offer.at_once"), "aria-pressed") == "false"
+}
+
+test "a double click on Take the advice does nothing more than a click" {
+  tab = open_tab("/")
+  tab.resize(360, 740)
+  bill = buying_advice(tab).last()
+  expect ["html", ".power"].all(part => not tab.overflows_horizontally(css(part)))
+  tab.double_click("Take the advice")
+  expect totals(tab)[1] == bill and tab.count(css("input:checked")) == 0
 }
