@@ -22,6 +22,7 @@ const review_steps = 3
 pub var today = Day(:scorcher)
 pub var is_playing = false
 pub var is_on_autopilot = false
+pub var is_desk_buying = false
 
 // The lane that the pointer is dragging in.
 var held: (Group, Drag)? = none
@@ -75,6 +76,7 @@ pub fn start_day(chosen: Scenario) {
   @held = none
   @is_playing = false
   @is_on_autopilot = false
+  @is_desk_buying = false
 }
 
 pub fn play_or_pause() { @is_playing = not @is_playing and not @is_over }
@@ -89,6 +91,7 @@ fn tick() {
   @held = none
   @today.advance()
   if @now % review_steps == 0 { review() }
+  review_purchases()
   if @is_over { pause() }
 }
 
@@ -112,6 +115,8 @@ pub fn adopt(plan: Plan) {
   @today.adopt(plan.schedules) catch _ {
     toasts.show("It's too late for that plan, so nothing was changed.", kind: :error)
   }
+
+  review_purchases()
 }
 
 pub fn set_autopilot(is_on: Bool) {
@@ -138,6 +143,7 @@ pub fn set_radio_down(is_down: Bool) { @today.set_radio_down(is_down) }
 
 fn meet_trouble() {
   if @is_on_autopilot { review() } else { pause() }
+  review_purchases()
 }
 
 // Calling by hand takes the desk off autopilot, which would otherwise undo the change.
@@ -145,6 +151,7 @@ fn revise_by_hand(who: Group, calls: [Call]) {
   if calls == @today.schedule_of(who).calls { return }
   @today.revise(who, calls)
   @is_on_autopilot = false
+  review_purchases()
 }
 
 pub fn change_call(who: Group, removed: Call?, added: Call?) fails Refusal {
@@ -175,14 +182,27 @@ pub fn cancel_calls_to_come() {
   }
 }
 
-// Sets the blocks for one lot, or fails with the reason that it can't.
+// Sets the blocks for one lot, or fails with the reason that it can't. It takes over from the desk's
+// buying, which would otherwise undo the change.
 pub fn buy_by_hand(lot: Lot, blocks: Size) {
-  @today.buy(@today.purchases.having(lot, blocks))
+  if blocks == @bought.blocks(lot) { return }
+  @today.buy(@bought.having(lot, blocks))
+  @is_desk_buying = false
 }
 
 pub fn take_buying_advice() {
   advice = copy @buying_advice else return
   @today.buy(advice.purchases) catch _ { panic("the advice would have changed firm power") }
+}
+
+pub fn set_desk_buying(is_on: Bool) {
+  @is_desk_buying = is_on
+  review_purchases()
+}
+
+// This has to follow every change to the clock, the calls, the forecast or the town's own supply.
+fn review_purchases() {
+  if @is_desk_buying { take_buying_advice() }
 }
 
 pub fn begin_drag(who: Group, position: F64) {

@@ -11,6 +11,15 @@ pub view Power(on.open) {
       <button class="small" on.click={on.open()}>"Order or rush"</button>
     </header>
     <Totals/>
+    <label class="switch">
+      <input
+        type="checkbox"
+        role="switch"
+        checked={desk.is_desk_buying}
+        on.change={desk.set_desk_buying(checked)}
+      />
+      "Let the desk buy power"
+    </label>
     if desk.buying_advice is some(advice) {
       // It's put away while the day plays, when it could change between a look and a click.
       if desk.is_playing {

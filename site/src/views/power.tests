@@ -1,6 +1,8 @@
 import test_tabs { BrowserTab, css, open_tab, role, wait }
 import ../model/clock { at }
-import ../reading { advice, bars, buying_advice, figure, order, rows, skip_to, time, totals }
+import ../reading {
+  add_call, advice, bars, buying_advice, figure, order, rows, skip_to, time, totals,
+}
 
 with test_tabs
 
@@ -175,4 +177,80 @@ test "a double click on Take the advice does nothing more than a click" {
   expect ["html", ".power"].all(part => not tab.overflows_horizontally(css(part)))
   tab.double_click("Take the advice")
   expect totals(tab)[1] == bill and tab.count(css("input:checked")) == 0
+}
+
+const desk_buys = "Let the desk buy power"
+const desk_replans = "Let the desk replan by itself"
+
+test "while the desk buys, nothing that moves the forecast leaves any advice untaken" {
+  set_time_limit(120s)
+  tab = open_tab("/")
+  tab.click(desk_buys)
+  skip_to(tab, at(15))
+  before = bars(tab)
+  match each("clock", "plan", "replan", "call", "drag", "storm", "generator") {
+    "clock" => skip_to(tab, at(15, minute: 40))
+    "plan" => tab.click("Schedule this plan")
+    "replan" => tab.click(desk_replans)
+    "call" => {
+      tab.click("Pecan")
+      add_call(tab, "4:00 PM", "3 h")
+      tab.click("Done")
+    }
+    "drag" => {
+      lane = css("#lane-pecan .lane")
+      tab.point_at(lane, tab.bounding_box(lane).width * 7.0 / 15.0, 12.0)
+      tab.pointer_down()
+      tab.point_at(lane, tab.bounding_box(lane).width * 10.0 / 15.0, 12.0)
+      expect bars(tab) == before and buying_advice(tab) == []
+      tab.pointer_up()
+    }
+    "storm" => tab.click("Thunderstorm")
+    else => tab.click(css(".turbine"))
+  }
+
+  expect bars(tab) != before and buying_advice(tab) == [] and tab.is_checked(desk_buys)
+}
+
+test "buying by hand turns off the desk's buying, and not its replanning" {
+  tab = open_tab("/")
+  tab.click(desk_replans)
+  tab.click(desk_buys)
+  skip_to(tab, at(15))
+  tab.click(css(".turbine"))
+  tab.click("Order or rush")
+  match each("order", "rush", "take back") {
+    "order" => tab.type("9 PM hour", "5 MW")
+    "rush" => tab.click("Rush 5 MW")
+    else => tab.click("Take back 5 MW")
+  }
+
+  tab.click("Done")
+  expect not tab.is_checked(desk_buys) and tab.is_checked(desk_replans)
+  expect buying_advice(tab).size == 2
+}
+
+test "a refusal or the other switch leaves the desk buying, and a new day doesn't" {
+  tab = open_tab("/")
+  tab.click(desk_buys)
+  tab.click("Order or rush")
+  tab.click("Take back 5 MW")
+  tab.click("Done")
+  tab.click(desk_replans)
+  tab.click(desk_replans)
+  tab.click(css(".steam_unit"))
+  expect tab.is_checked(desk_buys) and totals(tab)[1] != "$0"
+  tab.click("Start over")
+  expect not tab.is_checked(desk_buys) and totals(tab) == ["0.0 MWh", "$0", "$0"]
+}
+
+test "the clock doesn't stop for a shortfall that bought power covers" {
+  tab = open_tab("/")
+  tab.click("Schedule this plan")
+  tab.click(desk_buys)
+  tab.click("Play")
+  wait(600ms)
+  tab.click("Cancel calls to come")
+  wait(2s)
+  expect time(tab) == "1:50 PM"
 }

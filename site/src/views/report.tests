@@ -4,7 +4,7 @@ import ../model/day { Day }
 import ../model/helpers { demands, metered_demands, run_until }
 import ../model/proposal
 import ../offer { Choice }
-import ../reading { figure, open_day, order, rows, skip_hours, skip_to, time }
+import ../reading { bars, figure, heights, open_day, order, rows, skip_hours, skip_to, time }
 
 with test_tabs
 
@@ -218,6 +218,69 @@ test "what was needed goes by the complete readings" {
 
   // By the desk's estimates, the town's own supply was enough.
   expect rows(tab, 3)[2] == "Time short of supply | 0 min | 0 min"
+}
+
+test "with both switches on, the desk buys its way past a lost generator, and makes the same calls" {
+  set_time_limit(120s)
+  (tab, unbought) = (on_autopilot(:scorcher), on_autopilot(:scorcher))
+  tab.click("Let the desk buy power")
+  for each_tab in [tab, unbought] {
+    skip_to(each_tab, at(15))
+    each_tab.click(css(".turbine"))
+  }
+
+  expect bars(tab)[0] == "20 MW rushed, 3:00 PM to 4:00 PM"
+  expect verdict_at_midnight(tab) == [
+    "You kept the lights on",
+    "Counting the rebound, your peak was 39 MW lower than on the day left alone.",
+    "731 MW",
+    "never short",
+    "5 MW spare at the tightest",
+    "770 MW",
+    "short for 3 h 50 min",
+    "55 MW short at the tightest",
+  ]
+  expect bought(tab) == ["You bought 95.0 MWh for $105,000, and 34.5 MWh of that was needed."]
+  expect bars(tab) == [
+    "20 MW rushed, 3:00 PM to 4:00 PM, firm",
+    "25 MW ordered, 4:00 PM to 5:00 PM, firm",
+    "15 MW ordered, 5:00 PM to 6:00 PM, firm",
+    "20 MW ordered, 6:00 PM to 7:00 PM, firm",
+    "15 MW ordered, 7:00 PM to 8:00 PM, firm",
+  ]
+  expect verdict_at_midnight(unbought)[3] == "short for 4 h 20 min"
+  expect unbought.texts(css(".call")) == tab.texts(css(".call"))
+}
+
+test "a full line isn't always enough" {
+  set_time_limit(120s)
+  tab = on_autopilot(:heat_dome)
+  tab.click("Let the desk buy power")
+  tab.click(css(".steam_unit"))
+  found = verdict_at_midnight(tab)
+  expect found[0] == "The town ran short"
+  expect found[2..5] == ["742 MW", "short for 4 h 10 min", "17 MW short at the tightest"]
+  expect bought(tab)[0].starts_with("You bought 296.7 MWh for $230,000,")
+
+  // A step has two corners.
+  flows = heights(tab, "polyline.bought").chunks(2).map(corners => (corners[0] - 685_000) / 1000)
+  expect flows[at(13)] == 5 and flows[at(13, minute: 50)] == 35
+  expect flows[at(14)..at(20)] == List.filled(36, 40)
+}
+
+test "bought power doesn't excuse a second peak, and isn't a saving" {
+  tab = open_day(:heat_dome)
+  tab.click(css(".offer.at_once"))
+  tab.click("Schedule this plan")
+  is_buying = each(true, false)
+  if is_buying { tab.click("Let the desk buy power") }
+  found = verdict_at_midnight(tab)
+  expect found[0] == "The rebound made a second peak" and found[2] == "841 MW"
+  expect tab.texts(css(".ledger dd.total")) == ["12.7 MWh"]
+  if is_buying {
+    expect found[3..5] == ["short for 40 min", "56 MW short at the tightest"]
+    expect bought(tab)[0].starts_with("You bought 120.8 MWh for $74,500,")
+  }
 }
 
 // The same eight texts, worked out from each day's demand and the supply.
