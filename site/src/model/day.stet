@@ -453,3 +453,26 @@ spec fn Day.has_same_twin(self, other: Day) -> Bool {
     correction: @correction,
   })
 }
+
+// Two days that differ only in their purchases stay that way, so buying changes no demand, reading
+// or home on either side.
+pub fn buying_changes_nothing_else(take one: Day, take other: Day) -> ProofOnly<Bool> {
+  claim result
+
+  spec were_alike = one.differs_only_in_purchases(other)
+  one.advance()
+  other.advance()
+  proof_only(if were_alike { one.differs_only_in_purchases(other) })
+}
+
+// They have the same forecasts too, and the day left alone comes to the same at midnight.
+pub proof fn buying_changes_no_forecast(one: Day, other: Day, schedules: [Schedule]) {
+  require one.differs_only_in_purchases(other)
+  claim one.course(schedules) == other.course(schedules)
+  claim one.course_left_alone() == other.course_left_alone()
+  claim one.reckoning()?.alone == other.reckoning()?.alone
+}
+
+pub spec fn Day.differs_only_in_purchases(self, other: Day) -> Bool {
+  identical(self, Day { ..other, purchases: @purchases })
+}

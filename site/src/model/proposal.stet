@@ -167,3 +167,9 @@ fn call_what_fits(edit plan: Schedule, wanted_start: Int, wanted_end: Int, now: 
   if start >= end { return }
   plan.revise([Call { start, end }], now) catch _ { panic("a call that was cut to fit didn't") }
 }
+
+// Volunteers come first, so the desk has the same plans whatever has been bought.
+pub proof fn buying_changes_no_plan(one: Day, other: Day) {
+  require one.differs_only_in_purchases(other)
+  claim propose(one) == propose(other) and all_at_once(one) == all_at_once(other)
+}

@@ -1,10 +1,13 @@
 // Plays whole days of random moves, and checks the brief's rules against what the homes and the
 // meters went through. It doesn't look at the schedules, so it covers the code that feeds the
 // rules.
-import ./clock { steps_per_day }
+import ./buyer
+import ./clock { at, steps_per_day }
 import ./day { Day }
 import ./group { Group }
+import ./helpers { demands, metered_demands }
 import ./proposal
+import ./purchases { Blocks, Hour, Lot }
 import ./savings { Savings }
 import ./schedule { Call }
 import ./supply { Generator }
@@ -74,4 +77,123 @@ test "no day breaks the rules" (scenario: Scenario, moves: List<Move>) {
   // No saving that was reported is later taken back by a rebound, beyond a kilowatt's rounding.
   final = Savings.of_town(today.course_left_alone(), today.course([]))
   expect reported.net <= final.net + steps_per_day
+}
+
+type Deal =
+  | order(Hour, blocks: Blocks)
+  | overorder(Hour)
+  | rush(blocks: Blocks)
+  | take_advice
+  | other(Move)
+
+// The line as the ticket words it, in megawatts at each step. `fresh` was rushed since the clock
+// last moved.
+data Line {
+  ordered: List<Int> = List.filled(90, 0),
+  rushed: List<Int> = List.filled(90, 0),
+  fresh: Int = 0,
+}
+
+fn is_open(hour: Int, now: Int) -> Bool { hour >= 14 and now <= at(hour - 1, minute: 30) }
+
+fn Line.order(edit self, hour: Int, megawatts: Int, now: Int) -> Bool {
+  if megawatts == @ordered[at(hour)] { return true }
+  if not is_open(hour, now) or megawatts > 40 { return false }
+  @ordered[at(hour)..at(hour + 1)].fill(megawatts)
+  true
+}
+
+fn Line.rush(edit self, megawatts: Int, now: Int) -> Bool {
+  if @ordered[now] + @rushed[now] - @fresh + megawatts > 40 { return false }
+  for step in now..(now / 6 + 1) * 6 { @rushed[step] += megawatts - @fresh }
+  @fresh = megawatts
+  true
+}
+
+// It starts each purchase from nothing, and adds a block at a time.
+fn Line.take_advice(edit self, today: Day) {
+  (now, demand) = (today.now, demands(today.course(today.schedules)))
+  spares = demand.map(kilowatts => today.own_supply_now() - kilowatts)
+  _ = @rush(0, now)
+  while spares[now] + (@ordered[now] + @rushed[now]) * 1000 < 5000 {
+    if not @rush(@fresh + 5, now) { break }
+  }
+
+  for hour in 14..24 {
+    if not is_open(hour, now) { continue }
+    _ = @order(hour, 0, now)
+    while spares[at(hour)..at(hour + 1)].any(spare => spare + @ordered[at(hour)] * 1000 < 5000) {
+      if not @order(hour, @ordered[at(hour)] + 5, now) { break }
+    }
+  }
+}
+
+// A megawatt for one step costs $100 if it's ordered, and $500 if it's rushed.
+fn expect_same_line(today: Day, line: Line) {
+  (bought, now) = (today.purchases, today.now)
+  expect List.filled_by(90, step => bought.ordered(step)) == line.ordered.map(power => power * 1000)
+  expect List.filled_by(90, step => bought.rushed(step)) == line.rushed.map(power => power * 1000)
+  expect bought.energy() == (line.ordered.sum() + line.rushed.sum()) * 1000
+  expect bought.bill() == line.ordered.sum() * 100 + line.rushed.sum() * 500
+  var refundable = line.fresh * (6 - now % 6) * 500
+  for hour in 14..24 {
+    if is_open(hour, now) { refundable += line.ordered[at(hour)] * 600 }
+  }
+
+  expect bought.firm_part(now).bill() == bought.bill() - refundable
+}
+
+fn tries_to_buy(edit today: Day, lot: Lot, blocks: Size) -> Bool {
+  today.buy(today.purchases.having(lot, blocks)) catch _ { return false }
+  true
+}
+
+test "buying agrees with a plain model of the line, and changes nothing else" (
+  scenario: Scenario,
+  deals: List<Deal>,
+) {
+  set_time_limit(120s)
+  var today = Day(scenario), unbought = Day(scenario), line = Line {}
+  for deal in deals[..min(deals.size, 24)] {
+    now = today.now
+    if today.is_over() { break }
+    match deal {
+      :order(hour, blocks) =>
+        expect tries_to_buy(edit today, :order(hour), blocks) == line.order(hour, blocks * 5, now)
+      :overorder(hour) => expect not tries_to_buy(edit today, :order(hour), 9)
+      :rush(blocks) =>
+        expect tries_to_buy(edit today, :rush(now), blocks) == line.rush(blocks * 5, now)
+      :take_advice => {
+        before = copy line
+        line.take_advice(today)
+        advice = buyer.advise(today)
+        expect (advice is none) == (line == before)
+        if advice is some(given) { today.buy(given.purchases) }
+      }
+      :other(move) => {
+        make(edit today, move)
+        make(edit unbought, move)
+        if today.now > now { line.fresh = 0 }
+      }
+    }
+
+    expect_same_line(today, line)
+  }
+
+  for _ in 0..steps_per_day {
+    today.advance()
+    unbought.advance()
+  }
+
+  line.fresh = 0
+  expect_same_line(today, line)
+  expect (today.schedules, today.managed, today.alone)
+    == (unbought.schedules, unbought.managed, unbought.alone)
+  expect today.reckoning()?.alone == unbought.reckoning()?.alone
+
+  (demand, own) = (metered_demands(today, today.managed), unbought.supplies())
+  flows = List.filled_by(90, step => (line.ordered[step] + line.rushed[step]) * 1000)
+  expect today.supplies() == List.filled_by(90, step => own[step] + flows[step])
+  expect today.reckoning()?.needed
+    == List.filled_by(90, step => (demand[step] - own[step]).clamp(0, flows[step])).sum()
 }
