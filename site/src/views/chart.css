@@ -86,15 +86,6 @@ polygon.shortfall { fill: var(--short); opacity: 0.8 }
 
 .supply-label b { white-space: nowrap }
 
-.reserve-label {
-  position: absolute;
-  right: 4px;
-  padding-top: 2px;
-  font-size: 0.72rem;
-  line-height: 1.2;
-  color: var(--muted-foreground);
-}
-
 .zoom { position: absolute; top: 4px; left: 4px }
 
 .hours { position: relative; height: 22px }
@@ -118,6 +109,9 @@ polygon.shortfall { fill: var(--short); opacity: 0.8 }
 .key.morning { border-top: 2px dotted #71809a }
 .key.offered { border-top: 3px solid var(--offer) }
 .key.alone { border-top: 2px solid var(--alone) }
+.legend .supply-key { display: none }
+.key.supply { border-top: 2px solid var(--supply) }
+.key.reserve { height: 10px; background: #ffffff24 }
 .key.bought { height: 9px; border-top: 2px solid var(--ordered); background: color-mix(in srgb, var(--ordered) 30%, transparent) }
 .key.eased { width: 10px; height: 10px; background: var(--eased); opacity: 0.5 }
 .key.rebound { width: 10px; height: 10px; background: var(--rebound); opacity: 0.6 }
@@ -125,6 +119,9 @@ polygon.shortfall { fill: var(--short); opacity: 0.8 }
 
 @media (max-width: 700px) {
   .plot { height: 260px }
-  .supply-label { left: 4px; translate: 0 -115%; white-space: nowrap }
+
+  /* There's no margin for a label at the end of the line, so the legend names it. */
+  .supply-label { display: none }
+  .legend .supply-key { display: flex; color: var(--supply) }
   .hours { font-size: 0.72rem }
 }

@@ -44,9 +44,6 @@ pub view Chart() {
       if desk.today.storm is some(storm) { <StormBand storm={storm}/> }
       <Drawing/>
       <Gaps/>
-      <span class="reserve-label" style.top="{@scale.down(desk.today.own_supply_now())}%">
-        "{words.power(supply.reserve)} reserve"
-      </span>
       <Probe/>
       <button class="zoom small" on.click={@is_zoomed = not @is_zoomed}>
         if @is_zoomed { "Zoom out" } else { "Zoom in" }
@@ -61,6 +58,14 @@ pub view Chart() {
 
 // The white line is the town's own supply, which is all that there is until something's bought.
 fn supply_name() -> Text { if desk.has_bought { "Own supply" } else { "Supply" } }
+
+// A key stands for the whole line, so it says which part has this figure.
+fn supply_text() -> Text {
+  latest = desk.today.own_supply_now()
+  text = "{supply_name()} {words.power(latest)}"
+  before = desk.own_supplies.find_last_where(kilowatts => kilowatts != latest) else return text
+  "{text} from {clock.time_text(before + 1)}"
+}
 
 view Drawing() {
   live targets = desk.supplies.map(kilowatts => kilowatts - supply.reserve)
@@ -138,8 +143,12 @@ view Legend() {
       <li><i class="key eased"></i>"Eased"</li>
       <li><i class="key rebound"></i>"Rebound"</li>
     }
-    if desk.has_bought { <li><i class="key bought"></i>"With bought power"</li> }
     <li><i class="key morning"></i>"Morning forecast"</li>
     <li><i class="key estimated"></i>"Estimated readings"</li>
+
+    // Demand can pass through any part of the plot, so the supply and reserve are named outside it.
+    <li class="supply-key"><i class="key supply"></i>{supply_text()}</li>
+    if desk.has_bought { <li><i class="key bought"></i>"With bought power"</li> }
+    <li class="reserve-key"><i class="key reserve"></i>"{words.power(supply.reserve)} reserve"</li>
   </ul>
 }

@@ -63,3 +63,37 @@ test "in a meter outage demand keeps rising, and is labeled as estimated" {
   expect figure(tab, "demand-now")[1] == "7 of 10 districts estimated"
   expect tab.attribute(css(".gap:last-of-type"), "style")?.contains("height: 21px") == true
 }
+
+test "the supply and the reserve are named outside the plot, where no curve can cross them" {
+  tab = open_tab("/")
+  width = each(360, 720, 1400)
+  tab.resize(width, 900)
+  skip_hours(tab, 4)
+  tab.click(css(".turbine"))
+  (plot, reserve) = (tab.bounding_box(css(".plot")), tab.bounding_box(css(".reserve-key")))
+  expect tab.is_visible("15 MW reserve") and reserve.y + reserve.height <= plot.y
+  if width == 360 {
+    key = tab.bounding_box(css(".supply-key"))
+    expect tab.is_visible("Supply 715 MW from 5:00 PM") and key.y + key.height <= plot.y
+    expect not tab.is_visible(css(".supply-label"))
+  } else {
+    // It's level with the end of its line, on a scale from 600 to 800 MW.
+    label = tab.bounding_box(css(".supply-label"))
+    expect tab.is_visible(css(".supply-label")) and label.x >= plot.x + plot.width
+    expect (800.0 - 200.0 * (label.y + label.height / 2.0 - plot.y) / plot.height).is_near(
+      715.0,
+      1.0,
+    )
+  }
+}
+
+test "on a phone, the supply's key gives the time of its latest change" {
+  tab = open_tab("/")
+  tab.resize(360, 740)
+  expect tab.texts(css(".supply-key")) == ["Supply 745 MW"]
+  tab.click(css(".turbine"))
+  skip_hours(tab, 1)
+  tab.click(css(".turbine"))
+  tab.click("Take the advice")
+  expect tab.texts(css(".supply-key")) == ["Own supply 745 MW from 2:00 PM"]
+}
