@@ -106,6 +106,15 @@ test "the keys move the clock, but not from behind a dialog" {
   expect time(tab) == "2:20 PM"
 }
 
+test "Help explains how to buy power" {
+  tab = open_tab("/")
+  tab.click("Help")
+  expect tab.is_visible("Buying power")
+  expect ["$600 a MWh", "$3,000 a MWh", "40 MW in all"].all(
+    term => tab.has_text(css(".help"), term)
+  )
+}
+
 test "every part of the page fits a phone" {
   tab = open_tab("/")
   tab.resize(360, 740)

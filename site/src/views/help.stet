@@ -30,6 +30,30 @@ pub view Help(on.close) {
       " cooling, or is in its " <b class="rebounding">"rebound"</b>
       ". Point at the chart to see them at any time of day."
     </p>
+    <h3>"Buying power"</h3>
+    <p>
+      "When the volunteers aren't enough, a neighbor sells blocks of 5 MW, over a line that carries 40 MW in all. "
+      "Press Order or rush to buy them."
+    </p>
+    <ul>
+      <li>
+        <b>"Order ahead"</b>
+        " at $600 a MWh, for any hour that starts from 2 PM to 11 PM. You can change it for free until half an hour before it starts."
+      </li>
+      <li>
+        <b>"Rush"</b>
+        " at $3,000 a MWh, from now to the end of the hour. You can take it back until the clock moves."
+      </li>
+      <li>
+        "After that it's " <b>"firm,"</b>
+        " and is paid for in full, needed or not. Firm power is solid in its lane, and the rest is hollow."
+      </li>
+    </ul>
+    <p>
+      "The desk plans its calls as if nothing were bought. Then it advises the fewest blocks that leave 5 MW spare "
+      "with the calls that are scheduled. Take that advice, or let the desk buy power until you next buy by hand. "
+      "Bought power adds to your supply, but it isn't a saving, and doesn't excuse a second peak."
+    </p>
     <h3>"What the desk never does"</h3>
     <ul>
       <li>"Call a group beyond its agreed hours or its number of calls."</li>
