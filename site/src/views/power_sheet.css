@@ -4,7 +4,7 @@ header { display: flex; justify-content: space-between; align-items: center; gap
 h2 { margin: 0 }
 h3 { margin: 16px 0 0; padding-top: 12px; border-top: 1px solid var(--line); font-size: 0.95rem }
 p { margin: 6px 0 10px }
-.alert { margin-top: 10px }
+.row { margin-top: 8px }
 .orders { display: grid; grid-template-columns: repeat(auto-fill, minmax(8.3rem, 1fr)); gap: 10px; margin-top: 8px }
 .order small { display: block; font-size: 0.8rem; line-height: 1.35 }
 .order label { margin-bottom: 3px }

@@ -45,15 +45,16 @@ view Rush(lot: Lot) {
     desk.buy_by_hand(lot, @blocks + added) catch why { @refusal = words.power_refusal(why) }
   }
 
+  // The buttons come first, so that they stay put as the words change.
+  <div class="row">
+    <button on.click={change(1)}>"Rush {words.power(block_kilowatts)}"</button>
+    <button on.click={change(-1)}>"Take back {words.power(block_kilowatts)}"</button>
+  </div>
   <p class="flowing" role="status">
     "Until {clock.time_text(lot.end())} the line carries {words.power(desk.bought.flow(@now))}, "
     "of which {words.power(desk.bought.rushed(@now))} is rushed and {words.blocks(@blocks)} can be taken back. "
     "Supply is {words.power(desk.supplies[@now])}, which leaves the coming ten minutes {words.margin(spare(@now))}."
   </p>
-  <div class="row">
-    <button on.click={change(1)}>"Rush {words.power(block_kilowatts)}"</button>
-    <button on.click={change(-1)}>"Take back {words.power(block_kilowatts)}"</button>
-  </div>
   if not @refusal.is_empty() { <p class="alert danger" role="alert">{@refusal}</p> }
 }
 
