@@ -83,7 +83,7 @@ test "wherever the focus is, the shortcuts work, and only Enter or Space can los
   scheduled = tab.texts(css(".call"))
 
   // That's more presses of Tab than the page has controls.
-  for step in clock.at(13) + 1..=clock.at(13) + 30 {
+  for step in clock.at(13) + 1..=clock.at(13) + 38 {
     for key in ["down", "up", "end", "t", "w", "escape", "m"] { tab.press(key) }
     expect time(tab) == clock.time_text(step) and tab.texts(css(".call")) == scheduled
     tab.press("tab")
