@@ -109,9 +109,9 @@ tightest margin count them. Under those it keeps the peak and tightest margin th
 each with its own step's label. The rest of the page keeps its labeled estimates, even after
 midnight, and the savings don't go by the meters at all. It's proved that:
 
-- Two days with the same calls, weather and supply stay alike from step to step, and have the same
-  figures at midnight, whichever readings each of them lost. On autopilot, lost readings can still
-  change the calls.
+- Two days with the same calls, purchases, weather and supply stay alike from step to step, and have
+  the same figures at midnight, whichever readings each of them lost. Lost readings can still change
+  what the desk calls or buys.
 - The day gives those figures at midnight and never before. It stores no late reading, and can't
   work one out until then, so no forecast, plan or figure can take one from it.
 
@@ -159,6 +159,35 @@ the same weather and loses the same readings as yours, and that what happens in 
 your calls. Its forecast does, slightly, since both days use the correction that's learned from your
 meters. In the tests, calling everyone moves that forecast by less than 1.5 MW.
 
+**Firm power is never taken back, and is delivered and billed exactly once.** It's proved that:
+
+- The line never carries more than 40 MW.
+- A purchase is refused just when it would overfill the line, change an hour that has closed, or
+  change a rush other than this step's. Nothing but buying changes a purchase.
+- Each block flows once in every step that it was bought for, and in no other. Your day's supply is
+  the town's own plus that flow, and the bill is for just that flow, at the price it was bought at.
+- The firm part of the day's purchases is all but those that can still be changed.
+
+The reason that's given for a refusal, the day's MWh and how much of it was needed are only tested.
+So is that each margin and verdict is given your day's supply, and the day left alone's its own.
+
+**Buying changes nothing else.** It's proved that a purchase touches nothing else in the day, and
+that two days that differ only in their purchases stay that way from step to step. They have the
+same calls, readings, homes and forecasts, which are all that a saving goes by. They get the same
+plans from the desk, and their days left alone have the same figures at midnight.
+
+**Taking the advice makes just the changes that it listed.** It's proved that:
+
+- The advice lists every purchase that it would change, with its old and new blocks, and no other.
+  The day accepts it, and then has exactly those purchases.
+- By the forecast for the scheduled calls, it leaves 5 MW spare or a full line in the coming ten
+  minutes and all through each open hour, and wouldn't with a block less.
+- There's no advice just when it would change nothing.
+
+That the page takes the advice that it listed is only tested, and so is that the switch takes it
+after every change. The forecast can be wrong, and an hour that has closed is only topped up ten
+minutes at a time, so a shortfall can show in the forecast while the desk is buying.
+
 Everything else is only tested: the weather, how good the forecast is, and all that's drawn.
 
     stet prove --thorough
@@ -175,11 +204,13 @@ When demand passes supply the shortfall is reported, but nobody's power is cut.
 
 - site/src/model/ has the rules and the simulation, with no vars or views. Start with home.stet,
   schedule.stet, meters.stet and savings.stet, which hold the four rules, and then day.stet.
+  purchases.stet has the line, and buyer.stet the advice on it.
 - desk.stet, offer.stet and cursor.stet in site/src/ hold the page's state.
 - site/src/views/ draws it.
 
 The page uses Stet's look, icons, data tables, dialogs, menus, tabs, toasts and shortcuts. Stet has
 no part for charts. Three parts that might have fitted were left out. widgets/range_slider can't
 draw a new call, move a whole one or hold two in a lane. widgets/tooltips is tied to an element, and
-the chart's readout has to follow a time. extra/data_table isn't used for an offer's changes, which
-are a few short lines in a narrow panel, with no headings and nothing to sort.
+the chart's readout has to follow a time. extra/data_table isn't used for the changes that an offer
+or the advice lists, which are a few short lines in a narrow panel, with no headings and nothing to
+sort.
