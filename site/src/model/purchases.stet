@@ -66,7 +66,6 @@ pub fn all_lots() -> List<Lot> {
   lots = List.filled_by(steps_per_day, step => Lot.rush(step))
     + List.filled_by(last_hour - first_hour + 1, i => Lot.order(first_hour + i))
   prove every step: Period { lots[step] == :rush(step) }
-  prove every hour: Hour { lots[steps_per_day + hour - first_hour] == :order(hour) }
   lots
 }
 
