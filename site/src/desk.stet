@@ -182,8 +182,8 @@ pub fn cancel_calls_to_come() {
   }
 }
 
-// Sets the blocks for one lot, or fails with the reason that it can't. It takes over from the desk's
-// buying, which would otherwise undo the change.
+// Sets the blocks for one lot, or fails with the reason that it can't. It takes over from the
+// desk's buying, which would otherwise undo the change.
 pub fn buy_by_hand(lot: Lot, blocks: Size) {
   if blocks == @bought.blocks(lot) { return }
   @today.buy(@bought.having(lot, blocks))

@@ -73,7 +73,8 @@ pub fn order(tab: BrowserTab, orders: [(Int, Int)]) {
 // What each bar in the lane for bought power says, with the rushes first.
 pub fn bars(tab: BrowserTab) -> List<Text> {
   List.filled_by(tab.count(css(".line .bar")), i => {
-    tab.attribute(css(".line > :nth-child({i + 1} of .bar)"), "aria-label") else panic("a bar has no label")
+    tab.attribute(css(".line > :nth-child({i + 1} of .bar)"), "aria-label")
+      else panic("a bar has no label")
   })
 }
 

@@ -28,13 +28,23 @@ pub type Lot = rush(Period) | order(Hour)
 pub type Refusal = line_is_full | order_is_firm | rush_is_firm
 
 pub fn Lot.start(self) -> Period {
+  claim result == match self {
+    :rush(step) => step
+    :order(hour) => (hour - 9) * 6
+  }
+
   match self {
     :rush(step) => step
     :order(hour) => clock.at(hour)
   }
 }
 
-pub fn Lot.end(self) -> Step { start_of_hour(@start()) + steps_per_hour }
+pub fn Lot.end(self) -> Step {
+  // It's the next whole hour of the clock.
+  claim result % 6 == 0 and @start() < result <= @start() + 6
+
+  start_of_hour(@start()) + steps_per_hour
+}
 
 fn start_of_hour(step: Period) -> Period { step / steps_per_hour * steps_per_hour }
 

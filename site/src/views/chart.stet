@@ -57,7 +57,9 @@ pub view Chart() {
 }
 
 // The white line is the town's own supply, which is all that there is until something's bought.
-fn supply_name() -> Text { if desk.has_bought { "Own supply" } else { "Supply" } }
+fn supply_name() -> Text {
+  if desk.has_bought { "Own supply" } else { "Supply" }
+}
 
 // A key stands for the whole line, so it says which part has this figure.
 fn supply_text() -> Text {
@@ -69,7 +71,8 @@ fn supply_text() -> Text {
 
 view Drawing() {
   live targets = desk.supplies.map(kilowatts => kilowatts - supply.reserve)
-  live with_orders = List.filled_by(steps_per_day, step => desk.own_supplies[step] + desk.bought.ordered(step))
+  live with_orders =
+    List.filled_by(steps_per_day, step => desk.own_supplies[step] + desk.bought.ordered(step))
   live summary = "Demand peaks at {words.power(desk.whole_day.peak.kilowatts)}"
     + " ({figures.when(desk.whole_day.peak.at)})"
 
@@ -87,7 +90,9 @@ view Drawing() {
     }
     <polygon class="shortfall" points={plot.excess(desk.demand, desk.supplies)}/>
     <polyline class="morning" points={plot.line(desk.morning)}/>
-    if desk.has_bought { <polyline class="bought" points={plot.stairs(desk.supplies)}/> }
+    if desk.has_bought {
+      <polyline class="bought" points={plot.stairs(desk.supplies)}/>
+    }
     <polyline class="supply" points={plot.stairs(desk.own_supplies)}/>
     <polyline class="forecast" points={plot.line(desk.demand, from: desk.now - 1)}/>
     if offer.plan is some(plan) {
