@@ -18,10 +18,12 @@ pages are experimental, and it has only been tried in Chromium.
   for the whole day.
 - **Press Play.** Each ten minutes of meter readings corrects the forecast. Pause to get a new plan.
 - **Call groups yourself.** Drag in a group's lane to draw, move or stretch a call, or pick its name
-  for a form that does the same. Either takes over from the desk's replanning.
+  for a form that does the same. Either takes over from the desk's replanning. The lanes stay still
+  during a drag.
 - **Make trouble:** a thunderstorm, a lost generator, or an outage of the meters' radio.
 - **Buy power** when the volunteers aren't enough: by hand, by taking the desk's advice, or by
   letting the desk buy it.
+- **Undo** a change to calls or purchases, with the button by the lanes or the key U.
 - **Compare.** An identical day runs beside yours with nobody called and nothing bought. Point at
   the chart to read both, and to see the houses at that time. There's a verdict at midnight, and
   three days to try.
@@ -45,6 +47,26 @@ A neighbor sells blocks of 5 MW, over a line that carries 40 MW in all.
   that it can't change as you reach for it.
 - **"Let the desk buy power"** keeps your purchases equal to the advice, after any replanning.
   Changing a purchase by hand turns it off. A change that's refused doesn't, and nor does a call.
+
+## Undo
+
+- **A change is one thing that you do:** a finished drag, an edit in a group's form, "Cancel calls
+  to come", scheduling an offer, setting an order, a press of Rush or Take back, or taking the
+  advice. What's refused, abandoned or alters nothing isn't one, and nor is what the desk does.
+- **Each press undoes your latest change,** and says what it was, as far back as the day's first.
+  Holding U down is one press. There's no redo.
+- **It pauses the clock,** ends any drag, and leaves the time, the trouble and both switches alone.
+  If the desk is buying, its purchases follow the calls that come back.
+- **The clock and trouble forget no change.** Turning on the desk's replanning forgets your changes
+  to calls, turning on its buying those to purchases, and starting a day all of them.
+- **It can't alter the past, break a group's terms or change firm power,** since the rules below
+  come first. So a late Undo puts back what it still can, and says what's left:
+  - Calls go back from now on. One that the change made, and that has begun, is released now. One
+    that it canceled, and that would have begun, starts now.
+  - If that would break a group's terms, that group's calls stay as they are.
+  - Orders and rushes go back unless they're firm.
+  - The change is used up even if none of it could be undone, so the next press reaches the one
+    before. That press touches only the times and hours that its own change did.
 
 ## The rules, and how they're kept
 
