@@ -6,6 +6,7 @@ import ./clock { at, steps_per_day }
 import ./day { Day }
 import ./group { Group }
 import ./helpers { demands, metered_demands }
+import ./history { History }
 import ./proposal
 import ./purchases { Blocks, Hour, Lot }
 import ./savings { Savings }
@@ -196,4 +197,55 @@ test "buying agrees with a plain model of the line, and changes nothing else" (
   expect today.supplies() == List.filled_by(90, step => own[step] + flows[step])
   expect today.reckoning()?.needed
     == List.filled_by(90, step => (demand[step] - own[step]).clamp(0, flows[step])).sum()
+}
+
+// Makes a deal, and records it if it's a change.
+fn make_recorded(edit today: Day, edit changes: History, deal: Deal) {
+  (schedules, bought) = (copy today.schedules, copy today.purchases)
+  match deal {
+    :order(hour, blocks) => _ = tries_to_buy(edit today, :order(hour), blocks)
+    :overorder(hour) => _ = tries_to_buy(edit today, :order(hour), 9)
+    :rush(blocks) => _ = tries_to_buy(edit today, :rush(min(today.now, 89)), blocks)
+    :take_advice => if buyer.advise(today) is some(given) { today.buy(given.purchases) }
+    :other(move) => make(edit today, move)
+  }
+
+  changes.record(:to_calls(:edited_a_call, schedules, today.schedules))
+  changes.record(:to_purchases(:took_the_advice, bought, today.purchases))
+}
+
+test "Undo goes back through copies of the day, and keeps to the past and to firm power" (
+  scenario: Scenario,
+  deals: List<Deal>,
+) {
+  set_time_limit(120s)
+  var today = Day(scenario), changes = History(), copies = List<Day>()
+  for deal in deals[..min(deals.size, 16)] {
+    before = copy today
+    make_recorded(edit today, edit changes, deal)
+    if (today.schedules, today.purchases) == (before.schedules, before.purchases) { continue }
+    var at_once = copy today, rest = copy changes
+    expect rest.undo(edit at_once)?.leftovers == [] and at_once == before
+    copies.push(before)
+  }
+
+  ended = copy today
+  var is_whole = true
+  for was in reverse copies {
+    undone = changes.undo(edit today) else panic("a change was forgotten")
+    is_whole = is_whole and undone.leftovers.is_empty()
+    if is_whole or was.now == today.now {
+      expect (today.schedules, today.purchases) == (was.schedules, was.purchases)
+    }
+
+    expect today.purchases.firm_part(today.now) == ended.purchases.firm_part(today.now)
+    for i, plan in today.schedules {
+      for step in 0..today.now {
+        expect plan.is_called(step) == ended.schedules[i].is_called(step)
+      }
+    }
+  }
+
+  expect changes.undo(edit today) is none
+  expect today.purchases == ended.purchases.firm_part(today.now)
 }

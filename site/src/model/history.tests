@@ -1,0 +1,85 @@
+import ./clock { at }
+import ./group { Group }
+import ./helpers { hours, run_until }
+
+fn call(edit today: Day, edit history: History, who: Group, calls: [Call]) {
+  before = copy today.schedules
+  today.revise(who, calls)
+  history.record(:to_calls(:edited_a_call, before, today.schedules))
+}
+
+fn buy(edit today: Day, edit history: History, wanted: Purchases) {
+  before = copy today.purchases
+  today.buy(wanted)
+  history.record(:to_purchases(:took_the_advice, before, wanted))
+}
+
+// The group is given one set of calls and then another at 1 PM, and the second is undone later.
+fn undone_at(hour: Int, who: Group, first: [Call], second: [Call]) -> (List<Call>, Refusal?) {
+  var today = Day(:scorcher), history = History()
+  call(edit today, edit history, who, first)
+  call(edit today, edit history, who, second)
+  run_until(edit today, hour)
+  undone = history.undo(edit today) else panic("nothing was undone")
+  left = today.schedule_of(who)
+  expect undone.is_day_changed == (left.calls != second)
+  expect undone.leftovers.is_empty() == (left.calls == first)
+  (left.calls, if undone.leftovers is [:calls(_, breach)] { breach } else { none })
+}
+
+test "a change is undone in full until the first time that it touched has passed" {
+  expect undone_at(16, :pecan, [], [hours(16, 18)]) == ([], none)
+  expect undone_at(16, :pecan, [hours(16, 18)], []) == ([hours(16, 18)], none)
+  expect undone_at(18, :pecan, [hours(16, 19)], [hours(16, 18)]) == ([hours(16, 19)], none)
+}
+
+test "after that, the past stays and the rest of the day goes back" {
+  expect undone_at(17, :pecan, [], [hours(16, 18)]) == ([hours(16, 17)], none)
+  expect undone_at(17, :pecan, [hours(16, 18)], []) == ([hours(17, 18)], none)
+  expect undone_at(17, :pecan, [hours(16, 19)], [hours(18, 21)]) == ([hours(17, 19)], none)
+  expect undone_at(15, :yucca, [hours(18, 20)], [hours(14, 16)])
+    == ([hours(14, 15), hours(18, 20)], none)
+  expect undone_at(each(18, 24), :pecan, [], [hours(16, 18)]) == ([hours(16, 18)], none)
+}
+
+test "a group's calls stay as they are if going back would break its terms" {
+  expect undone_at(15, :pecan, [hours(18, 20)], [hours(14, 16)])
+    == ([hours(14, 16)], :too_many_calls)
+  expect undone_at(16, :yucca, [hours(18, 20)], [hours(14, 16)]) == ([hours(14, 16)], :too_long)
+}
+
+test "undoing an earlier change leaves what was left of a later one" {
+  var today = Day(:scorcher), history = History()
+  call(edit today, edit history, :yucca, [hours(18, 19)])
+  call(edit today, edit history, :yucca, [hours(18, 19), hours(20, 21)])
+  call(edit today, edit history, :yucca, [hours(14, 15), hours(20, 21)])
+  run_until(edit today, 16)
+  expect history.undo(edit today)?.is_day_changed == false
+  expect history.undo(edit today)?.is_day_changed == true
+  expect today.schedule_of(:yucca).calls == [hours(14, 15)]
+}
+
+test "open purchases go back and firm ones stay, without barring the way to earlier changes" {
+  var today = Day(:scorcher), history = History()
+  buy(edit today, edit history, Purchases().having(:order(21), 1))
+  firm = today.purchases.having(:rush(at(13)), 2).having(:order(16), 3)
+  buy(edit today, edit history, firm.having(:order(17), 5))
+  run_until(edit today, 16)
+  expect history.undo(edit today)?.leftovers == [:firm(:rush(at(13)), 2), :firm(:order(16), 3)]
+  expect today.purchases == firm
+  expect history.undo(edit today)?.leftovers == []
+  expect today.purchases == firm.having(:order(21), 0) and history.undo(edit today) is none
+}
+
+test "what alters nothing isn't kept, and each kind of change can be forgotten alone" {
+  var today = Day(:scorcher), history = History()
+  call(edit today, edit history, :pecan, [])
+  buy(edit today, edit history, Purchases())
+  expect history.entries.is_empty()
+  call(edit today, edit history, :pecan, [hours(16, 18)])
+  buy(edit today, edit history, Purchases().having(:order(17), 1))
+  both = copy history.entries
+  kept = each(0, 1)
+  if kept == 0 { history.forget_purchases() } else { history.forget_calls() }
+  expect history.entries == [both[kept]]
+}
