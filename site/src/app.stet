@@ -18,6 +18,7 @@ import ./views/power_sheet { PowerSheet }
 import ./views/report { Report }
 import ./views/scene { Scene }
 import ./views/trouble { Trouble }
+import ./views/undo
 
 var shows_help = false
 var shows_power_sheet = false
@@ -33,6 +34,7 @@ fn run(command: Action) {
     :play => desk.play_or_pause()
     :step => desk.skip_ahead(1)
     :hour => desk.skip_ahead(clock.steps_per_hour)
+    :undo => undo.undo_and_tell()
     :help => {
       desk.pause()
       @shows_help = true
@@ -45,7 +47,12 @@ view Page() {
 
   <div
     class="desk dark"
-    on.keydown={if @listener.press(event, help.commands) is some(command) { run(command) }}
+    on.keydown={
+      command = @listener.press(event, help.commands) else return
+
+      // There's no redo, so a key that's held a little too long mustn't undo a second change.
+      if not (command == :undo and event.repeat) { run(command) }
+    }
     on.keydown.escape={desk.abandon_drag()}
   >
     <Masthead/>

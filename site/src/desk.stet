@@ -5,10 +5,11 @@ import ./model/clock { Step }
 import ./model/day { Day }
 import ./model/drag { Draft, Drag }
 import ./model/group { Group }
+import ./model/history { CallDeed, History, PurchaseDeed, Undone }
 import ./model/outcome { Outcome }
 import ./model/outlook
 import ./model/proposal { Plan }
-import ./model/purchases { Lot }
+import ./model/purchases { Lot, Purchases }
 import ./model/schedule { Call, Refusal, Schedule }
 import ./model/supply { Generator }
 import ./model/weather { Scenario }
@@ -23,6 +24,9 @@ pub var today = Day(:scorcher)
 pub var is_playing = false
 pub var is_on_autopilot = false
 pub var is_desk_buying = false
+
+// Her own changes, and none of the desk's.
+var changes = History()
 
 // The lane that the pointer is dragging in.
 var held: (Group, Drag)? = none
@@ -69,10 +73,12 @@ pub live rest_of_day: Outcome? = if @is_over {
 pub live has_bought = @bought.energy() > 0
 pub live has_calls = @schedules.any(plan => not plan.calls.is_empty())
 pub live has_calls_to_come = @today.schedules.any(plan => plan.calls != plan.begun(@now))
+pub live can_undo = not @changes.entries.is_empty()
 live is_running_short = (@rest_of_day?.steps_short else 0) > 0
 
 pub fn start_day(chosen: Scenario) {
   @today = Day(chosen)
+  @changes = History()
   @held = none
   @is_playing = false
   @is_on_autopilot = false
@@ -111,7 +117,13 @@ task play {
   }
 }
 
-pub fn adopt(plan: Plan) {
+pub fn schedule_offer(plan: Plan) {
+  before = copy @today.schedules
+  adopt(plan)
+  @changes.record(:to_calls(:scheduled_an_offer, before, @today.schedules))
+}
+
+fn adopt(plan: Plan) {
   @today.adopt(plan.schedules) catch _ {
     toasts.show("It's too late for that plan, so nothing was changed.", kind: :error)
   }
@@ -121,6 +133,7 @@ pub fn adopt(plan: Plan) {
 
 pub fn set_autopilot(is_on: Bool) {
   @is_on_autopilot = is_on
+  if is_on { @changes.forget_calls() }
   review()
 }
 
@@ -147,11 +160,17 @@ fn meet_trouble() {
 }
 
 // Calling by hand takes the desk off autopilot, which would otherwise undo the change.
-fn revise_by_hand(who: Group, calls: [Call]) {
-  if calls == @today.schedule_of(who).calls { return }
-  @today.revise(who, calls)
+fn finish_calling(deed: CallDeed, before: [Schedule]) {
+  if @today.schedules == before { return }
+  @changes.record(:to_calls(deed, before, @today.schedules))
   @is_on_autopilot = false
   review_purchases()
+}
+
+fn revise_by_hand(who: Group, calls: [Call]) {
+  before = copy @today.schedules
+  @today.revise(who, calls)
+  finish_calling(:edited_a_call, before)
 }
 
 pub fn change_call(who: Group, removed: Call?, added: Call?) fails Refusal {
@@ -175,34 +194,56 @@ pub fn move_release(who: Group, call: Call, end: Step) {
 }
 
 pub fn cancel_calls_to_come() {
-  for plan in copy @today.schedules {
-    for call in plan.calls {
-      if call.start >= @now { withdraw(plan.group, call) }
-    }
+  before = copy @today.schedules
+  for plan in before {
+    @today.revise(plan.group, plan.begun(@now)) catch _ { panic("a call couldn't be canceled") }
   }
+
+  finish_calling(:canceled_calls_to_come, before)
 }
 
 // Sets the blocks for one lot, or fails with the reason that it can't. It takes over from the
 // desk's buying, which would otherwise undo the change.
 pub fn buy_by_hand(lot: Lot, blocks: Size) {
   if blocks == @bought.blocks(lot) { return }
-  @today.buy(@bought.having(lot, blocks))
+  buy_and_record(:set_a_lot(lot), @bought.having(lot, blocks))
   @is_desk_buying = false
+}
+
+fn buy_and_record(deed: PurchaseDeed, wanted: Purchases) {
+  before = copy @bought
+  @today.buy(wanted)
+  @changes.record(:to_purchases(deed, before, wanted))
 }
 
 pub fn take_buying_advice() {
   advice = copy @buying_advice else return
-  @today.buy(advice.purchases) catch _ { panic("the advice would have changed firm power") }
+  buy_and_record(:took_the_advice, advice.purchases) catch _ {
+    panic("the advice would have changed firm power")
+  }
 }
 
 pub fn set_desk_buying(is_on: Bool) {
   @is_desk_buying = is_on
+  if is_on { @changes.forget_purchases() }
   review_purchases()
 }
 
 // This has to follow every change to the clock, the calls, the forecast or the town's own supply.
 fn review_purchases() {
-  if @is_desk_buying { take_buying_advice() }
+  if not @is_desk_buying { return }
+  advice = copy @buying_advice else return
+  @today.buy(advice.purchases) catch _ { panic("the advice would have changed firm power") }
+}
+
+// With no change left it does nothing at all. A drag ends, since the call that it holds may be
+// gone.
+pub fn undo() -> Undone? {
+  undone = try @changes.undo(edit @today)
+  abandon_drag()
+  pause()
+  review_purchases()
+  undone
 }
 
 pub fn begin_drag(who: Group, position: F64) {

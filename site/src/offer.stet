@@ -37,7 +37,7 @@ pub fn changes_by(offered: Plan) -> List<(Group, Change)> {
 pub fn choose(wanted: Choice) { @choice = wanted }
 
 pub fn accept() {
-  if plan_for(@choice) is some(chosen) { desk.adopt(chosen) }
+  if plan_for(@choice) is some(chosen) { desk.schedule_offer(chosen) }
   @choice = :staggered
 }
 

@@ -5,8 +5,8 @@ import ./model/group { Group }
 import ./model/helpers { demands }
 import ./model/weather { Scenario }
 import ./reading {
-  add_call, advice, calls, figure, heights, is_drawn_from, open_day, pick_day, rows, skip_hours,
-  skip_to,
+  add_call, advice, call_by_hand, calls, figure, heights, is_drawn_from, open_day, pick_day, rows,
+  skip_hours, skip_to,
 }
 
 with test_tabs
@@ -133,12 +133,6 @@ fn storm_at_seven() -> test_tabs.BrowserTab {
 test "an offer counts the calls that are over, since its saving does" {
   tab = storm_at_seven()
   expect tab.texts(css(".offer small:last-child")) == ["5 calls, 11.9 MWh saved after rebound"]
-}
-
-fn call_by_hand(tab: test_tabs.BrowserTab, who: Str, start: Str, length: Str) {
-  tab.click(who)
-  add_call(tab, start, length)
-  tab.click("Done")
 }
 
 // A day whose calls are to come, in progress or over, depending on the hour, and that's just lost

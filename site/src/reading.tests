@@ -60,6 +60,12 @@ pub fn add_call(tab: BrowserTab, start: Str, length: Str) {
   tab.click("Add call")
 }
 
+pub fn call_by_hand(tab: BrowserTab, who: Str, start: Str, length: Str) {
+  tab.click(who)
+  add_call(tab, start, length)
+  tab.click("Done")
+}
+
 // The whole day's bought energy, the bill, and the part of it that's firm.
 pub fn totals(tab: BrowserTab) -> List<Text> { tab.texts(css(".power .totals dd")) }
 
@@ -82,4 +88,15 @@ pub fn bars(tab: BrowserTab) -> List<Text> {
 pub fn buying_advice(tab: BrowserTab) -> List<Text> {
   tab.texts(css(".buying-advice li > *")).chunks(2).map(parts => parts.join(": "))
     + tab.texts(css(".buying-advice p b"))
+}
+
+pub fn point(tab: BrowserTab, lane: Str, hour: Int) {
+  target = css("#lane-{lane} .lane")
+  tab.point_at(target, tab.bounding_box(target).width * F64(hour - 9) / 15.0, 12.0)
+}
+
+pub fn start_dragging(tab: BrowserTab, lane: Str, from: Int, to: Int) {
+  point(tab, lane, from)
+  tab.pointer_down()
+  point(tab, lane, to)
 }

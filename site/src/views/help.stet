@@ -2,12 +2,13 @@
 import widgets/dialog
 import widgets/shortcuts
 
-pub type Action = play | step | hour | help
+pub type Action = play | step | hour | undo | help
 
 pub const commands: List<shortcuts.Command<Action>> = [
   shortcuts.Command { id: Action.play, label: "Play or pause", keys: "p" },
   shortcuts.Command { id: Action.step, label: "Go on ten minutes", keys: "m" },
   shortcuts.Command { id: Action.hour, label: "Go on an hour", keys: "h" },
+  shortcuts.Command { id: Action.undo, label: "Undo the last change", keys: "u" },
   shortcuts.Command { id: Action.help, label: "Show this help", keys: "?" },
 ]
 
@@ -53,6 +54,12 @@ pub view Help(on.close) {
       "The desk plans its calls as if nothing were bought. Then it advises the fewest blocks that leave 5 MW spare "
       "with the calls that are scheduled. Take that advice, or let the desk buy power until you next buy by hand. "
       "Bought power adds to your supply, but it isn't a saving, and doesn't excuse a second peak."
+    </p>
+    <h3>"Undo"</h3>
+    <p>
+      "Each press undoes your latest change to calls or purchases, and there's no redo. Time that has passed and firm "
+      "power stay as they are, so a late Undo puts back the rest, and says what's left. Letting the desk replan "
+      "forgets your changes to calls, and letting it buy forgets those to purchases."
     </p>
     <h3>"What the desk never does"</h3>
     <ul>

@@ -86,7 +86,7 @@
 .unused { color: var(--muted-foreground) }
 
 @media (max-width: 700px) {
-  .heading { justify-content: space-between }
+  .heading h2 { margin-inline-end: auto }
   .hint { order: 1; flex-basis: 100% }
   .usage { display: none }
   .lane { height: 32px }

@@ -6,6 +6,7 @@ import ../model/schedule { Call }
 import ../offer
 import ./group_sheet { GroupSheet }
 import ./plot
+import ./undo { UndoButton }
 import ./words
 
 pub view Lanes() {
@@ -34,6 +35,7 @@ pub view Lanes() {
       >
         "Cancel calls to come"
       </button>
+      <UndoButton/>
     </div>
     for each_group in Group.all {
       <div class="lane-row" id="lane-{each_group.name}">

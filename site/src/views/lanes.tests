@@ -1,9 +1,9 @@
-import test_tabs { BrowserTab, css, open_tab, role, wait }
+import test_tabs { css, open_tab, role, wait }
 import ../model/clock { Step }
 import ../model/drag { Drag }
 import ../model/helpers { hours }
 import ../model/schedule { Call, Schedule }
-import ../reading { add_call, calls, figure, heights, skip_hours, time }
+import ../reading { add_call, calls, figure, heights, point, skip_hours, start_dragging, time }
 
 with test_tabs
 
@@ -148,17 +148,6 @@ test "the clock stops when a shortfall first shows" {
   tab.click("Play")
   wait(1100ms)
   expect time(tab) == "1:40 PM"
-}
-
-fn point(tab: BrowserTab, lane: Str, hour: Int) {
-  target = css("#lane-{lane} .lane")
-  tab.point_at(target, tab.bounding_box(target).width * F64(hour - 9) / 15.0, 12.0)
-}
-
-fn start_dragging(tab: BrowserTab, lane: Str, from: Int, to: Int) {
-  point(tab, lane, from)
-  tab.pointer_down()
-  point(tab, lane, to)
 }
 
 test "the forecast follows a drag, which stops at the group's terms and says why" {

@@ -1,0 +1,148 @@
+import test_tabs { BrowserTab, css, open_tab, role, wait }
+import ../model/clock { at }
+import ../reading {
+  add_call, bars, buying_advice, call_by_hand, calls, figure, order, pick_day, point, rows, skip_to,
+  start_dragging, time, totals,
+}
+
+with test_tabs
+
+const desk_buys = "Let the desk buy power"
+const desk_replans = "Let the desk replan by itself"
+const staggered: List<Text> = ["4:20–6:50", "4:40–6:40", "4:00–7:10", "3:40–7:20", "5:00–6:10"]
+
+fn all_calls(tab: BrowserTab) -> List<Text> { tab.texts(css(".call")) }
+
+fn bill(tab: BrowserTab) -> Text { totals(tab)[1] }
+
+// The latest toast, without its button.
+fn told(tab: BrowserTab) -> Text { (tab.texts(css(".toast")).first() else "").replace(" ×", "") }
+
+// Presses Undo, and gives what she's told.
+fn undo(tab: BrowserTab) -> Text {
+  tab.click("Undo")
+  told(tab)
+}
+
+test "one Undo brings back all the calls that were canceled, and a second removes the plan" {
+  tab = open_tab("/")
+  expect tab.is_disabled("Undo")
+  tab.click("Schedule this plan")
+  tab.click("Cancel calls to come")
+  expect figure(tab, "peak")[0] == "762 MW" and figure(tab, "margin")[0] == "17 MW short"
+  expect undo(tab) == "Undid canceling the calls to come."
+  expect ["bluebonnet", "mesquite", "pecan", "armadillo", "yucca"].flat_map(who => calls(tab, who))
+    == staggered
+  expect figure(tab, "peak")[0] == "728 MW" and figure(tab, "margin")[0] == "17 MW spare"
+  expect rows(tab, 3)[4] == "Energy saved after rebound | 11.4 MWh | 0.0 MWh"
+  expect undo(tab) == "Undid scheduling the plan."
+  expect all_calls(tab) == [] and tab.is_disabled("Undo")
+}
+
+test "calls and purchases are undone in turn, and what's refused or abandoned isn't a change" {
+  tab = open_tab("/")
+  call_by_hand(tab, "Pecan", "4:00 PM", "2 h")
+  order(tab, [(5, 30)])
+  start_dragging(tab, "pecan", 17, 18)
+  tab.pointer_up()
+  tab.click("Pecan")
+  add_call(tab, "8:00 PM", "1 h")
+  expect tab.has_text(role(:alert), "Pecan agreed to only 1 call a day.")
+  tab.click("Done")
+  start_dragging(tab, "yucca", 16, 17)
+  tab.press("escape")
+  tab.pointer_up()
+  expect undo(tab) == "Undid moving Pecan's call from 4:00–6:00 to 5:00–7:00."
+  expect all_calls(tab) == ["4:00–6:00"] and bill(tab) == "$18,000"
+  expect undo(tab) == "Undid changing the 5 PM hour from 0 MW to 30 MW."
+  expect all_calls(tab) == ["4:00–6:00"] and bill(tab) == "$0"
+  expect undo(tab) == "Undid calling Pecan for 4:00–6:00."
+  expect all_calls(tab) == [] and tab.is_disabled("Undo")
+}
+
+test "U pauses the clock, and leaves the time and the trouble" {
+  tab = open_tab("/")
+  order(tab, [(6, 20), (6, 35)])
+  skip_to(tab, at(15))
+  tab.click(css(".turbine"))
+  tab.click("Play")
+  tab.press("u")
+  wait(2s)
+  expect bars(tab) == ["20 MW ordered, 6:00 PM to 7:00 PM"] and bill(tab) == "$12,000"
+  expect time(tab) == "3:00 PM" and tab.is_visible("Play")
+  expect tab.texts(css(".supply-label b")) == ["715 MW"]
+}
+
+test "each rush is a change, and so is all of the advice" {
+  tab = open_tab("/")
+  at_first = buying_advice(tab)
+  tab.click("Take the advice")
+  tab.click("Order or rush")
+  for _ in 0..2 { tab.click("Rush 5 MW") }
+  tab.click("Done")
+  expect bill(tab) == "$60,000"
+  expect undo(tab) == "Undid rushing 5 MW." and bill(tab) == "$45,000"
+  expect undo(tab) == "Undid rushing 5 MW." and bill(tab) == "$30,000"
+  expect undo(tab) == "Undid taking the advice on buying." and bill(tab) == "$0"
+  expect buying_advice(tab) == at_first and at_first.last() == "$30,000"
+}
+
+test "the desk's buying forgets her purchases, and follows the calls that come back" {
+  tab = open_tab("/")
+  order(tab, [(9, 40)])
+  tab.click("Schedule this plan")
+  expect bill(tab) == "$24,000"
+  tab.click(desk_buys)
+  expect bill(tab) == "$0"
+  tab.click("Undo")
+  expect all_calls(tab) == [] and tab.is_checked(desk_buys) and bill(tab) == "$30,000"
+  expect bars(tab) == [
+    "15 MW ordered, 4:00 PM to 5:00 PM",
+    "25 MW ordered, 5:00 PM to 6:00 PM",
+    "10 MW ordered, 6:00 PM to 7:00 PM",
+  ]
+  expect tab.is_disabled("Undo")
+}
+
+test "the desk's replanning forgets her calls, and not her purchases" {
+  tab = open_tab("/")
+  order(tab, [(8, 10)])
+  call_by_hand(tab, "Firefly", "8:00 PM", "1 h")
+  tab.click(desk_replans)
+  planned = all_calls(tab)
+  tab.click("Undo")
+  expect bill(tab) == "$0" and all_calls(tab) == planned
+  expect tab.is_checked(desk_replans) and tab.is_disabled("Undo")
+}
+
+fn cancel_yucca(tab: BrowserTab) {
+  tab.click("Yucca")
+  tab.click("Cancel the 5:00 PM call")
+  tab.click("Done")
+}
+
+test "Undo leaves the replanning off, and starting a day forgets every change" {
+  tab = open_tab("/")
+  tab.click(desk_replans)
+  expect all_calls(tab) == staggered and tab.is_disabled("Undo")
+  cancel_yucca(tab)
+  expect undo(tab) == "Undid canceling Yucca's 5:00–6:10 call."
+  expect all_calls(tab) == staggered and not tab.is_checked(desk_replans)
+  cancel_yucca(tab)
+  order(tab, [(5, 10)])
+  if each(true, false) { tab.click("Start over") } else { pick_day(tab, "Tuesday: the heat dome") }
+  expect tab.is_disabled("Undo")
+  before = tab.screen()
+  tab.press("u")
+  expect tab.screen() == before
+  tab.click("Play")
+  tab.press("u")
+  expect tab.is_visible("Pause")
+}
+
+test "Help lists the key" {
+  tab = open_tab("/")
+  tab.click("Help")
+  expect tab.has_text(css("dl.shortcuts"), "Undo the last change")
+  expect tab.texts(css("dl.shortcuts kbd kbd")).has("U")
+}
