@@ -140,6 +140,131 @@ test "Undo leaves the replanning off, and starting a day forgets every change" {
   expect tab.is_visible("Pause")
 }
 
+// What the page shows of the day, which leaves out the switches.
+fn figures(tab: BrowserTab) -> List<Text> {
+  tab.texts(css(".figures, .lane-row, aside, .details")) + bars(tab)
+}
+
+// At 4 PM Pecan's call has begun and Yucca's is to come, with 30 MW lost and power flowing.
+test "every kind of change that's undone at once leaves the page as it was" {
+  set_time_limit(5m)
+  tab = open_tab("/")
+  tab.click(desk_replans)
+  tab.click(desk_buys)
+  skip_to(tab, at(16))
+  tab.click(desk_replans)
+  kind = each("add", "release", "extend", "cancel", "offer", "order", "rush", "take back", "advice")
+  is_buying = ["add", "release", "extend", "cancel", "offer"].has(kind)
+  if kind == "advice" { tab.click(desk_buys) }
+  tab.click(css(".turbine"))
+  var before = figures(tab)
+  match kind {
+    "add" => call_by_hand(tab, "Roadrunner", "5:00 PM", "1 h")
+    "release" | "extend" => {
+      tab.click("Pecan")
+      if kind == "release" { tab.click("Release now") } else { tab.type("Release at", "7:40 PM") }
+    }
+    "cancel" => tab.click("Cancel calls to come")
+    "offer" => tab.click("Schedule this plan")
+    "order" => order(tab, [(11, 5)])
+    "rush" | "take back" => {
+      tab.click("Order or rush")
+      tab.click("Take back 5 MW")
+      if kind == "rush" {
+        before = figures(tab)
+        tab.click("Rush 5 MW")
+      }
+    }
+    else => tab.click("Take the advice")
+  }
+
+  tab.press("escape")
+  expect figures(tab) != before
+  expect undo(tab).starts_with("Undid") and figures(tab) == before
+  expect tab.is_checked(desk_buys) == is_buying and tab.is_disabled("Undo") == (kind != "rush")
+}
+
+test "calls that were canceled come back from now on, if it's too late for their start" {
+  tab = open_tab("/")
+  tab.click("Schedule this plan")
+  tab.click("Cancel calls to come")
+  skip_to(tab, at(16))
+  expect undo(tab)
+    == "Undid canceling the calls to come, apart from what it's too late to change. Armadillo is left with 4:00–7:20."
+  expect all_calls(tab) == ["4:20–6:50", "4:40–6:40", "4:00–7:10", "4:00–7:20", "5:00–6:10"]
+}
+
+test "a call that has begun is released and still counts, and one that can't go back says why" {
+  tab = open_tab("/")
+  call_by_hand(tab, "Yucca", "2:00 PM", "2 h")
+  call_by_hand(tab, "Pecan", "6:00 PM", "2 h")
+  start_dragging(tab, "pecan", 19, 15)
+  tab.pointer_up()
+  skip_to(tab, at(15))
+  expect undo(tab)
+    == "It's too late to undo moving Pecan's call from 6:00–8:00 to 2:00–4:00. Pecan is left with 2:00–4:00. Pecan agreed to only 1 call a day."
+  expect undo(tab)
+    == "It's too late to undo calling Pecan for 6:00–8:00. Pecan is left with 2:00–4:00."
+  expect undo(tab)
+    == "Undid calling Yucca for 2:00–4:00, apart from what it's too late to change. Yucca is left with 2:00–3:00."
+  expect all_calls(tab) == ["2:00–4:00", "2:00–3:00"] and tab.is_disabled("Undo")
+}
+
+test "firm power stays and is named, and the next press goes further back" {
+  tab = open_tab("/")
+  tab.click("Take the advice")
+  tab.click("Order or rush")
+  tab.click("Rush 5 MW")
+  tab.click("Done")
+  skip_to(tab, at(15, minute: 40))
+  expect undo(tab) == "It's too late to undo rushing 5 MW. The rush is firm at 5 MW."
+  expect totals(tab) == ["55.0 MWh", "$45,000", "$24,000"]
+  expect undo(tab)
+    == "Undid taking the advice on buying, apart from what it's too late to change. The 4 PM hour is firm at 15 MW."
+  expect totals(tab) == ["20.0 MWh", "$24,000", "$24,000"] and tab.is_disabled("Undo")
+}
+
+test "at midnight Undo changes nothing" {
+  tab = open_tab("/")
+  tab.click("Schedule this plan")
+  order(tab, [(11, 5)])
+  skip_to(tab, at(24))
+  before = figures(tab)
+  for _ in 0..2 { expect undo(tab).starts_with("It's too late to undo") }
+  expect figures(tab) == before and tab.is_disabled("Undo")
+}
+
+test "a key that's held down undoes one change" {
+  tab = open_tab("/")
+  order(tab, [(6, 5), (6, 10), (6, 15)])
+  tab.key_down("u")
+  for _ in 0..3 { tab.key_repeat("u") }
+  tab.key_up("u")
+  expect bill(tab) == "$6,000"
+}
+
+test "U ends a drag of the call that it removes" {
+  tab = open_tab("/")
+  call_by_hand(tab, "Yucca", "4:00 PM", "2 h")
+  start_dragging(tab, "yucca", 17, 18)
+  tab.press("u")
+  point(tab, "yucca", 19)
+  tab.pointer_up()
+  expect all_calls(tab) == [] and tab.is_disabled("Undo")
+}
+
+test "the keys still work after a button has disabled itself" {
+  tab = open_tab("/")
+  _ = tab.bounding_box("Undo")
+  tab.click("Schedule this plan")
+  tab.click("Cancel calls to come")
+  tab.press("u")
+  expect all_calls(tab) == staggered
+  tab.click("Undo")
+  tab.press("m")
+  expect time(tab) == "1:10 PM"
+}
+
 test "Help lists the key" {
   tab = open_tab("/")
   tab.click("Help")
