@@ -43,12 +43,24 @@ aside {
    list of changes makes it taller. */
 aside > :global(:first-child) { min-height: 332px }
 
+/* During a drag the plot takes up any change in the words round it, and the browser mustn't scroll
+   to follow either. These set no height on anything that holds the lanes, which would stop it from
+   keeping its place when the drag ends. */
+.board { display: grid; grid-template-columns: minmax(0, 1fr); align-content: start }
+.timeline { display: flex; flex-direction: column }
+.dragging .board { grid-template-rows: var(--held-timeline) }
+.timeline > :global(:not(.lanes)) { overflow-anchor: none }
+
+/* If the page got shorter, it would be scrolled back. */
+.dragging::after { content: ""; position: absolute; top: 0; width: 1px; height: var(--held-page) }
+
 @media (max-width: 1020px) {
   main { grid-template-columns: minmax(0, 1fr) }
 
   /* In one column the advice goes above the chart, which shows the plan that's picked. */
   aside { display: contents }
   main > :global(:first-child), aside > :global(:first-child) { order: -1 }
+  .dragging aside > :global(:first-child) { height: var(--held-advice); overflow-anchor: none }
 }
 
 /* The chart and the groups' lanes share these margins, so their clocks line up. */

@@ -1,4 +1,5 @@
 import icons { Icon }
+import page
 import widgets/menus
 import widgets/shortcuts
 import widgets/toasts
@@ -22,6 +23,22 @@ import ./views/undo
 
 var shows_help = false
 var shows_power_sheet = false
+
+// Words that follow a drag can wrap differently, which would move the lanes under the pointer. So
+// these parts keep the heights that they had when it went down.
+data Heights { whole: F64 = 0.0, advice: F64 = 0.0, timeline: F64 = 0.0 }
+
+var held = Heights {}
+
+fn hold_heights() {
+  @held = Heights {
+    whole: height_of("html"),
+    advice: height_of("aside > :first-child"),
+    timeline: height_of(".timeline"),
+  }
+}
+
+fn height_of(selector: Str) -> F64 { (page.rect(selector) else panic("a part is missing")).height }
 
 // The clock waits, so that an hour doesn't close while it's being ordered.
 fn open_power_sheet() {
@@ -47,6 +64,10 @@ view Page() {
 
   <div
     class="desk dark"
+    class.dragging={desk.draft is not none}
+    style.--held-page="{@held.whole}px"
+    style.--held-advice="{@held.advice}px"
+    style.--held-timeline="{@held.timeline}px"
     on.keydown={
       command = @listener.press(event, help.commands) else return
 
@@ -59,10 +80,12 @@ view Page() {
     <main>
       <Scene/>
       <section class="panel board" aria-label="The day's demand">
-        <Figures/>
-        <Chart/>
-        <Lanes/>
-        <PowerLane on.open={open_power_sheet()}/>
+        <div class="timeline">
+          <Figures/>
+          <Chart/>
+          <Lanes on.grab={hold_heights()}/>
+          <PowerLane on.open={open_power_sheet()}/>
+        </div>
       </section>
       <aside>
         if desk.rest_of_day is some(rest) { <Advice rest={rest}/> }

@@ -1,6 +1,10 @@
 .advice { display: flex; flex-direction: column; gap: 9px; outline: none }
 h2 { margin: 0; font-size: 1.15rem; line-height: 1.25 }
 .note { margin: 0; color: var(--muted-foreground); font-size: 0.875rem; line-height: 1.35 }
+
+/* While a drag holds the panel's height, the note makes room for a longer headline. */
+.note { overflow: hidden }
+
 .offers { display: grid; gap: 6px }
 
 .offer {

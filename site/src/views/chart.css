@@ -1,7 +1,14 @@
-.chart { padding-inline: var(--gutter-start) var(--gutter-end) }
+.chart {
+  flex: auto;
+  display: flex;
+  flex-direction: column;
+  min-height: 0;
+  padding-inline: var(--gutter-start) var(--gutter-end);
+}
 
 .plot {
   position: relative;
+  flex: auto;
   height: clamp(220px, 100vh - 640px, 460px);
 }
 
@@ -88,7 +95,7 @@ polygon.shortfall { fill: var(--short); opacity: 0.8 }
 
 .zoom { position: absolute; top: 4px; left: 4px }
 
-.hours { position: relative; height: 22px }
+.hours { position: relative; flex: none; height: 22px }
 .hours span { position: absolute; top: 3px; translate: -50%; white-space: nowrap }
 
 .legend {

@@ -1,7 +1,7 @@
 .heading {
   display: flex;
   flex-wrap: wrap;
-  align-items: baseline;
+  align-items: center;
   gap: 0 12px;
   margin: 2px 0 5px;
   font-size: 0.87rem;

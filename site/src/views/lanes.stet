@@ -9,7 +9,8 @@ import ./plot
 import ./undo { UndoButton }
 import ./words
 
-pub view Lanes() {
+// `on.grab` is called just before a drag begins.
+pub view Lanes(on.grab) {
   var opened: Group? = none
 
   // The clock waits, so that the times in the form don't slip into the past.
@@ -18,28 +19,28 @@ pub view Lanes() {
     @opened = chosen
   }
 
+  <div class="heading">
+    <h2 class="eyebrow">"Volunteers"</h2>
+    if desk.draft is some(draft) and draft.stopped_by is some(why) {
+      <p class="hint stopped">{words.refusal(draft.plan.group, why)}</p>
+    } else if desk.is_over {
+      <p class="hint">"Pick a group's name to see how warm its homes got."</p>
+    } else {
+      <p class="hint">"Drag in a group's shaded hours to call it, or pick its name."</p>
+    }
+    <button
+      class="link"
+      disabled={not desk.has_calls_to_come}
+      on.click={desk.cancel_calls_to_come()}
+    >
+      "Cancel calls to come"
+    </button>
+    <UndoButton/>
+  </div>
   <div class="lanes">
-    <div class="heading">
-      <h2 class="eyebrow">"Volunteers"</h2>
-      if desk.draft is some(draft) and draft.stopped_by is some(why) {
-        <p class="hint stopped">{words.refusal(draft.plan.group, why)}</p>
-      } else if desk.is_over {
-        <p class="hint">"Pick a group's name to see how warm its homes got."</p>
-      } else {
-        <p class="hint">"Drag in a group's shaded hours to call it, or pick its name."</p>
-      }
-      <button
-        class="link"
-        disabled={not desk.has_calls_to_come}
-        on.click={desk.cancel_calls_to_come()}
-      >
-        "Cancel calls to come"
-      </button>
-      <UndoButton/>
-    </div>
     for each_group in Group.all {
       <div class="lane-row" id="lane-{each_group.name}">
-        <Lane group={each_group}/>
+        <Lane group={each_group} on.grab={on.grab()}/>
         <button class="plain name" on.click={open(each_group)}>{each_group.label}</button>
         <Usage group={each_group}/>
       </div>
@@ -48,13 +49,17 @@ pub view Lanes() {
   if @opened is some(chosen) { <GroupSheet group={chosen} on.close={@opened = none}/> }
 }
 
-view Lane(group: Group) {
+view Lane(group: Group, on.grab) {
   live calls = desk.schedules[Int(group)].calls
   live offered = if offer.plan is some(plan) { plan.schedules[Int(group)].calls } else { @calls }
 
   <div
     class="lane"
-    on.pointerdown={if event.button == 0 { desk.begin_drag(group, position(event)) }}
+    on.pointerdown={
+      if event.button != 0 { return }
+      on.grab()
+      desk.begin_drag(group, position(event))
+    }
     on.pointermove={desk.continue_drag(group, position(event))}
     on.pointerup={desk.finish_drag()}
     on.pointercancel={desk.abandon_drag()}

@@ -1,9 +1,11 @@
-import test_tabs { css, open_tab, role, wait }
+import test_tabs { BrowserTab, css, open_tab, role, wait }
 import ../model/clock { Step }
 import ../model/drag { Drag }
 import ../model/helpers { hours }
 import ../model/schedule { Call, Schedule }
-import ../reading { add_call, calls, figure, heights, point, skip_hours, start_dragging, time }
+import ../reading {
+  add_call, advice, calls, figure, heights, point, skip_hours, start_dragging, time,
+}
 
 with test_tabs
 
@@ -226,4 +228,58 @@ test "every other way to change a call by hand takes off the autopilot too" {
 
   tab.press("escape")
   expect tab.texts(css(".call")) != before and not tab.is_checked("Let the desk replan by itself")
+}
+
+// Presses in a lane at the first hour, and drags it through the rest without letting go.
+fn expect_still(tab: BrowserTab, lane: Str, hours: [Int]) {
+  target = css("#lane-{lane} .lane")
+  point(tab, lane, hours[0])
+  before = tab.bounding_box(target)
+  tab.pointer_down()
+  for hour in hours {
+    point(tab, lane, hour)
+    expect tab.bounding_box(target) == before
+  }
+}
+
+test "the day's first drag doesn't move the lanes, and Undo is in view with them" {
+  tab = open_tab("/")
+  (width, height) = each((390, 800), (768, 1024))
+  tab.resize(width, height)
+  expect_still(tab, "pecan", [16, 17, 18])
+  tab.pointer_up()
+  expect calls(tab, "pecan") == ["4:00–6:00"]
+  tab.hover(css(".power-lane .line"))
+  for box in [tab.bounding_box("Undo"), tab.bounding_box(css(".lanes"))] {
+    expect 0.0 <= box.y and box.y + box.height <= F64(height) and box.x + box.width <= F64(width)
+  }
+
+  tab.click("Undo")
+  expect calls(tab, "pecan") == []
+}
+
+// The legend, the hint and the advice's headline each wrap at some of these widths. A short window
+// has the top of the chart out of view, where the browser would scroll to keep it in place. None is
+// under 390, where a label wraps only in capitals, which the page doesn't see while it's tested.
+test "nor does a drag that's stopped, that makes a rebound, or that squeezes the last call away" {
+  set_time_limit(5m)
+  tab = open_tab("/")
+  (width, height) = each((390, 480), (390, 1400), (430, 800), (720, 400), (1030, 700), (1440, 900))
+  tab.resize(width, height)
+  expect_still(tab, "roadrunner", [15, 16, 17, 21, 10])
+  expect tab.count(css(".stopped")) == 1
+  point(tab, "roadrunner", 17)
+  expect advice(tab).starts_with("The rebound leaves you")
+  tab.pointer_up()
+  expect_still(tab, "roadrunner", [17, 16, 15])
+  expect calls(tab, "roadrunner") == []
+}
+
+test "nor does one that shortens the page while it's scrolled to the end" {
+  tab = open_tab("/")
+  tab.resize(1440, 900)
+  start_dragging(tab, "roadrunner", 15, 17)
+  tab.pointer_up()
+  tab.scroll_by(css(".lanes"), 0.0, 2000.0)
+  expect_still(tab, "roadrunner", [17, 16, 15])
 }
