@@ -476,3 +476,8 @@ pub proof fn buying_changes_no_forecast(one: Day, other: Day, schedules: [Schedu
 pub spec fn Day.differs_only_in_purchases(self, other: Day) -> Bool {
   identical(self, Day { ..other, purchases: @purchases })
 }
+
+// Her choices are the calls and the purchases.
+pub spec fn Day.differs_only_in_choices(self, other: Day) -> Bool {
+  identical(self, Day { ..other, schedules: @schedules, purchases: @purchases })
+}
