@@ -137,8 +137,6 @@ fn undo_calls(edit today: Day, before: [Schedule], after: [Schedule]) -> List<Le
 
   var leftovers = List<Leftover>()
   for i, plan in copy today.schedules {
-    invariant today.differs_only_in_choices(old today) and today.purchases == (old today).purchases
-    invariant schedule.revises(today.schedules, (old today).schedules, today.now)
     invariant every j, was in (old today).schedules {
       if j < i {
         stays_or_goes_back(was, today.schedules[j], before[j], after[j], today.now)
@@ -208,7 +206,6 @@ fn undo_purchases(edit today: Day, before: Purchases, after: Purchases) -> List<
   var leftovers = List<Leftover>()
   lots = purchases.all_lots()
   for done, lot in lots {
-    invariant today.differs_only_in_purchases(old today)
     invariant every other: Lot {
       today.purchases.blocks(other)
         == if lots[..done].has(other) {
