@@ -19,7 +19,7 @@ pages are experimental, and it has only been tried in Chromium.
 - **Press Play.** Each ten minutes of meter readings corrects the forecast. Pause to get a new plan.
 - **Call groups yourself.** Drag in a group's lane to draw, move or stretch a call, or pick its name
   for a form that does the same. Either takes over from the desk's replanning. The lanes stay still
-  during a drag.
+  during a drag, while the chart's height takes up any change in the words above them.
 - **Make trouble:** a thunderstorm, a lost generator, or an outage of the meters' radio.
 - **Buy power** when the volunteers aren't enough: by hand, by taking the desk's advice, or by
   letting the desk buy it.
@@ -210,6 +210,17 @@ That the page takes the advice that it listed is only tested, and so is that the
 after every change. The forecast can be wrong, and an hour that has closed is only topped up ten
 minutes at a time, so a shortfall can show in the forecast while the desk is buying.
 
+**One press of Undo takes back one change at most.** It's proved that:
+
+- It uses up the latest recorded change and no other. It alters only the times and purchases that
+  this change did, and only to what they were before. Each such purchase goes back unless it's firm.
+- A change that's undone at once leaves exactly the calls, or the purchases, that there were.
+- Nothing else in the day changes, and nor does a past call or firm power, however late it is.
+
+That the page records each of your changes once, and forgets the right ones, is only tested. So is
+that the desk's purchases follow the calls back, that a late Undo gives up on a group only for its
+terms, and what you're told.
+
 Everything else is only tested: the weather, how good the forecast is, and all that's drawn.
 
     stet prove --thorough
@@ -226,13 +237,14 @@ When demand passes supply the shortfall is reported, but nobody's power is cut.
 
 - site/src/model/ has the rules and the simulation, with no vars or views. Start with home.stet,
   schedule.stet, meters.stet and savings.stet, which hold the four rules, and then day.stet.
-  purchases.stet has the line, and buyer.stet the advice on it.
+  purchases.stet has the line, buyer.stet the advice on it, and history.stet Undo.
 - desk.stet, offer.stet and cursor.stet in site/src/ hold the page's state.
 - site/src/views/ draws it.
 
 The page uses Stet's look, icons, data tables, dialogs, menus, tabs, toasts and shortcuts. Stet has
-no part for charts. Three parts that might have fitted were left out. widgets/range_slider can't
+no part for charts. Four parts that might have fitted were left out. widgets/range_slider can't
 draw a new call, move a whole one or hold two in a lane. widgets/tooltips is tied to an element, and
 the chart's readout has to follow a time. extra/data_table isn't used for the changes that an offer
 or the advice lists, which are a few short lines in a narrow panel, with no headings and nothing to
-sort.
+sort. extra/undo swaps in a whole earlier value, so it can't keep the past and firm power, or forget
+the changes to calls alone.
