@@ -70,17 +70,21 @@ A neighbor sells blocks of 5 MW, over a line that carries 40 MW in all.
 
 ## The rules, and how they're kept
 
-The proofs are about the model in site/src/model/, and cover calls that return without a panic. That
-the page passes the model the right things, and shows what it answers, is only tested.
+The proofs are about the simulation in site/src/model/, and don't rule out its stopping with an
+error. The page itself is only tested: that it passes on what you do, that it shows the right
+figures, labels and messages, and that the plan or advice that it lists is the one that it takes.
+
+Below, a *step* is ten minutes of the day, and the *day left alone* is the identical day with nobody
+called and nothing bought.
 
 **No group is called beyond its agreed hours or number of events.** "Hours" is taken to mean both a
 window and a total, and a group also rests for an hour between calls. It's proved that:
 
 - Every schedule keeps all of those.
-- The day refuses a change, or a whole plan, just when it would break one or alter the past. So a
-  call that has begun can't be taken back.
+- A change, or a whole plan, is refused if it would break one or alter the past, and never
+  otherwise. So a call that has begun can be cut short, but not taken back.
 - A change that's accepted is kept as it was given, and touches nothing else.
-- Homes are called in just the steps that their own group's schedule has, and in the forecast too.
+- Homes are called exactly when their own group's schedule says, in the day and in its forecast.
 
 Turning a drag or a form into calls, and the reason that's given for a refusal, are only tested.
 
@@ -98,10 +102,9 @@ This rests on the model's air conditioners being big enough for the hottest day 
 
 - A group's saving is all that it would have drawn, less all that it drew, less the rebound that's
   still to come. The town's is the sum of the groups'.
-- In each step, a home saves exactly the heat that it kept out by being warmer. That's never
-  negative, so no later rebound takes a home's saving back.
+- A warmer home takes in less heat, and the cooling that this avoids is all that it saves. That's
+  never negative in any step, so no later rebound takes a home's saving back.
 - The peak reported for a day is the highest of its steps, and every step that's short is counted.
-  That holds whether it's given the estimates or, for the verdict, the complete readings.
 
 That a whole day's saving isn't taken back, once the homes are added up and rounded, is only tested.
 
@@ -115,15 +118,15 @@ storm cools the town, so it can drop when a meter comes back. It's proved that:
   to a kilowatt. Demand then can't rise unless a district reports more than its last figure.
 - Demand can't fall unless a district reports less than its last figure. That last figure may itself
   have been an estimate.
-- The forecast's correction learns from a sample that no estimate can change. When every meter is
-  silent, the correction stays where it was, and no district's figure falls.
+- The forecast is corrected by real readings, and never by estimates. When every meter is silent,
+  the correction stays where it was, and no district's figure falls.
 - A step counts as measured only if all of it was, and otherwise as partly or wholly estimated.
 
-That the page shows those labels is only tested. So is how far demand rises when no meter reports,
-and how close the estimates come. In the tests of a storm and an outage together, demand is never 2%
-too low. It's never 2% too high either, except in a step with no readings, where it's held while a
-storm lowers the real one. That has been as much as 18% too high, so it can show a shortfall that
-wasn't there. Smaller errors have hidden a real one of up to 4 MW, until midnight.
+How close the estimates come is only tested, and so is how far demand rises when no meter reports.
+In the tests of a storm and an outage together, demand is within 2% of the truth, except in a step
+with no readings. There it's held while the storm lowers the real one, and it has been nearly 19%
+too high. So estimates can show a shortfall that wasn't there. They can also hide a real one until
+midnight, and have hidden as much as 8.5 MW.
 
 **The verdict goes by complete readings.** Meters keep their readings, and the lost ones come in at
 midnight. The report's headline, its comparison of the peaks, and each day's peak, time short and
@@ -134,36 +137,32 @@ midnight, and the savings don't go by the meters at all. It's proved that:
 - Two days with the same calls, purchases, weather and supply stay alike from step to step, and have
   the same figures at midnight, whichever readings each of them lost. Lost readings can still change
   what the desk calls or buys.
-- The day gives those figures at midnight and never before. It stores no late reading, and can't
-  work one out until then, so no forecast, plan or figure can take one from it.
+- Those figures are given at midnight and never before.
 
-That a late reading is just what its meter would have reported is only tested. So is adding the
-readings up, and choosing the headline. The meters can differ a little from what the town really
-drew.
+No forecast, plan or estimate uses a late reading or the weather that's really coming, but that
+isn't proved. It's only tested that a late reading is just what its meter would have reported, that
+the readings are added up rightly, and that the right headline is chosen. The meters can differ a
+little from what the town really drew.
 
-**The desk's plan adds no second peak to its forecast.** Calls that have begun may already have made
-one. When the two conflict, having no second peak comes before having the least shortfall. It's
-proved that:
+**The desk's staggered plan adds no second peak to its forecast,** even if that leaves more of a
+shortfall. Calls that have begun may already have made one, and "Everyone at once" isn't held to
+this. Each staggered plan is checked before it's offered, and it's proved that:
 
-- A plan's demand is the forecast for its own calls, and the day that it was made for accepts it.
-- The staggered plan's forecast never tops the peak still to come if no more calls were begun.
-- If the calls that are already scheduled would top that peak, the desk offers a plan that doesn't.
-- The staggered plan tops the peak of the day left alone only if what's scheduled already does, and
-  never by more.
+- Its forecast peak, from now on, is no higher than it would be if no more calls began.
+- If the calls that are already scheduled fail that check, the desk offers a plan that passes.
+- It peaks above the day left alone only if what's scheduled already does, and never by more.
+- Each offer, of either kind, has the forecast for its own calls, and is accepted if taken at once.
 
-Those hold because each plan is checked whenever the desk is asked for one. That the planner finds
-good plans is only tested, and so is that a new plan adds little to a shortfall. If it finds none
-that passes, the desk offers to drop all of the calls to come, whatever that leaves short. When a
-call that has begun would top the day left alone, the desk looks for other releases or calls that
-wouldn't. It's only tested that it finds them. There aren't always any, and it can miss by a few MW.
+It's only tested that the plans are good, and that a new one adds little to a shortfall. If the desk
+finds none that passes, it offers to drop all of the calls to come, whatever that leaves short. When
+a call that has begun would top the day left alone, the desk looks for other releases or calls that
+wouldn't. That's only tested too. There aren't always any, and it can miss by a few MW.
 
 **That's no promise about the real day.** The forecast can be wrong, and plans keep no extra margin
-under the day left alone. The peak that a plan is held to also includes the rebound of calls that
-have begun. In the tests, following the desk doesn't raise the real peak on any of the three days,
-with each kind of trouble, or with a storm, an outage and a lost generator together at a range of
-times. But it can, and one Wednesday on autopilot is kept as a test of that limit. Lose 15 MW and
-press Meter outage at 1:00 PM, then press Thunderstorm at 3:50 PM. The forecast runs low, and the
-rebound makes a real second peak, of 723.1 MW against 720.3.
+under the day left alone. In the tests, following the desk seldom raises the real peak, but it can.
+On Wednesday, let the desk replan, lose 15 MW and press Meter outage at 1:00 PM, then press
+Thunderstorm at 3:50 PM. The forecast runs low, and the rebound makes a real second peak, of 723.1
+MW against 720.3. REVIEWS.md has a day with no outage, where the gap is 6 MW.
 
 **An offer says what it would change.** Once the day has any call, the picked offer lists each call
 that's new, canceled or moved, with its times. If a group both loses a call and gains one, that's a
@@ -173,8 +172,7 @@ titled "Cancel calls". It's proved that:
 - A group's changes name every call that it would lose or gain, and none that stays as it is.
 - Scheduling one of the desk's plans gives the day exactly that plan's calls.
 
-Which calls are paired as a move, the title, and that the page lists the changes of the plan that it
-then schedules, are only tested.
+Which calls are paired as a move, and the title, are only tested.
 
 **Calls can't touch the day left alone.** It's proved that its homes are never called, that it has
 the same weather and loses the same readings as yours, and that what happens in it doesn't depend on
@@ -184,42 +182,42 @@ meters. In the tests, calling everyone moves that forecast by less than 1.5 MW.
 **Firm power is never taken back, and is delivered and billed exactly once.** It's proved that:
 
 - The line never carries more than 40 MW.
-- A purchase is refused just when it would overfill the line, change an hour that has closed, or
-  change a rush other than this step's. Nothing but buying changes a purchase.
+- A purchase is refused if it would overfill the line, change an hour that has closed, or change a
+  rush other than this step's, and never otherwise. Nothing but buying changes a purchase.
 - Each block flows once in every step that it was bought for, and in no other. Your day's supply is
   the town's own plus that flow, and the bill is for just that flow, at the price it was bought at.
-- The firm part of the day's purchases is all but those that can still be changed.
+- A purchase counts as firm once it can no longer be changed, and not before.
 
 The reason that's given for a refusal, the day's MWh and how much of it was needed are only tested.
-So is that each margin and verdict is given your day's supply, and the day left alone's its own.
+So is that bought power counts in each of your margins, and in none of the day left alone's.
 
-**Buying changes nothing else.** It's proved that a purchase touches nothing else in the day, and
-that two days that differ only in their purchases stay that way from step to step. They have the
-same calls, readings, homes and forecasts, which are all that a saving goes by. They get the same
-plans from the desk, and their days left alone have the same figures at midnight.
+**Buying changes nothing else.** It's proved that two days that differ only in their purchases
+always have the same calls, readings, homes and forecasts, which are all that a saving goes by. They
+get the same plans from the desk, and their days left alone have the same figures at midnight.
 
 **Taking the advice makes just the changes that it listed.** It's proved that:
 
 - The advice lists every purchase that it would change, with its old and new blocks, and no other.
-  The day accepts it, and then has exactly those purchases.
+  Taking it is never refused, and leaves exactly those purchases.
 - By the forecast for the scheduled calls, it leaves 5 MW spare or a full line in the coming ten
   minutes and all through each open hour, and wouldn't with a block less.
-- There's no advice just when it would change nothing.
+- There's advice whenever it would change something, and never otherwise.
 
-That the page takes the advice that it listed is only tested, and so is that the switch takes it
-after every change. The forecast can be wrong, and an hour that has closed is only topped up ten
-minutes at a time, so a shortfall can show in the forecast while the desk is buying.
+That "Let the desk buy power" takes the advice after every change is only tested. The forecast can
+be wrong, and an hour that has closed is only topped up ten minutes at a time, so a shortfall can
+show in the forecast while the desk is buying.
 
 **One press of Undo takes back one change at most.** It's proved that:
 
-- It uses up the latest recorded change and no other. It alters only the times and purchases that
-  this change did, and only to what they were before. Each such purchase goes back unless it's firm.
+- It uses up the latest recorded change and no other.
 - A change that's undone at once leaves exactly the calls, or the purchases, that there were.
-- Nothing else in the day changes, and nor does a past call or firm power, however late it is.
+- However late it is, each purchase that the change touched goes back unless it's firm.
+- It alters only the steps and purchases that the change did, and only to what they were before.
+  The time, the trouble, past calls and firm power all stay as they are.
 
-That the page records each of your changes once, and forgets the right ones, is only tested. So is
-that the desk's purchases follow the calls back, that a late Undo gives up on a group only for its
-terms, and what you're told.
+It's only tested that each of your changes is recorded once, that the right ones are forgotten, and
+that the desk's purchases follow the calls back. So is that a late Undo puts calls back at all. It
+goes step by step, so it can split a call in two, which is a bug that REVIEWS.md describes.
 
 Everything else is only tested: the weather, how good the forecast is, and all that's drawn.
 
