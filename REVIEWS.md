@@ -53,3 +53,77 @@ README.md names each of these. I tried them, and they could hurt a user.
   press Meter outage at 1:00 PM, and Thunderstorm at 4:40. The ten minutes from 6:00 show 702 MW,
   labeled as estimated, but the complete readings come to 599.
 - **Start over ends the day without asking,** and Undo can't bring it back. It's next to Help.
+
+## 2027-01-09, second review, at e30f76c
+
+The code hasn't changed since the review above, so its bugs and gaps still stand. I looked at what
+it didn't: how good the plans are, calls and purchases together, false falls in demand, taps, and
+the forms by keyboard. I played every case below on the released page, in Chromium, and took the
+complete readings for single steps and districts from the model.
+
+On the model, I tried every single new or moved call against the desk's plan in 501 shortfalls,
+replanned after buying in about 3,500 situations, and compared about 4,000 days with their complete
+readings. On the page, I made about 5,300 random moves over 41 days. The bill, the firm part, the
+groups' terms, the ledger and the tables always added up, and nothing panicked.
+
+### Bugs
+
+**1. The desk won't put off a release that's due now, and says there's no better plan.** On
+Wednesday at 1:00 PM, schedule the staggered plan, which calls Bluebonnet for 4:20–6:20. Go on to
+6:20 PM, lose 60 MW, and schedule the plan that's offered.
+
+- *Right:* keep Bluebonnet eased. It has an hour left, its rebound hasn't begun, and its form still
+  offers later releases. Move that release to 6:30 by hand, and the desk itself then offers
+  4:20–7:20, with 11 MW spare. That day ends in "You kept the lights on", with nothing bought.
+- *Seen:* the offer leaves Bluebonnet's release at 6:20, and is 12 MW short. Once it's scheduled,
+  the page says "The desk can't find a clearly better plan within what the volunteers agreed to."
+  The day ends in "The town ran short", for 20 min. The same happens on autopilot, and with both
+  switches on, the desk rushes $40,000 of power. Lose the generator at 6:10, and it does hold
+  Bluebonnet.
+
+It shows at other releases too. Lose the 60 MW at 7:00 PM, when Pecan is due, and the desk's plan
+ends 10 MW short, on a day that's never short when left alone.
+
+**2. Missing readings can be shown as a fall in demand, while every district is rising.** On
+Wednesday, press Meter outage at 1:00 PM and Thunderstorm at 2:20. Read "Demand now" and the Meters
+tab at 3:50 PM, and again at 4:00.
+
+- *Right:* no fall. SPEC.md says that missing readings are "never treated as a fall in demand", and
+  Help says so too. By the complete readings all ten districts rose, from 559.4 to 563.0 MW in all.
+- *Seen:* demand falls from 561 to 556 MW, labeled as estimated. The only meter that reports is
+  Downtown's, whose real load rose from 72.4 to 72.7 MW, but had been estimated at 73.4. All nine
+  silent districts are lowered, even College Hill, from a measured 55.6 to 55.1 when it drew 56.1.
+  So the fall doesn't correct an estimate that was too high. It ends 7 MW under the truth.
+
+README.md's "That last figure may itself have been an estimate" allows this, but SPEC.md doesn't.
+
+**3. On a phone, a tap in a lane can change a call and turn off the desk's replanning.** On a touch
+screen 390 px wide, on Monday, let the desk replan. Tap Live Oak's lane at 5:00 PM, with the finger
+slipping 2 px to the right. I used Chromium's emulated touch, and it still counts that as a click.
+
+- *Right:* nothing changes, as with a tap that's perfectly still. A tap isn't a finished drag.
+- *Seen:* Live Oak is called for 5:00–5:10, and the switch goes off, out of sight and with no
+  message. The same tap on Pecan's call moves it from 4:00–7:10 to 4:10–7:20. Undo puts the calls
+  back, but not the switch. Lose 15 MW at 3:00 PM after that, and play on with no new plan. The town
+  is short for 2 h 30 min, against 10 min without the tap.
+
+**4. An order that's set by keyboard is several changes, so Undo leaves one that she never chose.**
+On Monday, press "Order or rush", Tab to the 5 PM hour, and type 35. Press Done, and then Undo.
+
+- *Right:* the bill is $0. The ticket counts "setting an order" as one change.
+- *Seen:* 30 MW stays on order, for $18,000, though the message does say so. Going from 0 to 30 MW
+  with the arrow keys, Undo leaves 25. "Release at" in a group's form does the same.
+
+### Known gaps, for the owner to decide
+
+README.md names both of these. I tried them, and they could hurt a user.
+
+- **Planning "as if nothing were bought" can turn a covered day into a short one.** On Monday,
+  schedule the staggered plan. At 3:30 PM lose 15 and 30 MW, and take the advice, for $156,000.
+  Left like that, the day is never short. Turn on the desk's replanning, with its buying off, and 2
+  MW spare becomes 9 MW short at 8:00 PM. The headline says so, and the day ends in "The town ran
+  short". Replanning made a covered forecast short in 37 of the 3,500 situations, by up to 19 MW.
+- **With the desk buying, the town can run short while the line has room.** On Monday at 1:00 PM,
+  let the desk buy power, and press Meter outage and Thunderstorm. The ten minutes from 3:30 are 4.8
+  MW short by the complete readings, with nothing bought for them. That happened on 69 of 1,056
+  days, and never without an outage.
