@@ -6,7 +6,7 @@ import ./model/helpers { demands }
 import ./model/weather { Scenario }
 import ./reading {
   add_call, advice, call_by_hand, calls, figure, heights, is_drawn_from, open_day, pick_day, rows,
-  skip_hours, skip_to,
+  skip_hours, skip_to, totals,
 }
 
 with test_tabs
@@ -275,4 +275,63 @@ test "Enter schedules a plan, though it's no click at all" {
   _ = tab.bounding_box(css(".advice"))
   tab.press_in("Schedule this plan", "enter")
   expect tab.count(css(".call")) == 5
+}
+
+// Wednesday's plan releases Bluebonnet at 6:20 and Pecan at 7:00, each with an hour or more unused.
+fn wednesday_losing_60_mw(step: Int) -> test_tabs.BrowserTab {
+  tab = open_day(:false_alarm)
+  tab.click("Schedule this plan")
+  expect ["bluebonnet", "mesquite", "pecan"].flat_map(who => calls(tab, who))
+    == ["4:20–6:20", "5:00–6:50", "4:40–7:00"]
+  skip_to(tab, step)
+  tab.click(css(".steam_unit"))
+  tab
+}
+
+fn offered_margin(tab: test_tabs.BrowserTab) -> List<Text> {
+  tab.texts(css(".offer.staggered > b:nth-child(2)"))
+}
+
+test "an offer puts off a release that's due now, and that keeps the lights on" {
+  tab = wednesday_losing_60_mw(at(18, minute: 20))
+  expect changes(tab).has("Bluebonnet moved 4:20–6:20 to 4:20–7:20")
+  expect offered_margin(tab) == ["11 MW spare"]
+  tab.click("Schedule this plan")
+  skip_to(tab, at(24))
+  expect tab.texts(css(".report h2")) == ["You kept the lights on"] and totals(tab)[1] == "$0"
+  expect calls(tab, "bluebonnet") == ["4:20–7:20"]
+}
+
+test "so it does for a group that has no call left" {
+  tab = wednesday_losing_60_mw(at(19))
+  expect changes(tab).any(line => line.starts_with("Pecan moved 4:40–7:00 to 4:40–"))
+  tab.click("Schedule this plan")
+  skip_to(tab, at(24))
+  expect tab.texts(css(".side > span"))[0] == "never short"
+}
+
+test "the desk's own replanning puts off a release that's due now" {
+  tab = open_day(:false_alarm)
+  tab.click("Schedule this plan")
+  skip_to(tab, at(18, minute: 20))
+  tab.click(css(".steam_unit"))
+  tab.click("Let the desk replan by itself")
+  expect calls(tab, "bluebonnet") == ["4:20–7:20"]
+}
+
+test "groups that she has just released are offered again, but only called if she takes the offer" {
+  tab = open_tab("/")
+  tab.click("Schedule this plan")
+  skip_to(tab, at(17, minute: 10))
+  for who in ["Bluebonnet", "Mesquite", "Pecan", "Armadillo", "Yucca"] {
+    tab.click(who)
+    tab.click("Release now")
+    tab.click("Done")
+  }
+
+  expect tab.texts(css(".call"))
+    == ["4:20–5:10", "4:40–5:10", "4:00–5:10", "3:40–5:10", "5:00–5:10"]
+  expect figure(tab, "margin")[0] == "76 MW short"
+  expect offered_margin(tab)[0].ends_with("MW spare")
+  expect tab.texts(css(".offer.staggered small"))[0].starts_with("Peaks at")
 }
