@@ -158,6 +158,10 @@ finds none that passes, it offers to drop all of the calls to come, whatever tha
 a call that has begun would top the day left alone, the desk looks for other releases or calls that
 wouldn't. That's only tested too. There aren't always any, and it can miss by a few MW.
 
+**The desk can choose any release that you could still set by hand** for a call that has begun. That
+includes putting off one that's due now, even after "Release now", and it stays one call. This is
+only tested. A call that it starts itself is planned for half an hour at least.
+
 **That's no promise about the real day.** The forecast can be wrong, and plans keep no extra margin
 under the day left alone. In the tests, following the desk seldom raises the real peak, but it can.
 On Wednesday, let the desk replan, lose 15 MW and press Meter outage at 1:00 PM, then press

@@ -26,5 +26,13 @@ test "a call that's over is kept, and its group isn't called again once it has n
   var today = Day(:heat_dome)
   today.revise(:pecan, [hours(14, 15)])
   run_until(edit today, 15)
+  today.advance()
   expect staggered(today, 700_000)[Int(Group.pecan)].calls == [hours(14, 15)]
+}
+
+test "a call that ends just now can be extended, and stays one call" {
+  var today = Day(:heat_dome)
+  today.revise(:pecan, [hours(14, 15)])
+  run_until(edit today, 15)
+  expect staggered(today, 700_000)[Int(Group.pecan)].calls == [hours(14, 18)]
 }

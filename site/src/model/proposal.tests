@@ -78,7 +78,7 @@ test "whichever group is called when a storm comes, taking the desk's advice lea
 
 test "another group is called to cover a second peak, when it's too late to move the release" {
   var today = Day(:false_alarm)
-  today.revise(:pecan, [Call { start: at(16), end: at(18, minute: 10) }])
+  today.revise(:pecan, [hours(16, 18)])
   today.revise(:yucca, [Call { start: at(14, minute: 50), end: at(17, minute: 20) }])
   while today.now < at(18, minute: 10) {
     if today.now == at(15, minute: 50) { today.add_storm() }

@@ -21,6 +21,10 @@ pub fn Call.covers(self, step: Int) -> Bool {
   @start <= step < @end
 }
 
+// Whether it has begun, and its release can still be moved. One that's due now can, since no home
+// has been released until the clock moves.
+pub fn Call.can_move_release(self, now: Step) -> Bool { @start < now <= @end }
+
 pub fn Call.is_rested_from(self, other: Call) -> Bool {
   claim result == (max(@start, other.start) - min(@end, other.end) >= clock.steps_per_hour)
 

@@ -63,7 +63,7 @@ view Calls(group: Group) {
           "{clock.time_text(call.start)} to {clock.time_text(call.end)}"
           <small>{clock.length_text(call.length())}</small>
         </div>
-        if call.start < desk.now <= call.end { <Release group={group} call={call}/> }
+        if call.can_move_release(desk.now) { <Release group={group} call={call}/> }
         if call.end <= desk.now {
           <span class="badge">"Over"</span>
         } else if call.start < desk.now {
