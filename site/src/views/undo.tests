@@ -9,6 +9,7 @@ with test_tabs
 
 const desk_buys = "Let the desk buy power"
 const desk_replans = "Let the desk replan by itself"
+const how_to_end = "“Release now” in a group's form ends its call."
 const staggered: List<Text> = ["4:20–6:50", "4:40–6:40", "4:00–7:10", "3:40–7:20", "5:00–6:10"]
 
 fn all_calls(tab: BrowserTab) -> List<Text> { tab.texts(css(".call")) }
@@ -208,6 +209,53 @@ test "a call that has begun is released and still counts, and one that can't go 
   expect undo(tab)
     == "Undid calling Yucca for 2:00–4:00, apart from what it's too late to change. Yucca is left with 2:00–3:00."
   expect all_calls(tab) == ["2:00–4:00", "2:00–3:00"] and tab.is_disabled("Undo")
+}
+
+test "Undo leaves a plan's calls whole once they're under way, and says how to end them" {
+  tab = open_tab("/")
+  tab.click("Schedule this plan")
+  skip_to(tab, at(17, minute: 10))
+  tab.press("u")
+  expect all_calls(tab) == staggered and tab.is_disabled("Undo")
+  expect told(tab)
+    == "It's too late to undo scheduling the plan. Bluebonnet's 4:20–6:50, Mesquite's 4:40–6:40, Pecan's 4:00–7:10, Armadillo's 3:40–7:20 and Yucca's 5:00–6:10 are still running. {how_to_end}"
+  expect figure(tab, "peak")[0] == "737 MW" and figure(tab, "margin")[0] == "8 MW spare"
+}
+
+test "undoing a call that a plan has moved, and that's under way, doesn't split it" {
+  tab = open_tab("/")
+  call_by_hand(tab, "Bluebonnet", "5:00 PM", "1 h")
+  tab.click("Schedule this plan")
+  skip_to(tab, at(16, minute: 30))
+  first = undo(tab)
+  (left, peak, margin) = (all_calls(tab), figure(tab, "peak")[0], figure(tab, "margin")[0])
+  second = undo(tab)
+  expect calls(tab, "bluebonnet") == ["4:20–6:50"] and all_calls(tab) == left
+  expect left == ["4:20–6:50", "4:00–7:10", "3:40–7:20"]
+  expect peak == "747 MW" and margin == "2 MW short"
+  expect tab.texts(css("#lane-bluebonnet .usage")) == ["1/2 calls · 2:30/3 h"]
+  expect tab.is_disabled("Undo")
+  expect first
+    == "Undid scheduling the plan, apart from what it's too late to change. Bluebonnet's 4:20–6:50, Pecan's 4:00–7:10 and Armadillo's 3:40–7:20 are still running. {how_to_end}"
+  expect second
+    == "It's too late to undo calling Bluebonnet for 5:00–6:00. Bluebonnet's 4:20–6:50 is still running. {how_to_end}"
+}
+
+test "a call that's under way gets its old release back, unless that has passed" {
+  tab = open_tab("/")
+  call_by_hand(tab, "Pecan", "4:00 PM", "2 h")
+  start_dragging(tab, "pecan", 18, 19)
+  tab.pointer_up()
+  now = each(at(17), at(18), at(18, minute: 10))
+  skip_to(tab, now)
+  said = undo(tab)
+  what = "moving Pecan's call from 4:00–6:00 to 4:00–7:00"
+  if now <= at(18) {
+    expect all_calls(tab) == ["4:00–6:00"] and said == "Undid {what}."
+  } else {
+    expect all_calls(tab) == ["4:00–7:00"]
+    expect said == "It's too late to undo {what}. Pecan's 4:00–7:00 is still running. {how_to_end}"
+  }
 }
 
 test "firm power stays and is named, and the next press goes further back" {
