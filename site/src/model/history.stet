@@ -62,6 +62,13 @@ pub fn History.undo(edit self, edit today: Day) -> Undone? {
     }
   }
 
+  // It never splits a call, or makes up a release.
+  claim if result is some(undone) and undone.entry is :to_calls(_, before, _) {
+    every i, plan in (old today).schedules {
+      are_as_scheduled(today.schedules[i].calls, plan, before[i], today.now)
+    }
+  }
+
   // However late it is, the time, the trouble, the past and firm power all stay as they are.
   claim today.differs_only_in_choices(old today)
   claim schedule.revises(today.schedules, (old today).schedules, today.now)
@@ -115,6 +122,18 @@ spec fn goes_back(
     is_kept = step < now or before.is_called(step) == after.is_called(step)
     schedule.any_covers(calls, step)
       == if is_kept { plan.is_called(step) } else { before.is_called(step) }
+  }
+}
+
+// Whether each call is just as it was scheduled, either now or before the change. One may have lost
+// its beginning, but only if the group was called for none of that.
+spec fn are_as_scheduled(calls: [Call], plan: Schedule, before: Schedule, now: Step) -> Bool {
+  every call in calls {
+    plan.calls.has(call) or before.calls.has(call) or any was in before.calls {
+      was.start < call.start == now
+        and call.end == was.end
+        and every step in was.start..now { not plan.is_called(step) }
+    }
   }
 }
 
