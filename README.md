@@ -61,12 +61,17 @@ A neighbor sells blocks of 5 MW, over a line that carries 40 MW in all.
   to calls, turning on its buying those to purchases, and starting a day all of them.
 - **It can't alter the past, break a group's terms or change firm power,** since the rules below
   come first. So a late Undo puts back what it still can, and says what's left:
-  - Calls go back from now on. One that the change made, and that has begun, is released now. One
-    that it canceled, and that would have begun, starts now.
+  - A call that's under way, and had the same start before the change, gets its old release back,
+    unless that time has passed.
+  - Any other call that's under way stays whole. The message says that it's still running, and that
+    "Release now" ends it.
+  - Calls to come go back. One that the change canceled, and that would have begun, starts now. One
+    that it moved or cut short doesn't come back if it overlaps a call that stays, since that would
+    split it.
   - If that would break a group's terms, that group's calls stay as they are.
   - Orders and rushes go back unless they're firm.
   - The change is used up even if none of it could be undone, so the next press reaches the one
-    before. That press touches only the times and hours that its own change did.
+    before. That press touches only the calls and hours that its own change did.
 
 ## The rules, and how they're kept
 
@@ -216,12 +221,17 @@ show in the forecast while the desk is buying.
 - It uses up the latest recorded change and no other.
 - A change that's undone at once leaves exactly the calls, or the purchases, that there were.
 - However late it is, each purchase that the change touched goes back unless it's firm.
-- It alters only the steps and purchases that the change did, and only to what they were before.
-  The time, the trouble, past calls and firm power all stay as they are.
+- It never splits a call, or gives one a release that nobody scheduled. Each call that it leaves is
+  one that the group has, or had before the change, or else the rest of one that never began.
+- A call that's under way gets back a release that the change moved, if that hasn't passed, unless
+  all of its group's calls stay as they are. Any other stays whole.
+- It drops only calls within those that the change made, brings back only those that it took off,
+  and alters only the purchases that it did. The time, the trouble, past calls and firm power all
+  stay as they are.
 
 It's only tested that each of your changes is recorded once, that the right ones are forgotten, and
-that the desk's purchases follow the calls back. So is that a late Undo puts calls back at all. It
-goes step by step, so it can split a call in two, which is a bug that REVIEWS.md describes.
+that the desk's purchases follow the calls back. So is that a late Undo puts calls back at all, and
+what it says is still running.
 
 Everything else is only tested: the weather, how good the forecast is, and all that's drawn.
 

@@ -1,6 +1,6 @@
 // The forecaster's changes, and how each is undone. Undoing goes through the day as any change
 // does, so it can't alter the past, break a group's terms or take back firm power.
-import ./clock { Step, steps_per_day }
+import ./clock { Step }
 import ./day { Day }
 import ./purchases { Blocks, Lot, Purchases }
 import ./schedule { Call, Refusal, Schedule }
@@ -14,8 +14,8 @@ pub type Entry =
   | to_purchases(deed: PurchaseDeed, before: Purchases, after: Purchases)
 
 // What a change touched, and couldn't be put back as it was. `breach` is the term that kept a group
-// from having even the rest of its day back.
-pub type Leftover = calls(Schedule, breach: Refusal?) | firm(Lot, Blocks)
+// from having even the rest of its day back, and `running` is a call that was left under way.
+pub type Leftover = calls(Schedule, breach: Refusal?, running: Call?) | firm(Lot, Blocks)
 
 pub data Undone { entry: Entry, leftovers: List<Leftover>, is_day_changed: Bool }
 
@@ -118,11 +118,31 @@ spec fn goes_back(
   after: Schedule,
   now: Step,
 ) -> Bool {
-  every step in 0..steps_per_day {
-    is_kept = step < now or before.is_called(step) == after.is_called(step)
-    schedule.any_covers(calls, step)
-      == if is_kept { plan.is_called(step) } else { before.is_called(step) }
-  }
+  // A call that has begun gets back the release that the change moved, if neither has passed, and
+  // otherwise stays whole. One that's to come can only go if the change made it.
+  (every call in plan.calls {
+    if call.start >= now {
+      calls.has(call) or any made in after.calls {
+        not before.calls.has(made) and made.start <= call.start and call.end <= made.end
+      }
+    } else if any was in before.calls { is_release_to_restore(was, call, after, now) } {
+      any was in calls {
+        before.calls.has(was) and is_release_to_restore(was, call, after, now)
+      }
+    } else {
+      calls.has(call)
+    }
+  })
+    // Nothing comes back but what the change took off.
+    and every call in calls {
+      plan.calls.has(call) or any was in before.calls {
+        not after.calls.has(was) and was.start <= call.start and call.end == was.end
+      }
+    }
+}
+
+spec fn is_release_to_restore(was: Call, call: Call, after: Schedule, now: Step) -> Bool {
+  was.start == call.start and not after.calls.has(was) and now <= min(was.end, call.end)
 }
 
 // Whether each call is just as it was scheduled, either now or before the change. One may have lost
@@ -148,6 +168,7 @@ fn undo_calls(edit today: Day, before: [Schedule], after: [Schedule]) -> List<Le
   claim schedule.revises(today.schedules, (old today).schedules, today.now)
   claim every i, plan in (old today).schedules {
     stays_or_goes_back(plan, today.schedules[i], before[i], after[i], today.now)
+      and are_as_scheduled(today.schedules[i].calls, plan, before[i], today.now)
   }
 
   claim if (old today).schedules == after and schedule.revises(before, after, today.now) {
@@ -159,6 +180,7 @@ fn undo_calls(edit today: Day, before: [Schedule], after: [Schedule]) -> List<Le
     invariant every j, was in (old today).schedules {
       if j < i {
         stays_or_goes_back(was, today.schedules[j], before[j], after[j], today.now)
+          and are_as_scheduled(today.schedules[j].calls, was, before[j], today.now)
       } else {
         today.schedules[j] == was
       }
@@ -174,46 +196,70 @@ fn undo_calls(edit today: Day, before: [Schedule], after: [Schedule]) -> List<Le
       breach = why
     }
 
-    if today.schedules[i] != before[i] { leftovers.push(:calls(today.schedules[i], breach)) }
+    left = today.schedules[i]
+    running =
+      left.calls.first_where(it => it.start < today.now < it.end and not before[i].calls.has(it))
+    if left != before[i] { leftovers.push(:calls(left, breach, running)) }
   }
 
   leftovers
 }
 
-// Only the steps that the change touched go back, so whatever is left of a later change stays.
+// Only the calls that the change touched go back, so whatever is left of a later change stays.
 fn calls_undoing(plan: Schedule, before: Schedule, after: Schedule, now: Step) -> List<Call> {
   claim goes_back(plan, result, before, after, now)
+  claim are_as_scheduled(result, plan, before, now)
   claim if plan == after and after.has_same_past(before.calls, now) { result == before.calls }
 
-  wanted = List.filled_by(steps_per_day, step => {
-    is_undone = step >= now and before.is_called(step) != after.is_called(step)
-    if is_undone { before.is_called(step) } else { plan.is_called(step) }
-  })
-
-  // Calls that come back whole keep their order, which a Schedule leaves open.
-  is_whole = wanted == List.filled_by(steps_per_day, step => before.is_called(step))
-  if is_whole { before.calls } else { calls_covering(wanted) }
-}
-
-// A call for each run of steps.
-fn calls_covering(is_called: [Bool]) -> List<Call> {
-  require is_called.size == steps_per_day
-  claim every step in 0..steps_per_day { schedule.any_covers(result, step) == is_called[step] }
-
-  var calls = List<Call>(), start = 0
-  for step in 0..=steps_per_day {
-    invariant 0 <= start <= step and (step <= steps_per_day or start == step)
-    invariant every at in 0..steps_per_day {
-      schedule.any_covers(calls, at) == (at < start and is_called[at])
-        and if start <= at < step { is_called[at] }
+  kept = plan.calls.filter_map(call => what_stays(call, before, after, now))
+  var calls = before.calls.filter_map(was => what_returns(was, kept, after, now))
+  calls.extend(kept)
+  prove goes_back(plan, calls, before, after, now)
+  prove are_as_scheduled(calls, plan, before, now)
+  prove if plan == after and after.has_same_past(before.calls, now) {
+    every call: Call { calls.has(call) == before.calls.has(call) }
+  } by {
+    schedule.same_past_has_same_calls(after, before, now)
+    schedule.same_past_has_same_calls(before, after, now)
+    schedule.never_overlap(before)
+    schedule.never_overlap(after)
+    prove every call in kept { before.calls.has(call) }
+    prove every call in before.calls {
+      kept.has(call) or (call.start >= now and not after.calls.has(call))
     }
 
-    if step < steps_per_day and is_called[step] { continue }
-    if start < step { calls.push(Call { start, end: step }) }
-    start = step + 1
+    prove every call in calls { before.calls.has(call) }
+    prove every call in before.calls { calls.has(call) }
   }
 
-  calls
+  in_order(calls, before.calls)
+}
+
+fn what_stays(call: Call, before: Schedule, after: Schedule, now: Step) -> Call? {
+  if call.start >= now {
+    // One that an earlier press brought back late is only part of the one that was made.
+    is_made = after.calls.any(made => made.contains(call) and not before.calls.has(made))
+    return if is_made { none } else { call }
+  }
+
+  was = before.calls.first_where(it => it.start == call.start and not after.calls.has(it))
+    else return call
+  if was.can_move_release(now) and call.can_move_release(now) { was } else { call }
+}
+
+// One that overlaps a call that's kept would come back as a second piece of it.
+fn what_returns(was: Call, kept: [Call], after: Schedule, now: Step) -> Call? {
+  if after.calls.has(was) or was.end <= now or kept.any(it => it.overlaps(was)) { return none }
+  Call { start: max(was.start, now), end: was.end }
+}
+
+// Calls that come back whole keep their order, which a Schedule leaves open.
+fn in_order(calls: [Call], before: [Call]) -> List<Call> {
+  claim every call: Call { result.has(call) == calls.has(call) }
+  claim if (every call: Call { calls.has(call) == before.has(call) }) { result == before }
+
+  is_whole = calls.all(call => before.has(call)) and before.all(call => calls.has(call))
+  if is_whole { before } else { calls.sorted_by(call => call.start) }
 }
 
 fn undo_purchases(edit today: Day, before: Purchases, after: Purchases) -> List<Leftover> {

@@ -24,7 +24,7 @@ fn undone_at(hour: Int, who: Group, first: [Call], second: [Call]) -> (List<Call
   left = today.schedule_of(who)
   expect undone.is_day_changed == (left.calls != second)
   expect undone.leftovers.is_empty() == (left.calls == first)
-  (left.calls, if undone.leftovers is [:calls(_, breach)] { breach } else { none })
+  (left.calls, if undone.leftovers is [:calls(_, breach, _)] { breach } else { none })
 }
 
 test "a change is undone in full until the first time that it touched has passed" {
@@ -34,18 +34,51 @@ test "a change is undone in full until the first time that it touched has passed
 }
 
 test "after that, the past stays and the rest of the day goes back" {
-  expect undone_at(17, :pecan, [], [hours(16, 18)]) == ([hours(16, 17)], none)
   expect undone_at(17, :pecan, [hours(16, 18)], []) == ([hours(17, 18)], none)
   expect undone_at(17, :pecan, [hours(16, 19)], [hours(18, 21)]) == ([hours(17, 19)], none)
-  expect undone_at(15, :yucca, [hours(18, 20)], [hours(14, 16)])
-    == ([hours(14, 15), hours(18, 20)], none)
+  expect undone_at(15, :yucca, [hours(18, 19)], [hours(14, 16)])
+    == ([hours(14, 16), hours(18, 19)], none)
   expect undone_at(each(18, 24), :pecan, [], [hours(16, 18)]) == ([hours(16, 18)], none)
+}
+
+test "a call that's under way gets its old release back, if it had the same start" {
+  expect undone_at(each(17, 18), :pecan, [hours(16, 18)], [hours(16, 20)])
+    == ([hours(16, 18)], none)
+  expect undone_at(17, :pecan, [hours(16, 20)], [hours(16, 18)]) == ([hours(16, 20)], none)
+}
+
+test "any other stays whole, while the group's calls to come go back" {
+  expect undone_at(17, :pecan, [], [hours(16, 18)]) == ([hours(16, 18)], none)
+  expect undone_at(19, :pecan, [hours(16, 18)], [hours(16, 20)]) == ([hours(16, 20)], none)
+  expect undone_at(17, :pecan, [hours(15, 19)], [hours(16, 18)]) == ([hours(16, 18)], none)
+  expect undone_at(15, :yucca, [hours(15, 17)], [hours(14, 16), hours(19, 20)])
+    == ([hours(14, 16)], none)
+}
+
+// Yucca has the calls and the hours for the second piece.
+test "the rest of a call that was cut short or moved earlier doesn't come back as a second call" {
+  expect undone_at(17, :yucca, [hours(15, 18)], [hours(15, 16)]) == ([hours(15, 16)], none)
+  expect undone_at(17, :yucca, [hours(15, 18)], [hours(14, 16)]) == ([hours(14, 16)], none)
+}
+
+test "a call that came back late can be undone further" {
+  var today = Day(:scorcher), history = History()
+  steps: List<List<Call>> = [[hours(16, 18)], [hours(16, 19)], []]
+  for calls in steps { call(edit today, edit history, :pecan, calls) }
+  run_until(edit today, 17)
+  left: List<List<Call>> = [[hours(17, 19)], [hours(17, 18)], []]
+  for calls in left {
+    _ = history.undo(edit today)
+    expect today.schedule_of(:pecan).calls == calls
+  }
 }
 
 test "a group's calls stay as they are if going back would break its terms" {
   expect undone_at(15, :pecan, [hours(18, 20)], [hours(14, 16)])
     == ([hours(14, 16)], :too_many_calls)
-  expect undone_at(16, :yucca, [hours(18, 20)], [hours(14, 16)]) == ([hours(14, 16)], :too_long)
+  expect undone_at(each(15, 16), :yucca, [hours(18, 20)], [hours(14, 16)])
+    == ([hours(14, 16)], :too_long)
+  expect undone_at(15, :yucca, [hours(15, 16)], [hours(14, 15)]) == ([hours(14, 15)], :no_rest)
 }
 
 test "undoing an earlier change leaves what was left of a later one" {

@@ -21,6 +21,10 @@ pub fn Call.covers(self, step: Int) -> Bool {
   @start <= step < @end
 }
 
+pub fn Call.contains(self, other: Call) -> Bool { @start <= other.start and other.end <= @end }
+
+pub fn Call.overlaps(self, other: Call) -> Bool { @start < other.end and other.start < @end }
+
 // Whether it has begun, and its release can still be moved. One that's due now can, since no home
 // has been released until the clock moves.
 pub fn Call.can_move_release(self, now: Step) -> Bool { @start < now <= @end }
@@ -137,6 +141,42 @@ pub fn Schedule.begun(self, now: Step) -> List<Call> {
   claim @has_same_past(result, now) and keeps_terms(result, @group.terms)
 
   @calls.filter(call => call.start < now)
+}
+
+// Schedules with the same past have begun the same calls, apart from releases that can still move.
+pub proof fn same_past_has_same_calls(one: Schedule, other: Schedule, now: Step) {
+  require one.has_same_past(other.calls, now)
+  claim every call in one.calls { call.start >= now or has_twin(other.calls, call, now) } by {
+    if call.start < now {
+      prove any_covers(one.calls, call.start) and any_covers(other.calls, call.start)
+      if other.calls.first_where(it => it.covers(call.start)) is some(twin) {
+        stands_apart(one, call)
+        stands_apart(other, twin)
+        prove if twin.start < call.start { any_covers(other.calls, call.start - 1) }
+        prove if twin.end < call.end { any_covers(one.calls, twin.end) }
+        prove if call.end < twin.end { any_covers(other.calls, call.end) }
+        prove twin.start == call.start and min(twin.end, now) == min(call.end, now)
+      }
+    }
+  }
+}
+
+pub spec fn has_twin(calls: [Call], call: Call, now: Step) -> Bool {
+  any twin in calls {
+    twin.start == call.start and min(twin.end, now) == min(call.end, now)
+  }
+}
+
+proof fn stands_apart(plan: Schedule, call: Call) {
+  require plan.calls.has(call)
+  claim not any_covers(plan.calls, call.start - 1) and not any_covers(plan.calls, call.end)
+}
+
+// No two of a group's calls overlap.
+pub proof fn never_overlap(plan: Schedule) {
+  claim every one in plan.calls {
+    every other in plan.calls { one == other or not one.overlaps(other) }
+  }
 }
 
 // However its calls are arranged, a group spends no more of the day eased than it agreed to.

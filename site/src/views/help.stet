@@ -58,8 +58,9 @@ pub view Help(on.close) {
     <h3>"Undo"</h3>
     <p>
       "Each press undoes your latest change to calls or purchases, and there's no redo. Time that has passed and firm "
-      "power stay as they are, so a late Undo puts back the rest, and says what's left. Letting the desk replan "
-      "forgets your changes to calls, and letting it buy forgets those to purchases."
+      "power stay as they are, so a late Undo puts back the rest, and says what's left. A call that's under way "
+      "gets its old release back if it can, and otherwise stays whole. Release now, in its group's form, ends it. "
+      "Letting the desk replan forgets your changes to calls, and letting it buy forgets those to purchases."
     </p>
     <h3>"What the desk never does"</h3>
     <ul>

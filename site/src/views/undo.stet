@@ -29,7 +29,9 @@ pub fn undo_and_tell() {
 fn outcome(undone: Undone) -> Text {
   what = deed(undone.entry)
   if undone.leftovers.is_empty() { return "Undid {what}." }
-  left = undone.leftovers.map(leftover).join(" ")
+  var sentences = undone.leftovers.filter_map(leftover)
+  if still_running(undone.leftovers) is some(text) { sentences.push(text) }
+  left = sentences.join(" ")
   if undone.is_day_changed {
     "Undid {what}, apart from what it's too late to change. {left}"
   } else {
@@ -66,15 +68,12 @@ fn lot_edit(lot: Lot, from: Int, to: Int) -> Text {
   }
 }
 
-fn leftover(left: Leftover) -> Text {
+// It's none if all there is to say is that a call is still running.
+fn leftover(left: Leftover) -> Text? {
   match left {
-    :calls(plan, breach) => {
-      calls = if plan.calls.is_empty() {
-        "no calls"
-      } else {
-        plan.calls.map(words.span).join(" and ")
-      }
-
+    :calls(plan, none, some(_)) if plan.calls.size == 1 => none
+    :calls(plan, breach, _) => {
+      calls = if plan.calls.is_empty() { "no calls" } else { listed(plan.calls.map(words.span)) }
       text = "{plan.group.label} is left with {calls}."
       if breach is some(why) { "{text} {words.refusal(plan.group, why)}" } else { text }
     }
@@ -83,4 +82,20 @@ fn leftover(left: Leftover) -> Text {
       "The {name} is firm at {words.blocks(blocks)}."
     }
   }
+}
+
+fn still_running(leftovers: [Leftover]) -> Text? {
+  calls = leftovers.filter_map(left => {
+    :calls(plan, _, some(call)) = left else return none
+    some("{plan.group.label}'s {words.span(call)}")
+  })
+
+  if calls.is_empty() { return none }
+  verb = if calls.size == 1 { "is" } else { "are" }
+  "{listed(calls)} {verb} still running. “Release now” in a group's form ends its call."
+}
+
+fn listed(items: [Text]) -> Text {
+  last = items.size - 1
+  if last == 0 { items[0] } else { "{items[..last].join(", ")} and {items[last]}" }
 }

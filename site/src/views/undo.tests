@@ -195,7 +195,7 @@ test "calls that were canceled come back from now on, if it's too late for their
   expect all_calls(tab) == ["4:20–6:50", "4:40–6:40", "4:00–7:10", "4:00–7:20", "5:00–6:10"]
 }
 
-test "a call that has begun is released and still counts, and one that can't go back says why" {
+test "a call that has begun stays and still counts, and one that can't go back says why" {
   tab = open_tab("/")
   call_by_hand(tab, "Yucca", "2:00 PM", "2 h")
   call_by_hand(tab, "Pecan", "6:00 PM", "2 h")
@@ -203,12 +203,20 @@ test "a call that has begun is released and still counts, and one that can't go 
   tab.pointer_up()
   skip_to(tab, at(15))
   expect undo(tab)
-    == "It's too late to undo moving Pecan's call from 6:00–8:00 to 2:00–4:00. Pecan is left with 2:00–4:00. Pecan agreed to only 1 call a day."
+    == "It's too late to undo moving Pecan's call from 6:00–8:00 to 2:00–4:00. Pecan is left with 2:00–4:00. Pecan agreed to only 1 call a day. Pecan's 2:00–4:00 is still running. {how_to_end}"
   expect undo(tab)
-    == "It's too late to undo calling Pecan for 6:00–8:00. Pecan is left with 2:00–4:00."
+    == "It's too late to undo calling Pecan for 6:00–8:00. Pecan's 2:00–4:00 is still running. {how_to_end}"
   expect undo(tab)
-    == "Undid calling Yucca for 2:00–4:00, apart from what it's too late to change. Yucca is left with 2:00–3:00."
-  expect all_calls(tab) == ["2:00–4:00", "2:00–3:00"] and tab.is_disabled("Undo")
+    == "It's too late to undo calling Yucca for 2:00–4:00. Yucca's 2:00–4:00 is still running. {how_to_end}"
+  expect all_calls(tab) == ["2:00–4:00", "2:00–4:00"] and tab.is_disabled("Undo")
+}
+
+test "a call whose release is due isn't said to be running, since there's no Release now for it" {
+  tab = open_tab("/")
+  call_by_hand(tab, "Yucca", "2:00 PM", "1 h")
+  skip_to(tab, at(15))
+  expect undo(tab)
+    == "It's too late to undo calling Yucca for 2:00–3:00. Yucca is left with 2:00–3:00."
 }
 
 test "Undo leaves a plan's calls whole once they're under way, and says how to end them" {
