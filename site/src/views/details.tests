@@ -1,7 +1,8 @@
 import test_tabs { css, open_tab }
+import ../model/clock { at }
 import ../model/day { Day }
 import ../model/helpers { run_until }
-import ../reading { heights, is_drawn_from, rows, skip_hours }
+import ../reading { figure, heights, is_drawn_from, open_day, rows, skip_hours, skip_to }
 
 with test_tabs
 
@@ -46,4 +47,33 @@ test "the meters' table labels each estimate, and the picture shows what they fi
     css("figcaption"),
     "add up to {surveys[29].measured_total().ceil_div(1000)} MW",
   )
+}
+
+// Each district's latest figure in tenths of a megawatt, and whether it was measured.
+fn latest_readings(tab: test_tabs.BrowserTab) -> List<(Int, Bool)> {
+  tab.texts(css("tbody td, tbody th")).chunks(4).map(cells => {
+    tenths = cells[1].cut(' ').0.replace(".", "").to_int() else panic("no number")
+    (tenths, cells[2] == "Measured")
+  })
+}
+
+test "a meter that comes back under its estimate doesn't lower the rest while demand is rising" {
+  tab = open_day(:false_alarm)
+  tab.click("Meters")
+  tab.click("Meter outage")
+  skip_to(tab, at(14, minute: 20))
+  tab.click("Thunderstorm")
+  skip_to(tab, at(15, minute: 40))
+  expect figure(tab, "demand-now")[0] == "566 MW" and latest_readings(tab)[2] == (561, true)
+
+  // College Hill reported both times, and fell.
+  tab.click("+10 min")
+  before = latest_readings(tab)
+  expect figure(tab, "demand-now")[0] == "561 MW" and before[2] == (556, true)
+
+  tab.click("+10 min")
+  after = latest_readings(tab)
+  expect before[0] == (734, false) and after[0] == (727, true)
+  expect after[1..] == before[1..].map(((tenths, _)) => (tenths, false))
+  expect figure(tab, "demand-now") == ["560 MW", "9 of 10 districts estimated"]
 }
