@@ -102,6 +102,12 @@ pub fn Day.advance(edit self) {
       and identical(@correction.degrees, old @correction.degrees)
   }
 
+  // Nor does silence lower a district on either day, while demand seems to be rising.
+  claim if old @now < steps_per_day {
+    (old self).has_no_false_fall(@managed[old @now], old @managed)
+      and (old self).has_no_false_fall(@alone[old @now], old @alone)
+  }
+
   // The forecast learns from a sample, which has no estimates in it, and from nothing else.
   claim before Correction.learn(_, _, found) { last town.sample returned found }
 
@@ -121,6 +127,21 @@ pub fn Day.advance(edit self) {
 spec fn Day.leads_to(self, record: Record, past: [Record], schedules: [Schedule]) -> Bool {
   heat = weather.actual(@scenario, @storm, @now).heat()
   outlook.are_a_step_on(record.blocks, latest_blocks(past), schedules, @now, heat)
+}
+
+// If the thermostats and the weather forecast suggest a rise, a silent district's figure only falls
+// when a meter that reported both times fell, or when the step before had no readings.
+spec fn Day.has_no_false_fall(self, record: Record, past: [Record]) -> Bool {
+  previous = past.last() else return true
+  (earlier, later) = (previous.survey.readings, record.survey.readings)
+  @expected_demand(@now, record.blocks) <= @expected_demand(@now - 1, previous.blocks)
+    or (every reading in earlier { reading is :estimated(_) })
+    or (any i in 0..later.size {
+      earlier[i] is :measured(was) and later[i] is :measured(found) and found < was
+    })
+    or every i, reading in later {
+      if reading is :estimated(guess) { guess >= earlier[i].kilowatts() }
+    }
 }
 
 fn Day.live_through_step(self, past: [Record], schedules: [Schedule]) -> Record {
