@@ -119,15 +119,26 @@ the weather forecast suggest, and otherwise holds. It's never estimated to fall 
 storm cools the town, so it can drop when a meter comes back. It's proved that:
 
 - Every gap gets an estimate that's marked as one, and demand includes it.
-- If any meter reports, an estimate rises or falls by the same share as the reports did, rounded up
-  to a kilowatt. Demand then can't rise unless a district reports more than its last figure.
+- When the thermostats and the weather forecast suggest that demand is rising, no silent district's
+  figure falls, unless a meter that reported both times fell, or the step before had no readings.
+- Apart from being held like that, if any meter reports, an estimate rises or falls by the same share
+  as the reports did, rounded up to a kilowatt. Demand then can't rise unless a district reports more
+  than its last figure.
 - Demand can't fall unless a district reports less than its last figure. That last figure may itself
   have been an estimate.
 - The forecast is corrected by real readings, and never by estimates. When every meter is silent,
   the correction stays where it was, and no district's figure falls.
 - A step counts as measured only if all of it was, and otherwise as partly or wholly estimated.
 
-How close the estimates come is only tested, and so is how far demand rises when no meter reports.
+So few readings can't settle the true figure, and **demand can still drop falsely** when:
+
+- A real reading replaces its own estimate, which was too high.
+- A meter that reported both times fell, though the rest of the town didn't.
+- The step before had no readings at all, so that the first meter back sets every estimate.
+- The thermostats and the weather forecast miss a rise, as in the steam after a storm, and a meter
+  comes back under its estimate.
+
+How close the estimates come is only tested, and so is what the thermostats and the forecast suggest.
 In the tests of a storm and an outage together, demand is within 2% of the truth, except in a step
 with no readings. There it's held while the storm lowers the real one, and it has been nearly 19%
 too high. So estimates can show a shortfall that wasn't there. They can also hide a real one until

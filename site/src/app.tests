@@ -115,6 +115,13 @@ test "Help explains how to buy power" {
   )
 }
 
+test "Help says when demand can still drop falsely" {
+  tab = open_tab("/")
+  tab.click("Help")
+  expect tab.has_text(css(".help"), "Demand can still drop falsely when:")
+  expect tab.is_visible("The ten minutes before had no readings at all.")
+}
+
 test "every part of the page fits a phone" {
   tab = open_tab("/")
   tab.resize(360, 740)

@@ -164,6 +164,9 @@ fn Day.live_through_step(self, past: [Record], schedules: [Schedule]) -> Record 
     filled = previous.survey.next(reports)
     if filled.source() == :wholly_estimated {
       result.survey == filled.raised_to(@likely_demand(past, result.blocks))
+    } else if @seems_to_rise(previous, result.blocks)
+        and not filled.may_fall_from(previous.survey) {
+      result.survey == filled.held_at(previous.survey)
     } else {
       result.survey == filled
     }
@@ -172,6 +175,8 @@ fn Day.live_through_step(self, past: [Record], schedules: [Schedule]) -> Record 
   claim if past.last() is some(previous) and result.survey.source() == :wholly_estimated {
     result.survey.is_at_least(previous.survey)
   }
+
+  claim @has_no_false_fall(result, past)
 
   sky = weather.actual(@scenario, @storm, @now)
   var blocks = latest_blocks(past)
@@ -185,8 +190,17 @@ fn Day.live_through_step(self, past: [Record], schedules: [Schedule]) -> Record 
   }
 
   survey = previous.survey.next(town.reports(loads, @losses()))
-  if survey.source() != :wholly_estimated { return Record { survey, blocks } }
-  Record { survey: survey.raised_to(@likely_demand(past, blocks)), blocks }
+  if survey.source() == :wholly_estimated {
+    return Record { survey: survey.raised_to(@likely_demand(past, blocks)), blocks }
+  }
+
+  is_held = @seems_to_rise(previous, blocks) and not survey.may_fall_from(previous.survey)
+  Record { survey: if is_held { survey.held_at(previous.survey) } else { survey }, blocks }
+}
+
+// Whether the thermostats and the weather forecast suggest more demand than in the step before.
+fn Day.seems_to_rise(self, previous: Record, blocks: [Block]) -> Bool {
+  @expected_demand(@now, blocks) > @expected_demand(@now - 1, previous.blocks)
 }
 
 // Demand in a step with no readings: the last figure that had any, and the change that's expected

@@ -162,6 +162,39 @@ pub spec fn Survey.is_at_least(self, earlier: Survey) -> Bool {
     and every i, reading in @readings { reading.kilowatts() >= earlier.readings[i].kilowatts() }
 }
 
+// Whether there's cause to lower the estimates since `earlier`, even if demand seems to be rising.
+// A meter that comes back under its estimate is no such cause, since that may have been too high.
+// But after a step with no readings, it's all that there is to go by.
+pub fn Survey.may_fall_from(self, earlier: Survey) -> Bool {
+  require earlier.readings.size == @readings.size
+
+  for i, reading in @readings {
+    if earlier.readings[i] is :measured(was) and reading is :measured(found) and found < was {
+      return true
+    }
+  }
+
+  earlier.source() == :wholly_estimated
+}
+
+// The same readings, with no estimate below its district's earlier figure.
+pub fn Survey.held_at(self, earlier: Survey) -> Survey {
+  require earlier.readings.size == @readings.size
+  claim result.readings.size == @readings.size and every i, reading in @readings {
+    result.readings[i] == match reading {
+      :measured(_) => reading
+      :estimated(guess) => :estimated(max(guess, earlier.readings[i].kilowatts()))
+    }
+  }
+
+  readings = List.filled_by(@readings.size, i => {
+    :estimated(guess) = @readings[i] else return @readings[i]
+    Reading.estimated(max(guess, earlier.readings[i].kilowatts()))
+  })
+
+  Survey { readings }
+}
+
 // Raises every estimate by the same share, if it takes that to bring demand up to `least`. It's for
 // a step in which no meter reported, so there's no trend to follow.
 pub fn Survey.raised_to(self, least: Size) -> Survey {

@@ -39,6 +39,21 @@ test "a district that comes back replaces its estimate" {
   expect start().next([100, 200, none]).next([100, 200, 290]).readings[2] == :measured(290)
 }
 
+test "estimates are held at their earlier figures, but a lower reading still stands" {
+  earlier = start().next([100, none, none])
+  expect earlier.next([none, 180, none]).held_at(earlier).readings
+    == [:estimated(100), :measured(180), :estimated(300)]
+  expect earlier.next([none, 220, none]).held_at(earlier).readings
+    == [:estimated(110), :measured(220), :estimated(330)]
+}
+
+test "there's cause for a fall if a meter that reported twice fell, or none reported before" {
+  (thin, dark) = (start().next([100, none, none]), start().next([none, none, none]))
+  expect thin.next([99, none, none]).may_fall_from(thin)
+  expect not thin.next([each(none, some(100)), 180, none]).may_fall_from(thin)
+  expect dark.next([none, 180, none]).may_fall_from(dark)
+}
+
 test "steady demand reads as steady, whichever meters go silent" (gaps: List<(Bool, Bool, Bool)>) {
   var survey = start()
   for (a, b, c) in gaps {

@@ -97,6 +97,28 @@ test "whichever readings are missing, demand is never shown 2% under what the to
   }
 }
 
+// The town cools fastest from the fourth step after the warning to the seventh. The second district
+// isn't wired.
+test "estimates follow a storm down, even when no meter has reported twice running" {
+  var falls = 0
+  for storm in at(13)..at(19) {
+    var today = Day(:scorcher)
+    while today.now < storm + 9 {
+      _ = Trouble { storm, outage: at(13) }.strike(edit today)
+      today.advance()
+    }
+
+    for step in storm + 4..storm + 8 {
+      (earlier, later) = (today.alone[step - 1].survey, today.alone[step].survey)
+      if later.source() == :wholly_estimated or later.may_fall_from(earlier) { continue }
+      expect later.readings[1].kilowatts() < earlier.readings[1].kilowatts()
+      falls += 1
+    }
+  }
+
+  expect falls > 0
+}
+
 test "while no meter reports, demand follows the climb after a storm" {
   today = on_autopilot(:false_alarm, Trouble { storm: at(16), outage: at(16) })
   (real, six) = (real_demands(today, today.alone), at(18))

@@ -75,5 +75,5 @@ test "a meter that comes back under its estimate doesn't lower the rest while de
   after = latest_readings(tab)
   expect before[0] == (734, false) and after[0] == (727, true)
   expect after[1..] == before[1..].map(((tenths, _)) => (tenths, false))
-  expect figure(tab, "demand-now") == ["560 MW", "9 of 10 districts estimated"]
+  expect figure(tab, "demand-now") == ["561 MW", "9 of 10 districts estimated"]
 }

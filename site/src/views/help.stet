@@ -62,6 +62,18 @@ pub view Help(on.close) {
       "gets its old release back if it can, and otherwise stays whole. Release now, in its group's form, ends it. "
       "Letting the desk replan forgets your changes to calls, and letting it buy forgets those to purchases."
     </p>
+    <h3>"Missing readings"</h3>
+    <p>
+      "A silent district is taken to move with those that reported. While the thermostats and the weather forecast "
+      "suggest a rise, it isn't lowered just because another meter comes back under its estimate. "
+      "Demand can still drop falsely when:"
+    </p>
+    <ul>
+      <li>"A real reading replaces its own estimate, which was too high."</li>
+      <li>"A meter that reported both times fell, though the rest of the town didn't."</li>
+      <li>"The ten minutes before had no readings at all."</li>
+      <li>"The thermostats and the weather forecast miss a rise."</li>
+    </ul>
     <h3>"What the desk never does"</h3>
     <ul>
       <li>"Call a group beyond its agreed hours or its number of calls."</li>

@@ -66,6 +66,7 @@ view Shortcoming() {
       </p>
       <p class="muted">
         "A silent district is taken to rise and fall with those that reported."
+        " While a rise is expected, it's lowered only if a meter that reported twice running fell, or none reported before."
         " If none did, demand follows any rise that's expected, but never falls."
         " The forecast learns only from real readings."
       </p>
