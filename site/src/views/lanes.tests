@@ -1,4 +1,4 @@
-import test_tabs { BrowserTab, css, open_tab, role, wait }
+import test_tabs { BrowserTab, css, open_blank_tab, open_tab, role, wait }
 import ../model/clock { Step }
 import ../model/drag { Drag }
 import ../model/helpers { hours }
@@ -282,4 +282,52 @@ test "nor does one that shortens the page while it's scrolled to the end" {
   tab.pointer_up()
   tab.scroll_by(css(".lanes"), 0.0, 2000.0)
   expect_still(tab, "roadrunner", [17, 16, 15])
+}
+
+const desk_replans = "Let the desk replan by itself"
+const staggered: List<Text> = ["4:20–6:50", "4:40–6:40", "4:00–7:10", "3:40–7:20", "5:00–6:10"]
+
+fn phone_on_autopilot() -> BrowserTab {
+  tab = open_blank_tab()
+  tab.add_touch_screen()
+  tab.resize(390, 800)
+  tab.visit("/")
+  tab.click(desk_replans)
+  tab
+}
+
+// How many pixels along a lane a time is. It may be between two steps.
+fn pixels_to(tab: BrowserTab, step: F64) -> F64 {
+  tab.bounding_box(css("#lane-pecan .lane")).width * step / F64(clock.steps_per_day)
+}
+
+// Presses at the first of these pixels along a lane, slides through the rest, and lets go.
+fn slide(tab: BrowserTab, lane: Str, path: [F64], is_finger: Bool = true) {
+  target = css("#lane-{lane} .lane")
+  if is_finger {
+    tab.finger_down(target, path[0], 12.0)
+    for x in path[1..] { tab.finger_move(target, x, 12.0) }
+    tab.finger_up()
+  } else {
+    tab.point_at(target, path[0], 12.0)
+    tab.pointer_down()
+    for x in path[1..] { tab.point_at(target, x, 12.0) }
+    tab.pointer_up()
+  }
+}
+
+fn is_untouched(tab: BrowserTab) -> Bool {
+  tab.texts(css(".call")) == staggered and tab.is_checked(desk_replans) and tab.is_disabled("Undo")
+}
+
+test "a tap that slips changes nothing, but a drag can come back to ten minutes" {
+  set_time_limit(5m)
+  tab = phone_on_autopilot()
+  (five, step) = (pixels_to(tab, F64(clock.at(17))), pixels_to(tab, 1.0))
+  slide(tab, "live_oak", [five, five + 2.0])
+  expect calls(tab, "live_oak") == []
+  slide(tab, "pecan", [five, five + 7.0])
+  expect is_untouched(tab)
+  slide(tab, "live_oak", [five, five + 6.0 * step, five + step])
+  expect calls(tab, "live_oak") == ["5:00–5:10"] and not tab.is_checked(desk_replans)
 }
