@@ -331,3 +331,39 @@ test "a tap that slips changes nothing, but a drag can come back to ten minutes"
   slide(tab, "live_oak", [five, five + 6.0 * step, five + step])
   expect calls(tab, "live_oak") == ["5:00–5:10"] and not tab.is_checked(desk_replans)
 }
+
+// Each press is within a pixel of halfway between two steps, where any slip would reach the next.
+// They're in an empty lane, and on the start, the middle and the end of Pecan's call.
+test "wherever a press is, it's a tap until a finger has moved 8 px, or a mouse 4" {
+  set_time_limit(5m)
+  tab = phone_on_autopilot()
+  (is_finger, least) = each((true, 8.0), (false, 4.0))
+  way = each(-1.0, 1.0)
+  places = [("live_oak", 48.5), ("pecan", 42.5), ("pecan", 50.5), ("pecan", 60.5)].map(
+    ((lane, step)) => (lane, (pixels_to(tab, step) - way / 2.0).round())
+  )
+
+  for (lane, x) in places {
+    slide(tab, lane, [x, x + way], is_finger: is_finger)
+    slide(tab, lane, [x, x - way * (least - 1.0), x + way * (least - 1.0)], is_finger: is_finger)
+    expect is_untouched(tab)
+  }
+
+  for (lane, x) in places {
+    slide(tab, lane, [x, x + way * least], is_finger: is_finger)
+    expect tab.texts(css(".call")) != staggered
+    tab.click("Undo")
+  }
+}
+
+test "two fingers that tap a lane together aren't a drag from one to the other" {
+  set_time_limit(5m)
+  tab = phone_on_autopilot()
+  (lane, first) = (css("#lane-roadrunner .lane"), pixels_to(tab, F64(clock.at(14))))
+  tab.finger_down(lane, first, 12.0)
+  tab.finger_down(lane, pixels_to(tab, F64(clock.at(17))), 12.0, finger: 2)
+  tab.finger_move(lane, first + 1.0, 12.0)
+  tab.finger_up()
+  tab.finger_up(finger: 2)
+  expect is_untouched(tab)
+}
