@@ -19,7 +19,9 @@ pages are experimental, and it has only been tried in Chromium.
 - **Press Play.** Each ten minutes of meter readings corrects the forecast. Pause to get a new plan.
 - **Call groups yourself.** Drag in a group's lane to draw, move or stretch a call, or pick its name
   for a form that does the same. Either takes over from the desk's replanning. The lanes stay still
-  during a drag, while the chart's height takes up any change in the words above them.
+  during a drag, while the chart's height takes up any change in the words above them. A press is a
+  tap, which changes nothing, until it has moved 8 px sideways, or 4 px with a mouse. After that it's
+  a drag, even if it comes back.
 - **Make trouble:** a thunderstorm, a lost generator, or an outage of the meters' radio.
 - **Buy power** when the volunteers aren't enough: by hand, by taking the desk's advice, or by
   letting the desk buy it.
@@ -91,7 +93,8 @@ window and a total, and a group also rests for an hour between calls. It's prove
 - A change that's accepted is kept as it was given, and touches nothing else.
 - Homes are called exactly when their own group's schedule says, in the day and in its forecast.
 
-Turning a drag or a form into calls, and the reason that's given for a refusal, are only tested.
+Telling a tap from a drag, turning a drag or a form into calls, and the reason that's given for a
+refusal, are only tested.
 
 **A home that reaches its comfort limit resumes cooling,** and sits out the rest of that call. It's
 proved that:

@@ -3,7 +3,7 @@ import widgets/toasts
 import ./model/buyer
 import ./model/clock { Step }
 import ./model/day { Day }
-import ./model/drag { Draft, Drag }
+import ./model/drag { Draft, Drag, Press }
 import ./model/group { Group }
 import ./model/history { CallDeed, History, PurchaseDeed, Undone }
 import ./model/outcome { Outcome }
@@ -29,9 +29,9 @@ pub var is_desk_buying = false
 var changes = History()
 
 // The lane that the pointer is dragging in.
-var held: (Group, Drag)? = none
+var held: (Group, Press, Drag)? = none
 
-pub live draft: Draft? = if @held is some((who, gesture)) {
+pub live draft: Draft? = if @held is some((who, _, gesture)) {
   gesture.draft(@today.schedule_of(who), @now)
 } else {
   none
@@ -246,14 +246,17 @@ pub fn undo() -> Undone? {
   undone
 }
 
-pub fn begin_drag(who: Group, position: F64) {
-  @held = (who, Drag.begin(@today.schedule_of(who), @now, position))
+pub fn begin_drag(who: Group, press: Press, position: F64) {
+  @held = (who, press, Drag.begin(@today.schedule_of(who), @now, position))
 }
 
-pub fn continue_drag(who: Group, position: F64) {
-  (holder, gesture) = copy @held else return
-  if holder != who or drag.nearest(position) == gesture.to { return }
-  @held = (who, Drag { ..gesture, to: drag.nearest(position) })
+// `x` is in pixels, and `position` is the same place in steps.
+pub fn continue_drag(who: Group, pointer: Int, x: F64, position: F64) {
+  (holder, press, gesture) = copy @held else return
+  if holder != who or press.pointer != pointer { return }
+  (moved, to) = (press.moved_to(x), drag.nearest(position))
+  if not moved.is_drag or (press.is_drag and to == gesture.to) { return }
+  @held = (who, moved, Drag { ..gesture, to })
 }
 
 pub fn finish_drag() {

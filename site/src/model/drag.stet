@@ -5,6 +5,15 @@ import ./schedule { Call, Refusal, Schedule }
 // How close to one of a call's ends counts as taking hold of that end.
 const edge = 1.2
 
+// A pointer that's down. It's a tap, which changes nothing, until it has been far enough to either
+// side of `x`. That's in pixels, since a step is only three or four of them on a phone.
+pub data Press { pointer: Int, is_mouse: Bool, x: F64, is_drag: Bool = false }
+
+pub fn Press.moved_to(self, x: F64) -> Press {
+  least = if @is_mouse { 4.0 } else { 8.0 }
+  Press { ..self, is_drag: @is_drag or (x - @x).abs() >= least }
+}
+
 pub type Grip = new_call | whole(Call) | start(Call) | end(Call)
 
 // `from` is where the pointer went down, and `to` is where it is.

@@ -1,6 +1,7 @@
 // A lane for each group, under the chart and on the same clock.
 import ../desk
 import ../model/clock
+import ../model/drag { Press }
 import ../model/group { Group }
 import ../model/schedule { Call }
 import ../offer
@@ -58,9 +59,9 @@ view Lane(group: Group, on.grab) {
     on.pointerdown={
       if event.button != 0 { return }
       on.grab()
-      desk.begin_drag(group, position(event))
+      desk.begin_drag(group, press(event), position(event))
     }
-    on.pointermove={desk.continue_drag(group, position(event))}
+    on.pointermove={desk.continue_drag(group, event.id, event.client_x, position(event))}
     on.pointerup={desk.finish_drag()}
     on.pointercancel={desk.abandon_drag()}
   >
@@ -80,6 +81,10 @@ view Lane(group: Group, on.grab) {
     }
     <Span class="past" start={0} end={desk.now}/>
   </div>
+}
+
+fn press(event: PointerEvent) -> Press {
+  Press { pointer: event.id, is_mouse: not (event.touch or event.pen), x: event.client_x }
 }
 
 fn position(event: PointerEvent) -> F64 { event.x / event.width * F64(clock.steps_per_day) }
