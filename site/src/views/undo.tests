@@ -327,3 +327,44 @@ test "Help lists the key" {
   expect tab.has_text(css("dl.shortcuts"), "Undo the last change")
   expect tab.texts(css("dl.shortcuts kbd kbd")).has("U")
 }
+
+// Asking for a box moves the test to Chromium, whose lists change with each key.
+fn open_in_chromium() -> BrowserTab {
+  tab = open_tab("/")
+  _ = tab.bounding_box("Undo")
+  tab
+}
+
+fn press_all(tab: BrowserTab, keys: [Str]) {
+  for key in keys { tab.press(key) }
+}
+
+test "an order that's set by keys is one change, or none if it ends where it began" {
+  set_time_limit(2m)
+  tab = open_in_chromium()
+  tab.click("Order or rush")
+  tab.press_in("5 PM hour", "3")
+  expect bill(tab) == "$18,000"
+  press_all(tab, ["5", "tab", "down", "down"])
+  expect bill(tab) == "$27,000"
+  press_all(tab, ["tab", "down"])
+  expect bill(tab) == "$30,000"
+  tab.press("up")
+  tab.click("Done")
+  expect undo(tab) == "Undid changing the 6 PM hour from 0 MW to 10 MW." and bill(tab) == "$21,000"
+  expect undo(tab) == "Undid changing the 5 PM hour from 0 MW to 35 MW." and bill(tab) == "$0"
+  expect tab.is_disabled("Undo")
+}
+
+test "so is a release" {
+  set_time_limit(2m)
+  tab = open_in_chromium()
+  call_by_hand(tab, "Pecan", "4:00 PM", "2 h")
+  skip_to(tab, at(16, minute: 30))
+  tab.click("Pecan")
+  for _ in 0..3 { tab.press_in("Release at", "down") }
+  tab.click("Done")
+  expect all_calls(tab) == ["4:00–6:30"]
+  expect undo(tab) == "Undid moving Pecan's call from 4:00–6:00 to 4:00–6:30."
+  expect all_calls(tab) == ["4:00–6:00"]
+}
