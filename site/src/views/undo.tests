@@ -368,3 +368,54 @@ test "so is a release" {
   expect undo(tab) == "Undid moving Pecan's call from 4:00–6:00 to 4:00–6:30."
   expect all_calls(tab) == ["4:00–6:00"]
 }
+
+type Field = five_pm | six_pm | release
+type Way = tab_key | done | escape
+
+// Each field has three values to pick from, so that she often ends where she began.
+data Visit { field: Field, picks: [u8; 3], way_out: Way }
+
+fn pay_visit(tab: BrowserTab, visit: Visit) {
+  form = if visit.field == :release { "Pecan" } else { "Order or rush" }
+  if tab.count(css(if visit.field == :release { "dialog.group" } else { "dialog.buy" })) == 0 {
+    tab.press("escape")
+    tab.click(form)
+  }
+
+  for pick in visit.picks {
+    match visit.field {
+      :five_pm => tab.type("5 PM hour", "{pick % 3 * 5} MW")
+      :six_pm => tab.type("6 PM hour", "{pick % 3 * 5} MW")
+      :release => tab.type("Release at", "3:{pick % 3}0 PM")
+    }
+  }
+
+  match visit.way_out {
+    :tab_key => tab.press("tab")
+    :done => tab.click("Done")
+    :escape => tab.press("escape")
+  }
+}
+
+test "whatever she does in a field, Undo goes back to how things were when she entered it" (
+  visits: [Visit; 5],
+) {
+  set_time_limit(5m)
+  tab = open_tab("/")
+  call_by_hand(tab, "Pecan", "2:00 PM", "1 h")
+  skip_to(tab, at(14, minute: 10))
+  var earlier = List<List<Text>>()
+  for visit in visits {
+    before = all_calls(tab) + bars(tab)
+    pay_visit(tab, visit)
+    if all_calls(tab) + bars(tab) != before { earlier.push(before) }
+  }
+
+  tab.press("escape")
+  for was in reverse earlier {
+    tab.press("u")
+    expect all_calls(tab) + bars(tab) == was
+  }
+
+  expect undo(tab).starts_with("It's too late to undo calling Pecan") and tab.is_disabled("Undo")
+}
