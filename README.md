@@ -55,6 +55,9 @@ A neighbor sells blocks of 5 MW, over a line that carries 40 MW in all.
 - **A change is one thing that you do:** a finished drag, an edit in a group's form, "Cancel calls
   to come", scheduling an offer, setting an order, a press of Rush or Take back, or taking the
   advice. What's refused, abandoned or alters nothing isn't one, and nor is what the desk does.
+- **All that you do in one field is one change,** by keys or mouse, until you leave it or close the
+  form. That's an hour's order, or "Release at". The figures follow each key. If it ends where it
+  began, it's no change, and a switch that it had turned off is on again.
 - **Each press undoes your latest change,** and says what it was, as far back as the day's first.
   Holding U down is one press. There's no redo.
 - **It pauses the clock,** ends any drag, and leaves the time, the trouble and both switches alone.

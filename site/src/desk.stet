@@ -5,7 +5,7 @@ import ./model/clock { Step }
 import ./model/day { Day }
 import ./model/drag { Draft, Drag, Press }
 import ./model/group { Group }
-import ./model/history { CallDeed, History, PurchaseDeed, Undone }
+import ./model/history { CallDeed, Entry, Field, History, Undone }
 import ./model/outcome { Outcome }
 import ./model/outlook
 import ./model/proposal { Plan }
@@ -27,6 +27,9 @@ pub var is_desk_buying = false
 
 // Her own changes, and none of the desk's.
 var changes = History()
+
+// Whether her latest change by hand turned a switch off.
+var took_over = false
 
 // The lane that the pointer is dragging in.
 var held: (Group, Press, Drag)? = none
@@ -159,18 +162,27 @@ fn meet_trouble() {
   review_purchases()
 }
 
-// Calling by hand takes the desk off autopilot, which would otherwise undo the change.
-fn finish_calling(deed: CallDeed, before: [Schedule]) {
+// A change by hand turns off the switch that would otherwise undo it. A field that's back where it
+// began has made no change, so the switch is then as it was.
+fn take_over(edit is_on: Bool, take entry: Entry, field: Field?) {
+  if not @changes.is_continued_in(field) { @took_over = is_on }
+  count = @changes.entries.size
+  @changes.record(entry, field: field)
+  is_on = @took_over and @changes.entries.size < count
+}
+
+pub fn leave_field() { @changes.leave_field() }
+
+fn finish_calling(deed: CallDeed, before: [Schedule], field: Field? = none) {
   if @today.schedules == before { return }
-  @changes.record(:to_calls(deed, before, @today.schedules))
-  @is_on_autopilot = false
+  take_over(edit @is_on_autopilot, :to_calls(deed, before, @today.schedules), field)
   review_purchases()
 }
 
-fn revise_by_hand(who: Group, calls: [Call]) {
+fn revise_by_hand(who: Group, calls: [Call], field: Field? = none) {
   before = copy @today.schedules
   @today.revise(who, calls)
-  finish_calling(:edited_a_call, before)
+  finish_calling(:edited_a_call, before, field: field)
 }
 
 pub fn change_call(who: Group, removed: Call?, added: Call?) fails Refusal {
@@ -190,7 +202,8 @@ pub fn withdraw(who: Group, call: Call) {
 
 // `end` is one of those that `Schedule.releases_for` gives.
 pub fn move_release(who: Group, call: Call, end: Step) {
-  change_call(who, call, Call { ..call, end }) catch _ { panic("a release couldn't be moved") }
+  calls = @today.schedule_of(who).swapping(call, Call { ..call, end })
+  revise_by_hand(who, calls, field: :release(who)) catch _ { panic("a release couldn't be moved") }
 }
 
 pub fn cancel_calls_to_come() {
@@ -202,25 +215,19 @@ pub fn cancel_calls_to_come() {
   finish_calling(:canceled_calls_to_come, before)
 }
 
-// Sets the blocks for one lot, or fails with the reason that it can't. It takes over from the
-// desk's buying, which would otherwise undo the change.
-pub fn buy_by_hand(lot: Lot, blocks: Size) {
+// Sets the blocks for one lot, or fails with the reason that it can't.
+pub fn buy_by_hand(lot: Lot, blocks: Size, field: Field? = none) {
   if blocks == @bought.blocks(lot) { return }
-  buy_and_record(:set_a_lot(lot), @bought.having(lot, blocks))
-  @is_desk_buying = false
-}
-
-fn buy_and_record(deed: PurchaseDeed, wanted: Purchases) {
   before = copy @bought
-  @today.buy(wanted)
-  @changes.record(:to_purchases(deed, before, wanted))
+  @today.buy(before.having(lot, blocks))
+  take_over(edit @is_desk_buying, :to_purchases(:set_a_lot(lot), before, @today.purchases), field)
 }
 
 pub fn take_buying_advice() {
   advice = copy @buying_advice else return
-  buy_and_record(:took_the_advice, advice.purchases) catch _ {
-    panic("the advice would have changed firm power")
-  }
+  before = copy @bought
+  @today.buy(advice.purchases) catch _ { panic("the advice would have changed firm power") }
+  @changes.record(:to_purchases(:took_the_advice, before, advice.purchases))
 }
 
 pub fn set_desk_buying(is_on: Bool) {

@@ -2,6 +2,7 @@
 // does, so it can't alter the past, break a group's terms or take back firm power.
 import ./clock { Step }
 import ./day { Day }
+import ./group { Group }
 import ./purchases { Blocks, Lot, Purchases }
 import ./schedule { Call, Refusal, Schedule }
 
@@ -19,23 +20,57 @@ pub type Leftover = calls(Schedule, breach: Refusal?, running: Call?) | firm(Lot
 
 pub data Undone { entry: Entry, leftovers: List<Leftover>, is_day_changed: Bool }
 
-// The latest is last.
-pub type History { pub readonly entries: List<Entry> }
+// A field of a form, in which every key is an edit.
+pub type Field = order(Lot) | release(Group)
+
+// The latest is last. `field` is where it's being made, until she leaves.
+pub type History { pub readonly entries: List<Entry>, field: Field? = none }
+  claim @field is none or not @entries.is_empty()
 
 pub fn History.new() -> History { History { entries: [] } }
 
-pub fn History.record(edit self, take entry: Entry) {
-  alters_something = match entry {
+// Whether an edit there would be more of the latest change.
+pub fn History.is_continued_in(self, field: Field?) -> Bool {
+  field is not none and field == @field
+}
+
+// An edit that brings its field back to where it began removes the change that was made there.
+pub fn History.record(edit self, take entry: Entry, field: Field? = none) {
+  whole = if @is_continued_in(field) {
+    joined(@entries.pop() else panic("a field's change was lost"), entry)
+  } else {
+    entry
+  }
+
+  alters_something = match whole {
     :to_calls(_, before, after) => before != after
     :to_purchases(_, before, after) => before != after
   }
 
-  if alters_something { @entries.push(entry) }
+  if alters_something { @entries.push(whole) }
+  @field = if alters_something { field } else { none }
 }
 
-pub fn History.forget_calls(edit self) { @entries.retain(entry => entry is :to_purchases(..)) }
+fn joined(first: Entry, second: Entry) -> Entry {
+  match (first, second) {
+    (:to_calls(deed, before, _), :to_calls(_, _, after)) => :to_calls(deed, before, after)
+    (:to_purchases(deed, before, _), :to_purchases(_, _, after)) =>
+      :to_purchases(deed, before, after)
+    else => panic("one field changed both calls and purchases")
+  }
+}
 
-pub fn History.forget_purchases(edit self) { @entries.retain(entry => entry is :to_calls(..)) }
+pub fn History.leave_field(edit self) { @field = none }
+
+pub fn History.forget_calls(edit self) {
+  @leave_field()
+  @entries.retain(entry => entry is :to_purchases(..))
+}
+
+pub fn History.forget_purchases(edit self) {
+  @leave_field()
+  @entries.retain(entry => entry is :to_calls(..))
+}
 
 // The latest change is used up even if it's too late for all of it, or it would bar the way to
 // those before.
@@ -74,6 +109,7 @@ pub fn History.undo(edit self, edit today: Day) -> Undone? {
   claim schedule.revises(today.schedules, (old today).schedules, today.now)
   claim (old today).purchases.can_become(today.purchases, today.now)
 
+  @leave_field()
   entry = try @entries.pop()
   (schedules, bought) = (copy today.schedules, copy today.purchases)
   leftovers = match entry {

@@ -10,13 +10,19 @@ import ./plot { Scale }
 import ./words
 
 pub view GroupSheet(group: Group, on.close) {
-  <dialog.Dialog class="group dark" aria-label={group.label} on.close={on.close()}>
+  // A field that closes with the focus in it gets no blur.
+  fn close() {
+    desk.leave_field()
+    on.close()
+  }
+
+  <dialog.Dialog class="group dark" aria-label={group.label} on.close={close()}>
     <header>
       <hgroup>
         <h2>{group.label}</h2>
         <p>"{group.kind}, {group.homes.with_commas()} homes"</p>
       </hgroup>
-      <button on.click={on.close()}>"Done"</button>
+      <button on.click={close()}>"Done"</button>
     </header>
     <p class="terms">
       "They agreed to {words.terms(group.terms)}. A home that warms by {group.allowance / degree}°F resumes cooling."
@@ -85,7 +91,11 @@ view Calls(group: Group) {
 view Release(group: Group, call: Call) {
   <label class="release">
     "Release at"
-    <select value={call.end} on.change={desk.move_release(group, call, value)}>
+    <select
+      value={call.end}
+      on.change={desk.move_release(group, call, value)}
+      on.blur={desk.leave_field()}
+    >
       for end in desk.today.schedule_of(group).releases_for(call, desk.now) {
         <option value="{end}">{clock.time_text(end)}</option>
       }

@@ -7,10 +7,16 @@ import ./power { Totals }
 import ./words
 
 pub view PowerSheet(on.close) {
-  <dialog.Dialog class="buy dark" aria-labelledby="buy-title" on.close={on.close()}>
+  // A field that closes with the focus in it gets no blur.
+  fn close() {
+    desk.leave_field()
+    on.close()
+  }
+
+  <dialog.Dialog class="buy dark" aria-labelledby="buy-title" on.close={close()}>
     <header>
       <h2 id="buy-title">"Buy power"</h2>
-      <button on.click={on.close()}>"Done"</button>
+      <button on.click={close()}>"Done"</button>
     </header>
     <p class="muted">
       "The neighbor sells blocks of 5 MW, over a line that carries 40 MW in all. Firm power is paid for in full, needed or not."
@@ -70,7 +76,9 @@ view Order(hour: Hour) {
 
   // Nothing is rushed in an hour that's still open, so the line has room for each of the choices.
   fn choose(chosen: Int) {
-    desk.buy_by_hand(@lot, chosen) catch _ { panic("an open hour couldn't be ordered") }
+    desk.buy_by_hand(@lot, chosen, field: :order(@lot)) catch _ {
+      panic("an open hour couldn't be ordered")
+    }
   }
 
   <div id="order-{hour}" class="order">
@@ -81,6 +89,7 @@ view Order(hour: Hour) {
         disabled={not @is_open}
         value={@blocks}
         on.change={choose(value)}
+        on.blur={desk.leave_field()}
       >
         for choice in 0..=line_blocks { <option value="{choice}">{words.blocks(choice)}</option> }
       </select>

@@ -63,7 +63,7 @@ test "calls and purchases are undone in turn, and what's refused or abandoned is
 
 test "U pauses the clock, and leaves the time and the trouble" {
   tab = open_tab("/")
-  order(tab, [(6, 20), (6, 35)])
+  for megawatts in [20, 35] { order(tab, [(6, megawatts)]) }
   skip_to(tab, at(15))
   tab.click(css(".turbine"))
   tab.click("Play")
@@ -292,7 +292,7 @@ test "at midnight Undo changes nothing" {
 
 test "a key that's held down undoes one change" {
   tab = open_tab("/")
-  order(tab, [(6, 5), (6, 10), (6, 15)])
+  for megawatts in [5, 10, 15] { order(tab, [(6, megawatts)]) }
   tab.key_down("u")
   for _ in 0..3 { tab.key_repeat("u") }
   tab.key_up("u")
@@ -372,45 +372,47 @@ test "so is a release" {
 type Field = five_pm | six_pm | release
 type Way = tab_key | done | escape
 
-// Each field has three values to pick from, so that she often ends where she began.
-data Visit { field: Field, picks: [u8; 3], way_out: Way }
-
-fn pay_visit(tab: BrowserTab, visit: Visit) {
-  form = if visit.field == :release { "Pecan" } else { "Order or rush" }
-  if tab.count(css(if visit.field == :release { "dialog.group" } else { "dialog.buy" })) == 0 {
+// Each pick is one of the field's three values, of which it begins with the first.
+fn visit(tab: BrowserTab, field: Field, picks: [Int], way_out: Way) {
+  if tab.count(css(if field == :release { "dialog.group" } else { "dialog.buy" })) == 0 {
     tab.press("escape")
-    tab.click(form)
+    tab.click(if field == :release { "Pecan" } else { "Order or rush" })
   }
 
-  for pick in visit.picks {
-    match visit.field {
-      :five_pm => tab.type("5 PM hour", "{pick % 3 * 5} MW")
-      :six_pm => tab.type("6 PM hour", "{pick % 3 * 5} MW")
-      :release => tab.type("Release at", "3:{pick % 3}0 PM")
+  for pick in picks {
+    match field {
+      :five_pm => tab.type("5 PM hour", "{pick * 5} MW")
+      :six_pm => tab.type("6 PM hour", "{pick * 5} MW")
+      :release => tab.type("Release at", "3:{pick}0 PM")
     }
   }
 
-  match visit.way_out {
+  match way_out {
     :tab_key => tab.press("tab")
     :done => tab.click("Done")
     :escape => tab.press("escape")
   }
 }
 
-test "whatever she does in a field, Undo goes back to how things were when she entered it" (
-  visits: [Visit; 5],
-) {
+test "whatever she does in a field, Undo goes back to how things were when she entered it" {
   set_time_limit(5m)
   tab = open_tab("/")
   call_by_hand(tab, "Pecan", "2:00 PM", "1 h")
   skip_to(tab, at(14, minute: 10))
+  way_out = each(Way.all)
+
+  // The third visit ends where it began, and the last passes through where it did.
+  visits: List<List<Int>> = [[1, 2], [1], [0, 1], [2, 1, 0]]
   var earlier = List<List<Text>>()
-  for visit in visits {
-    before = all_calls(tab) + bars(tab)
-    pay_visit(tab, visit)
-    if all_calls(tab) + bars(tab) != before { earlier.push(before) }
+  for field in Field.all {
+    for picks in visits {
+      before = all_calls(tab) + bars(tab)
+      visit(tab, field, picks, way_out)
+      if all_calls(tab) + bars(tab) != before { earlier.push(before) }
+    }
   }
 
+  expect earlier.size == 9
   tab.press("escape")
   for was in reverse earlier {
     tab.press("u")
@@ -418,4 +420,28 @@ test "whatever she does in a field, Undo goes back to how things were when she e
   }
 
   expect undo(tab).starts_with("It's too late to undo calling Pecan") and tab.is_disabled("Undo")
+}
+
+test "a field that ends where it began leaves the desk's switch as it was" {
+  tab = open_tab("/")
+  tab.click(desk_replans)
+  tab.click(desk_buys)
+  skip_to(tab, at(16, minute: 30))
+  (form, field, other, switch) = each(
+    ("Pecan", "Release at", "5:00 PM", desk_replans),
+    ("Order or rush", "11 PM hour", "5 MW", desk_buys),
+  )
+  before = figures(tab)
+  tab.click(form)
+  first = tab.texts(css("#order-23 option:checked, .release option:checked"))[0]
+  tab.type(field, other)
+  expect figures(tab) != before
+  tab.type(field, first)
+  expect figures(tab) == before and tab.is_checked(switch) and tab.is_disabled("Undo")
+
+  // She's still in the field, so she can go on to make a change after all.
+  tab.type(field, other)
+  tab.click("Done")
+  expect not tab.is_checked(switch)
+  expect undo(tab).starts_with("Undid") and tab.is_disabled("Undo")
 }
