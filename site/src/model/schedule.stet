@@ -152,10 +152,6 @@ pub proof fn same_past_has_same_calls(one: Schedule, other: Schedule, now: Step)
       if other.calls.first_where(it => it.covers(call.start)) is some(twin) {
         stands_apart(one, call)
         stands_apart(other, twin)
-        prove if twin.start < call.start { any_covers(other.calls, call.start - 1) }
-        prove if twin.end < call.end { any_covers(one.calls, twin.end) }
-        prove if call.end < twin.end { any_covers(other.calls, call.end) }
-        prove twin.start == call.start and min(twin.end, now) == min(call.end, now)
       }
     }
   }
