@@ -1,5 +1,8 @@
 # Reviews
 
+Since these were written, all four of the second review's bugs have been fixed, and so have the first
+review's bug 1 and its first known gap. Its bug 2, where Undo moves from under the pointer, is open.
+
 ## 2027-01-09, at a7b3172
 
 I played the released page in Chromium, by mouse, keys and touch, from 320 to 1920 px wide. That

@@ -252,6 +252,8 @@ fn calls_undoing(plan: Schedule, before: Schedule, after: Schedule, now: Step) -
   calls.extend(kept)
   prove goes_back(plan, calls, before, after, now)
   prove are_as_scheduled(calls, plan, before, now)
+
+  // Undone at once, each call that has begun has a twin from before, and nothing overlaps the rest.
   prove if plan == after and after.has_same_past(before.calls, now) {
     every call: Call { calls.has(call) == before.calls.has(call) }
   } by {
@@ -271,6 +273,7 @@ fn calls_undoing(plan: Schedule, before: Schedule, after: Schedule, now: Step) -
   in_order(calls, before.calls)
 }
 
+// What becomes of a call that the group has now.
 fn what_stays(call: Call, before: Schedule, after: Schedule, now: Step) -> Call? {
   if call.start >= now {
     // One that an earlier press brought back late is only part of the one that was made.
@@ -283,7 +286,8 @@ fn what_stays(call: Call, before: Schedule, after: Schedule, now: Step) -> Call?
   if was.can_move_release(now) and call.can_move_release(now) { was } else { call }
 }
 
-// One that overlaps a call that's kept would come back as a second piece of it.
+// What comes back of one that it had before. One that overlaps a call that's kept doesn't, since it
+// would be a second piece of that call.
 fn what_returns(was: Call, kept: [Call], after: Schedule, now: Step) -> Call? {
   if after.calls.has(was) or was.end <= now or kept.any(it => it.overlaps(was)) { return none }
   Call { start: max(was.start, now), end: was.end }

@@ -66,8 +66,8 @@ view Shortcoming() {
       </p>
       <p class="muted">
         "A silent district is taken to rise and fall with those that reported."
-        " While a rise is expected, it's lowered only if a meter that reported twice running fell, or none reported before."
         " If none did, demand follows any rise that's expected, but never falls."
+        " While a rise is expected, an estimate is lowered only if a meter that reported both times fell, or after ten minutes with no readings."
         " The forecast learns only from real readings."
       </p>
     </figcaption>
