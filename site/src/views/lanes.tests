@@ -4,7 +4,8 @@ import ../model/drag { Drag }
 import ../model/helpers { hours }
 import ../model/schedule { Call, Schedule }
 import ../reading {
-  add_call, advice, calls, figure, heights, point, skip_hours, start_dragging, time,
+  add_call, advice, call_by_hand, calls, figure, heights, point, skip_hours, skip_to,
+  start_dragging, time,
 }
 
 with test_tabs
@@ -366,4 +367,35 @@ test "two fingers that tap a lane together aren't a drag from one to the other" 
   tab.finger_up()
   tab.finger_up(finger: 2)
   expect is_untouched(tab)
+}
+
+// Calls Pecan for 4:00–6:00, goes on to `now` and opens its form.
+fn pecans_form_at(now: Step) -> BrowserTab {
+  tab = open_tab("/")
+  call_by_hand(tab, "Pecan", "4:00 PM", "2 h")
+  skip_to(tab, now)
+  tab.click("Pecan")
+  tab
+}
+
+test "a call whose release is due is marked as over, but that release can still be put off" {
+  tab = pecans_form_at(clock.at(18))
+  expect tab.is_visible("Over") and tab.is_visible("Release at")
+  expect not tab.is_visible("Release now")
+  tab.click("Done")
+  start_dragging(tab, "pecan", 18, 19)
+  tab.pointer_up()
+  expect calls(tab, "pecan") == ["4:00–7:00"]
+  expect tab.texts(css("#lane-pecan .usage")) == ["1/1 call · 3:00/4 h"]
+}
+
+test "a release that was ten minutes ago can't be moved, by the form or by a drag" {
+  tab = pecans_form_at(clock.at(18, minute: 10))
+  expect tab.is_visible("Over")
+  expect not tab.is_visible("Release at") and not tab.is_visible("Release now")
+  tab.click("Done")
+  start_dragging(tab, "pecan", 18, 19)
+  expect tab.texts(css(".hint")) == ["That time has already passed."]
+  tab.pointer_up()
+  expect calls(tab, "pecan") == ["4:00–6:00"]
 }

@@ -254,3 +254,17 @@ test "the clock doesn't stop for a shortfall that bought power covers" {
   wait(2s)
   expect time(tab) == "1:50 PM"
 }
+
+// README.md gives this day among its limits.
+test "replanning goes on as if nothing were bought, so it can turn a covered day short" {
+  tab = open_tab("/")
+  tab.click("Schedule this plan")
+  skip_to(tab, at(15, minute: 30))
+  tab.click(css(".peaker"))
+  tab.click(css(".turbine"))
+  tab.click("Take the advice")
+  expect advice(tab) == "Tight, with 2 MW spare at 6:40 PM" and totals(tab)[1] == "$156,000"
+  tab.click(desk_replans)
+  expect advice(tab) == "The rebound leaves you 9 MW short at 8:00 PM"
+  expect totals(tab)[1] == "$156,000"
+}

@@ -356,3 +356,35 @@ test "the report fits a phone, with what the desk showed in smaller type under e
   label = tab.bounding_box(css(".side:first-child small:last-child .is-estimate"))
   expect label.y > final.y and label.height < final.height
 }
+
+// README.md gives this day among its limits.
+test "following the desk can make a second peak with no outage, and Monday follows Wednesday" {
+  tab = on_autopilot(:false_alarm)
+  for step in [at(14, minute: 40), at(15, minute: 30)] {
+    skip_to(tab, step)
+    tab.click(css(".steam_unit"))
+  }
+
+  skip_to(tab, at(16))
+  tab.click("Thunderstorm")
+  found = verdict_at_midnight(tab)
+  expect found[0] == "The rebound made a second peak"
+  expect found[2] == "722 MW" and found[5] == "716 MW"
+  tab.click("Next day")
+  expect tab.texts(css(".days")) == ["Monday: hotter than they said"] and time(tab) == "1:00 PM"
+}
+
+// README.md gives this day among its limits.
+test "in a meter outage, the desk's buying can leave the town short while the line has room" {
+  tab = open_tab("/")
+  for control in ["Let the desk buy power", "Meter outage", "Thunderstorm"] { tab.click(control) }
+  expect verdict_at_midnight(tab)[0] == "The town ran short"
+
+  // Nothing was bought for the ten minutes from 3:30, which the complete readings put 4.8 MW short.
+  var today = Day(:scorcher)
+  today.add_storm()
+  run_until(edit today, 16)
+  step = at(15, minute: 30)
+  expect (metered_demands(today, today.managed)[step] - 745_000 + 50) / 100 == 48
+  expect heights(tab, "polyline.bought")[2 * step] == 745_000
+}

@@ -445,3 +445,45 @@ test "a field that ends where it began leaves the desk's switch as it was" {
   expect not tab.is_checked(switch)
   expect undo(tab).starts_with("Undid") and tab.is_disabled("Undo")
 }
+
+test "taking back a rush is a change of its own" {
+  tab = open_tab("/")
+  tab.click("Order or rush")
+  for button in ["Rush 5 MW", "Rush 5 MW", "Take back 5 MW"] { tab.click(button) }
+  tab.click("Done")
+  expect bill(tab) == "$15,000"
+  expect undo(tab) == "Undid taking back 5 MW." and bill(tab) == "$30,000"
+}
+
+test "Release now is a change of its own, straight after one in Release at" {
+  tab = open_tab("/")
+  call_by_hand(tab, "Pecan", "4:00 PM", "2 h")
+  skip_to(tab, at(16, minute: 30))
+  tab.click("Pecan")
+  tab.type("Release at", "7:00 PM")
+  tab.click("Release now")
+  tab.click("Done")
+  expect all_calls(tab) == ["4:00–4:30"]
+  tab.click("Undo")
+  expect all_calls(tab) == ["4:00–7:00"]
+  tab.click("Undo")
+  expect all_calls(tab) == ["4:00–6:00"]
+}
+
+test "a late Undo lists all of a group's calls, if the one that's running isn't its only one" {
+  tab = open_tab("/")
+  call_by_hand(tab, "Yucca", "6:00 PM", "1 h")
+  call_by_hand(tab, "Yucca", "2:00 PM", "2 h")
+  skip_to(tab, at(15))
+  expect undo(tab)
+    == "It's too late to undo calling Yucca for 2:00–4:00. Yucca is left with 2:00–4:00 and 6:00–7:00. Yucca's 2:00–4:00 is still running. {how_to_end}"
+}
+
+test "a canceled call doesn't come back once its release is due" {
+  tab = open_tab("/")
+  call_by_hand(tab, "Pecan", "2:00 PM", "1 h")
+  tab.click("Cancel calls to come")
+  skip_to(tab, at(15))
+  expect undo(tab)
+    == "It's too late to undo canceling the calls to come. Pecan is left with no calls."
+}
