@@ -215,7 +215,7 @@ fn Day.likely_demand(self, past: [Record], blocks: [Block]) -> Size {
 // This leaves out the correction, which adds the same to every step, and so changes no difference.
 fn Day.expected_demand(self, step: Int, blocks: [Block]) -> Int {
   heat = weather.expected(@scenario.forecast_high, @storm, step).heat()
-  town.other_demand(step, heat) + blocks.sum(homes => homes.kilowatts())
+  town.demand(step, heat, blocks)
 }
 
 fn Day.losses(self) -> List<Bool> {
@@ -428,8 +428,7 @@ fn Day.kept_readings(self, step: Int, blocks: [Block]) -> List<Size> {
   proved require @is_over()
 
   heat = weather.actual(@scenario, @storm, step).heat()
-  drawn = town.other_demand(step, heat) + blocks.sum(homes => homes.kilowatts())
-  town.district_loads(drawn, @scenario.seed, step)
+  town.district_loads(town.demand(step, heat, blocks), @scenario.seed, step)
 }
 
 // Two days with the same calls, weather and supply stay that way, whichever readings each loses.

@@ -87,7 +87,7 @@ pub fn run_step(edit blocks: List<Block>, schedules: [Schedule], step: Int, heat
     homes.advance(heat, schedules.any(it => it.group == homes.group and it.is_called(step)))
   }
 
-  town.other_demand(step, heat) + blocks.sum(homes => homes.kilowatts())
+  town.demand(step, heat, blocks)
 }
 
 // The forecast as it was made that morning, with no corrections, storms or calls.

@@ -1,5 +1,6 @@
 // Everyone who hasn't volunteered, and the meters that report on the town. Loads are in kilowatts.
 import random
+import ./block { Block }
 import ./clock
 import ./home { Heat }
 import ./meters { Survey }
@@ -30,12 +31,17 @@ pub fn other_demand(step: Int, heat: Heat) -> Int {
   (megawatts * 1000.0).to_int_clamped() + (heat - 76_000) * 6
 }
 
+// The whole town's demand in a step, given the volunteers' homes at the end of it.
+pub fn demand(step: Int, heat: Heat, blocks: [Block]) -> Int {
+  other_demand(step, heat) + blocks.sum(homes => homes.kilowatts())
+}
+
 // How a step's demand is really spread. No district keeps exactly to its usual share.
-pub fn district_loads(demand: Int, seed: Int, step: Int) -> List<Size> {
+pub fn district_loads(total: Int, seed: Int, step: Int) -> List<Size> {
   District.all.map(district => {
     phase = F64(seed + 7 * Int(district))
     drift = 0.008 * (phase + F64(step) / 9.0).sin() + 0.004 * (2.0 * phase + F64(step) / 2.3).sin()
-    (F64(demand * district.share) / 100.0 * (1.0 + drift)).to_int_clamped(0, 1_000_000_000)
+    (F64(total * district.share) / 100.0 * (1.0 + drift)).to_int_clamped(0, 1_000_000_000)
   })
 }
 
