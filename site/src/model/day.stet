@@ -4,7 +4,7 @@ import ./block { Block }
 import ./clock { Step, steps_per_day }
 import ./correction { Correction }
 import ./group { Group }
-import ./meters { Reading, Source, Survey }
+import ./meters { Hint, Reading, Source, Survey }
 import ./outcome { Outcome }
 import ./outlook { Outlook, Point }
 import ./purchases { Period, Purchases }
@@ -145,6 +145,7 @@ spec fn Day.has_no_false_fall(self, record: Record, past: [Record]) -> Bool {
 }
 
 fn Day.live_through_step(self, past: [Record], schedules: [Schedule]) -> Record {
+  proved require past.size == @now
   claim @leads_to(result, past, schedules)
   claim if identical(schedules, @schedules[..]) { result.obeys(@schedules, @now) }
   claim if schedules.is_empty() and (every record in past { record.is_undisturbed() }) {
@@ -161,15 +162,7 @@ fn Day.live_through_step(self, past: [Record], schedules: [Schedule]) -> Record 
     heat = weather.actual(@scenario, @storm, @now).heat()
     drawn = town.other_demand(@now, heat) + result.blocks.sum(homes => homes.kilowatts())
     reports = town.reports(town.district_loads(drawn, @scenario.seed, @now), @losses())
-    filled = previous.survey.next(reports)
-    if filled.source() == :wholly_estimated {
-      result.survey == filled.raised_to(@likely_demand(past, result.blocks))
-    } else if @seems_to_rise(previous, result.blocks)
-        and not filled.may_fall_from(previous.survey) {
-      result.survey == filled.held_at(previous.survey)
-    } else {
-      result.survey == filled
-    }
+    result.survey == previous.survey.next(reports, @hint(past, result.blocks))
   }
 
   claim if past.last() is some(previous) and result.survey.source() == :wholly_estimated {
@@ -189,27 +182,25 @@ fn Day.live_through_step(self, past: [Record], schedules: [Schedule]) -> Record 
     blocks,
   }
 
-  survey = previous.survey.next(town.reports(loads, @losses()))
-  if survey.source() == :wholly_estimated {
-    return Record { survey: survey.raised_to(@likely_demand(past, blocks)), blocks }
+  reports = town.reports(loads, @losses())
+  Record { survey: previous.survey.next(reports, @hint(past, blocks)), blocks }
+}
+
+// What the thermostats and the weather forecast say of this step, for filling in its readings.
+fn Day.hint(self, past: [Record], blocks: [Block]) -> Hint {
+  // After a step that had readings, it goes by that step alone.
+  claim if past.last() is some(previous) and previous.survey.source() != :wholly_estimated {
+    result.last_heard == previous.survey.total()
+      and result.rise
+        == @expected_demand(@now, blocks) - @expected_demand(past.size - 1, previous.blocks)
   }
 
-  is_held = @seems_to_rise(previous, blocks) and not survey.may_fall_from(previous.survey)
-  Record { survey: if is_held { survey.held_at(previous.survey) } else { survey }, blocks }
-}
-
-// Whether the thermostats and the weather forecast suggest more demand than in the step before.
-fn Day.seems_to_rise(self, previous: Record, blocks: [Block]) -> Bool {
-  @expected_demand(@now, blocks) > @expected_demand(@now - 1, previous.blocks)
-}
-
-// Demand in a step with no readings: the last figure that had any, and the change that's expected
-// since. The thermostats still report, so that takes in any rebound.
-fn Day.likely_demand(self, past: [Record], blocks: [Block]) -> Size {
   heard = past.find_last_where(record => record.survey.source() != :wholly_estimated)
     else panic("the day opened with no readings")
-  change = @expected_demand(@now, blocks) - @expected_demand(heard, past[heard].blocks)
-  past[heard].survey.total() + change
+  Hint {
+    last_heard: past[heard].survey.total(),
+    rise: @expected_demand(@now, blocks) - @expected_demand(heard, past[heard].blocks),
+  }
 }
 
 // This leaves out the correction, which adds the same to every step, and so changes no difference.

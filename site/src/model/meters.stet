@@ -1,4 +1,5 @@
-// Meter readings, in kilowatts, and what stands in for those that don't arrive.
+// Meter readings, in kilowatts, and what stands in for those that don't arrive. `Survey.next` has
+// the whole of that rule.
 
 // An estimate is a case of its own, so nothing can use one without being able to tell.
 pub type Reading = measured(Size) | estimated(Size)
@@ -40,6 +41,44 @@ pub fn Survey.source(self) -> Source {
   count = @estimated_count()
   if count == 0 { return :measured }
   if count < @readings.size { :partly_estimated } else { :wholly_estimated }
+}
+
+// What the desk can tell about a step without its meters. `last_heard` is demand in the last step
+// that had any readings, and `rise` is how much more the thermostats and the weather forecast
+// suggest now. The thermostats still report, so that takes in any rebound.
+pub data Hint { last_heard: Int, rise: Int }
+
+fn Hint.likely_demand(self) -> Size {
+  claim result == @last_heard + @rise
+
+  @last_heard + @rise
+}
+
+// The survey that follows this one. Each report is kept, and each gap gets a labeled estimate:
+// - A silent district moves with those that reported.
+// - But while demand seems to be rising it's held from falling, unless there's cause for a fall.
+// - If none reported, demand rises to what's likely, and otherwise holds.
+pub fn Survey.next(self, reports: [Size?], hint: Hint) -> Survey {
+  require reports.size == @readings.size
+  claim result.readings.size == reports.size and every i, reading in result.readings {
+    if reports[i] is some(found) { reading == :measured(found) } else { reading is :estimated(_) }
+  }
+
+  spec filled = @moved_with(reports)
+  claim if filled.source() == :wholly_estimated {
+    result == filled.raised_to(hint.likely_demand())
+  } else if hint.rise > 0 and not filled.may_fall_from(self) {
+    result == filled.held_at(self)
+  } else {
+    result == filled
+  }
+
+  // When every meter is silent, no district's figure falls.
+  claim if result.source() == :wholly_estimated { result.is_at_least(self) }
+
+  moved = @moved_with(reports)
+  if moved.source() == :wholly_estimated { return moved.raised_to(hint.likely_demand()) }
+  if hint.rise > 0 and not moved.may_fall_from(self) { moved.held_at(self) } else { moved }
 }
 
 // What the districts that have just reported drew a step ago, and what they draw now.
@@ -86,9 +125,9 @@ spec fn Survey.none_rose(self, reports: [Size?]) -> Bool {
   }
 }
 
-// The survey that follows this one. A district that's silent is taken to have risen or fallen by
-// the same share as those that reported.
-pub fn Survey.next(self, reports: [Size?]) -> Survey {
+// These reports, with each silent district taken to have risen or fallen by the same share as those
+// that reported.
+fn Survey.moved_with(self, reports: [Size?]) -> Survey {
   require reports.size == @readings.size
   claim result.readings.size == reports.size
 
@@ -178,7 +217,7 @@ pub fn Survey.may_fall_from(self, earlier: Survey) -> Bool {
 }
 
 // The same readings, with no estimate below its district's earlier figure.
-pub fn Survey.held_at(self, earlier: Survey) -> Survey {
+fn Survey.held_at(self, earlier: Survey) -> Survey {
   require earlier.readings.size == @readings.size
   claim result.readings.size == @readings.size and every i, reading in @readings {
     result.readings[i] == match reading {
@@ -197,7 +236,7 @@ pub fn Survey.held_at(self, earlier: Survey) -> Survey {
 
 // Raises every estimate by the same share, if it takes that to bring demand up to `least`. It's for
 // a step in which no meter reported, so there's no trend to follow.
-pub fn Survey.raised_to(self, least: Size) -> Survey {
+fn Survey.raised_to(self, least: Size) -> Survey {
   require @source() == :wholly_estimated
   claim result.readings.size == @readings.size
   claim every reading in result.readings { reading is :estimated(_) }
