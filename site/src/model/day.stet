@@ -13,6 +13,8 @@ import ./supply { Generator }
 import ./town { District }
 import ./weather { Scenario, Storm, Weather }
 
+part day/advance, day/reckoning, day/comparisons
+
 // The forecaster takes the desk at 1 PM, with the morning's readings already in.
 pub const shift_start: Step = clock.at(13)
 
@@ -85,133 +87,6 @@ pub fn Day.new(scenario: Scenario) -> Day {
 }
 
 pub fn Day.is_over(self) -> Bool { @now == steps_per_day }
-
-pub fn Day.advance(edit self) {
-  claim @now == min(old @now + 1, steps_per_day) and @schedules == old @schedules
-
-  // The homes of both days carry on from where they were, through the same weather.
-  claim if old @now < steps_per_day {
-    (old self).leads_to(@managed[old @now], old @managed, @schedules)
-      and (old self).leads_to(@alone[old @now], old @alone, [])
-  }
-
-  // A step in which every meter is silent can't lower demand, or move the forecast's correction.
-  claim if 0 < old @now < steps_per_day
-      and @managed[old @now].survey.source() == :wholly_estimated {
-    @managed[old @now].survey.is_at_least(@managed[old @now - 1].survey)
-      and identical(@correction.degrees, old @correction.degrees)
-  }
-
-  // Nor does silence lower a district on either day, while demand seems to be rising.
-  claim if old @now < steps_per_day {
-    (old self).has_no_false_fall(@managed[old @now], old @managed)
-      and (old self).has_no_false_fall(@alone[old @now], old @alone)
-  }
-
-  // The forecast learns from a sample, which has no estimates in it, and from nothing else.
-  claim before Correction.learn(_, _, found) { last town.sample returned found }
-
-  if @is_over() { return }
-  expected = @outlook().project(@schedules, until: @now + 1)[0].demand
-  record = @live_through_step(@managed, @schedules)
-  twin = @live_through_step(@alone, [])
-  available = @own_supply_now()
-  if @storm is some(storm) and storm.is_unsettling(@now) { @correction.unsettle() }
-  @correction.learn(expected, town.sample(record.survey))
-  @managed.push(record)
-  @alone.push(twin)
-  @supplied.push(available)
-  @now += 1
-}
-
-spec fn Day.leads_to(self, record: Record, past: [Record], schedules: [Schedule]) -> Bool {
-  heat = weather.actual(@scenario, @storm, @now).heat()
-  outlook.are_a_step_on(record.blocks, latest_blocks(past), schedules, @now, heat)
-}
-
-// If the thermostats and the weather forecast suggest a rise, a silent district's figure only falls
-// when a meter that reported both times fell, or when the step before had no readings.
-spec fn Day.has_no_false_fall(self, record: Record, past: [Record]) -> Bool {
-  previous = past.last() else return true
-  (earlier, later) = (previous.survey.readings, record.survey.readings)
-  @expected_demand(@now, record.blocks) <= @expected_demand(@now - 1, previous.blocks)
-    or (every reading in earlier { reading is :estimated(_) })
-    or (any i in 0..later.size {
-      earlier[i] is :measured(was) and later[i] is :measured(found) and found < was
-    })
-    or every i, reading in later {
-      if reading is :estimated(guess) { guess >= earlier[i].kilowatts() }
-    }
-}
-
-fn Day.live_through_step(self, past: [Record], schedules: [Schedule]) -> Record {
-  proved require past.size == @now
-  claim @leads_to(result, past, schedules)
-  claim if identical(schedules, @schedules[..]) { result.obeys(@schedules, @now) }
-  claim if schedules.is_empty() and (every record in past { record.is_undisturbed() }) {
-    result.is_undisturbed()
-  }
-
-  // Every reading that's lost is marked as an estimate, and no other is.
-  claim every i, reading in result.survey.readings {
-    (reading is :estimated(_)) == (not past.is_empty() and @losses()[i])
-  }
-
-  // The meters read what the town drew, and the gaps are filled from the step before.
-  claim if past.last() is some(previous) {
-    heat = weather.actual(@scenario, @storm, @now).heat()
-    drawn = town.other_demand(@now, heat) + result.blocks.sum(homes => homes.kilowatts())
-    reports = town.reports(town.district_loads(drawn, @scenario.seed, @now), @losses())
-    result.survey == previous.survey.next(reports, @hint(past, result.blocks))
-  }
-
-  claim if past.last() is some(previous) and result.survey.source() == :wholly_estimated {
-    result.survey.is_at_least(previous.survey)
-  }
-
-  claim @has_no_false_fall(result, past)
-
-  sky = weather.actual(@scenario, @storm, @now)
-  var blocks = latest_blocks(past)
-  demand = outlook.run_step(edit blocks, schedules, @now, sky.heat())
-  loads = town.district_loads(demand, @scenario.seed, @now)
-
-  // The day opens with a full set of readings, so every later gap has something to start from.
-  previous = past.last() else return Record {
-    survey: Survey { readings: loads.map(load => Reading.measured(load)) },
-    blocks,
-  }
-
-  reports = town.reports(loads, @losses())
-  Record { survey: previous.survey.next(reports, @hint(past, blocks)), blocks }
-}
-
-// What the thermostats and the weather forecast say of this step, for filling in its readings.
-fn Day.hint(self, past: [Record], blocks: [Block]) -> Hint {
-  // After a step that had readings, it goes by that step alone.
-  claim if past.last() is some(previous) and previous.survey.source() != :wholly_estimated {
-    result.last_heard == previous.survey.total()
-      and result.rise
-        == @expected_demand(@now, blocks) - @expected_demand(past.size - 1, previous.blocks)
-  }
-
-  heard = past.find_last_where(record => record.survey.source() != :wholly_estimated)
-    else panic("the day opened with no readings")
-  Hint {
-    last_heard: past[heard].survey.total(),
-    rise: @expected_demand(@now, blocks) - @expected_demand(heard, past[heard].blocks),
-  }
-}
-
-// This leaves out the correction, which adds the same to every step, and so changes no difference.
-fn Day.expected_demand(self, step: Int, blocks: [Block]) -> Int {
-  heat = weather.expected(@scenario.forecast_high, @storm, step).heat()
-  town.demand(step, heat, blocks)
-}
-
-fn Day.losses(self) -> List<Bool> {
-  town.losses(@scenario.seed, @now, weather.actual(@scenario, @storm, @now).rain, @is_radio_down)
-}
 
 fn latest_blocks(past: [Record]) -> List<Block> {
   claim result.size == Group.all.size and every i, homes in result { Int(homes.group) == i }
@@ -388,121 +263,4 @@ spec fn begins_with(course: [Point], past: [Record]) -> Bool {
 fn Day.course_after(self, past: [Record], schedules: [Schedule]) -> List<Point> {
   past.map(record => Point { demand: record.survey.total(), blocks: record.blocks })
     + @outlook_after(past).project(schedules)
-}
-
-// What both days came to, by their complete readings. `needed` is how much of the bought energy
-// met demand that the town's own supply couldn't, in kilowatts for one step.
-pub data Reckoning { managed: Outcome, alone: Outcome, needed: Int }
-
-// Meters keep their readings, and the lost ones come in at midnight. This is the only way to them.
-pub fn Day.reckoning(self) -> Reckoning? {
-  claim (result is none) == (@now < steps_per_day)
-
-  if not @is_over() { return none }
-  (demand, own) = (@complete_demand(@managed), @own_supplies())
-  Reckoning {
-    managed: Outcome.of(demand, @supplies()),
-    alone: Outcome.of(@complete_demand(@alone), own),
-    needed: @purchases.needed(demand, own),
-  }
-}
-
-fn Day.complete_demand(self, past: [Record]) -> List<Int> {
-  proved require @is_over()
-
-  List.filled_by(past.size, step => @kept_readings(step, past[step].blocks).sum())
-}
-
-// What each district's meter read in a step, whether or not that reached the desk. It's worked out
-// again and not stored, so that until midnight the day holds no late reading for anything to use.
-fn Day.kept_readings(self, step: Int, blocks: [Block]) -> List<Size> {
-  proved require @is_over()
-
-  heat = weather.actual(@scenario, @storm, step).heat()
-  town.district_loads(town.demand(step, heat, blocks), @scenario.seed, step)
-}
-
-// Two days with the same calls, weather and supply stay that way, whichever readings each loses.
-pub fn lost_readings_change_no_home(take one: Day, take other: Day) -> ProofOnly<Bool> {
-  claim result
-
-  spec were_alike = one.has_same_town(other)
-  one.advance()
-  other.advance()
-  proof_only(if were_alike { one.has_same_town(other) })
-}
-
-// And they come to the same at midnight.
-pub proof fn lost_readings_change_no_verdict(one: Day, other: Day) {
-  require one.has_same_town(other)
-  claim one.reckoning() == other.reckoning()
-
-  if one.is_over() {
-    prove one.complete_demand(one.managed) == other.complete_demand(other.managed)
-    prove one.complete_demand(one.alone) == other.complete_demand(other.alone)
-  }
-}
-
-// Whether they differ only in the meters' radio, what reached the desk and what it learned.
-spec fn Day.has_same_town(self, other: Day) -> Bool {
-  identical(self, Day {
-    ..other,
-    is_radio_down: @is_radio_down,
-    correction: @correction,
-    managed: @managed,
-    alone: @alone,
-  })
-    and @now == other.now
-    and every step in 0..@now {
-      identical(@managed[step].blocks, other.managed[step].blocks)
-        and identical(@alone[step].blocks, other.alone[step].blocks)
-    }
-}
-
-// Two days that differ only in their calls, and in what came of those, have the same day left alone
-// after another step.
-pub fn calls_leave_the_twin_alone(take one: Day, take other: Day) -> ProofOnly<Bool> {
-  claim result
-
-  spec were_alike = one.has_same_twin(other)
-  one.advance()
-  other.advance()
-  proof_only(if were_alike { one.has_same_twin(other) })
-}
-
-spec fn Day.has_same_twin(self, other: Day) -> Bool {
-  identical(self, Day {
-    ..other,
-    schedules: @schedules,
-    managed: @managed,
-    correction: @correction,
-  })
-}
-
-// Two days that differ only in their purchases stay that way, so buying changes no demand, reading
-// or home on either side.
-pub fn buying_changes_nothing_else(take one: Day, take other: Day) -> ProofOnly<Bool> {
-  claim result
-
-  spec were_alike = one.differs_only_in_purchases(other)
-  one.advance()
-  other.advance()
-  proof_only(if were_alike { one.differs_only_in_purchases(other) })
-}
-
-// They have the same forecasts too, and the day left alone comes to the same at midnight.
-pub proof fn buying_changes_no_forecast(one: Day, other: Day, schedules: [Schedule]) {
-  require one.differs_only_in_purchases(other)
-  claim one.course(schedules) == other.course(schedules)
-  claim one.course_left_alone() == other.course_left_alone()
-  claim one.reckoning()?.alone == other.reckoning()?.alone
-}
-
-pub spec fn Day.differs_only_in_purchases(self, other: Day) -> Bool {
-  identical(self, Day { ..other, purchases: @purchases })
-}
-
-// Her choices are the calls and the purchases.
-pub spec fn Day.differs_only_in_choices(self, other: Day) -> Bool {
-  identical(self, Day { ..other, schedules: @schedules, purchases: @purchases })
 }
