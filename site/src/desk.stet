@@ -5,7 +5,7 @@ import ./model/clock { Step }
 import ./model/day { Day }
 import ./model/drag { Draft, Drag, Press }
 import ./model/group { Group }
-import ./model/history { CallDeed, Entry, Field, History, Undone }
+import ./model/history { CallDeed, Change, Field, History, Undone }
 import ./model/outcome { Outcome }
 import ./model/outlook
 import ./model/proposal { Plan }
@@ -26,7 +26,7 @@ pub var is_on_autopilot = false
 pub var is_desk_buying = false
 
 // Her own changes, and none of the desk's.
-var changes = History()
+var history = History()
 
 // Whether her latest change by hand turned a switch off.
 var took_over = false
@@ -76,12 +76,12 @@ pub live rest_of_day: Outcome? = if @is_over {
 pub live has_bought = @bought.energy() > 0
 pub live has_calls = @schedules.any(plan => not plan.calls.is_empty())
 pub live has_calls_to_come = @today.schedules.any(plan => plan.calls != plan.begun(@now))
-pub live can_undo = not @changes.entries.is_empty()
+pub live can_undo = not @history.changes.is_empty()
 live is_running_short = (@rest_of_day?.steps_short else 0) > 0
 
 pub fn start_day(chosen: Scenario) {
   @today = Day(chosen)
-  @changes = History()
+  @history = History()
   @held = none
   @is_playing = false
   @is_on_autopilot = false
@@ -123,7 +123,7 @@ task play {
 pub fn schedule_offer(plan: Plan) {
   before = copy @today.schedules
   adopt(plan)
-  @changes.record(:to_calls(:scheduled_an_offer, before, @today.schedules))
+  @history.record(:to_calls(:scheduled_an_offer, before, @today.schedules))
 }
 
 fn adopt(plan: Plan) {
@@ -136,7 +136,7 @@ fn adopt(plan: Plan) {
 
 pub fn set_autopilot(is_on: Bool) {
   @is_on_autopilot = is_on
-  if is_on { @changes.forget_calls() }
+  if is_on { @history.forget_calls() }
   review()
 }
 
@@ -164,14 +164,14 @@ fn meet_trouble() {
 
 // A change by hand turns off the switch that would otherwise undo it. A field that's back where it
 // began has made no change, so the switch is then as it was.
-fn take_over(edit is_on: Bool, take entry: Entry, field: Field?) {
-  if not @changes.is_continued_in(field) { @took_over = is_on }
-  count = @changes.entries.size
-  @changes.record(entry, field: field)
-  is_on = @took_over and @changes.entries.size < count
+fn take_over(edit is_on: Bool, take change: Change, field: Field?) {
+  if not @history.is_continued_in(field) { @took_over = is_on }
+  count = @history.changes.size
+  @history.record(change, field: field)
+  is_on = @took_over and @history.changes.size < count
 }
 
-pub fn leave_field() { @changes.leave_field() }
+pub fn leave_field() { @history.leave_field() }
 
 fn finish_calling(deed: CallDeed, before: [Schedule], field: Field? = none) {
   if @today.schedules == before { return }
@@ -227,12 +227,12 @@ pub fn take_buying_advice() {
   advice = copy @buying_advice else return
   before = copy @bought
   @today.buy(advice.purchases) catch _ { panic("the advice would have changed firm power") }
-  @changes.record(:to_purchases(:took_the_advice, before, advice.purchases))
+  @history.record(:to_purchases(:took_the_advice, before, advice.purchases))
 }
 
 pub fn set_desk_buying(is_on: Bool) {
   @is_desk_buying = is_on
-  if is_on { @changes.forget_purchases() }
+  if is_on { @history.forget_purchases() }
   review_purchases()
 }
 
@@ -246,7 +246,7 @@ fn review_purchases() {
 // With no change left it does nothing at all. A drag ends, since the call that it holds may be
 // gone.
 pub fn undo() -> Undone? {
-  undone = try @changes.undo(edit @today)
+  undone = try @history.undo(edit @today)
   abandon_drag()
   pause()
   review_purchases()

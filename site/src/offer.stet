@@ -1,6 +1,6 @@
 // The plans that are on offer while the clock is stopped, and which of them is being looked at.
 import ./desk
-import ./model/change { Change }
+import ./model/difference { CallDifference }
 import ./model/group { Group }
 import ./model/proposal { Plan }
 
@@ -28,9 +28,10 @@ pub fn plan_for(wanted: Choice) -> Plan? {
 }
 
 // It goes by the day's own calls and not a drag's, since those are what the plan would replace.
-pub fn changes_by(offered: Plan) -> List<(Group, Change)> {
+pub fn differences_of(offered: Plan) -> List<(Group, CallDifference)> {
   offered.schedules.flat_map(after => {
-    change.between(desk.today.schedule_of(after.group), after).map(found => (after.group, found))
+    difference.between(desk.today.schedule_of(after.group), after)
+      .map(found => (after.group, found))
   })
 }
 

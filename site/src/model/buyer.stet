@@ -6,10 +6,10 @@ import ./purchases { Blocks, Hour, Lot, Period, Purchases, block_kilowatts, line
 // The advice leaves this many kilowatts to spare.
 const cushion = 5000
 
-pub data Change { lot: Lot, from: Blocks, to: Blocks }
+pub data LotDifference { lot: Lot, from: Blocks, to: Blocks }
 
-// `changes` turn the day's purchases into these.
-pub data Advice { purchases: Purchases, changes: List<Change> }
+// `differences` are between the day's purchases and these.
+pub data Advice { purchases: Purchases, differences: List<LotDifference> }
 
 // There's none when there's nothing to change.
 pub fn advise(today: Day) -> Advice? {
@@ -17,8 +17,8 @@ pub fn advise(today: Day) -> Advice? {
   claim if result is some(advice) {
     today.purchases.can_become(advice.purchases, today.now)
       and is_just_enough(advice.purchases, own_margins(today), today.now)
-      and lists(advice.changes, today.purchases, advice.purchases)
-      and not advice.changes.is_empty()
+      and lists(advice.differences, today.purchases, advice.purchases)
+      and not advice.differences.is_empty()
   }
 
   claim if result is none {
@@ -26,8 +26,8 @@ pub fn advise(today: Day) -> Advice? {
   }
 
   wanted = fewest(today.purchases, own_margins(today), today.now)
-  changes = changes_between(today.purchases, wanted)
-  if changes.is_empty() { none } else { Advice { purchases: wanted, changes } }
+  differences = differences_between(today.purchases, wanted)
+  if differences.is_empty() { none } else { Advice { purchases: wanted, differences } }
 }
 
 // What there would be to spare at each step with nothing bought.
@@ -102,21 +102,22 @@ fn with_enough(bought: Purchases, lot: Lot, margins: [Int]) -> Purchases {
 }
 
 // Whether it has just the lots that differ, each with its old and new blocks.
-spec fn lists(changes: [Change], before: Purchases, after: Purchases) -> Bool {
-  (every change in changes {
-    change.from == before.blocks(change.lot)
-      and change.to == after.blocks(change.lot)
-      and change.from != change.to
+spec fn lists(differences: [LotDifference], before: Purchases, after: Purchases) -> Bool {
+  (every difference in differences {
+    difference.from == before.blocks(difference.lot)
+      and difference.to == after.blocks(difference.lot)
+      and difference.from != difference.to
   })
     and every lot: Lot {
-      before.blocks(lot) == after.blocks(lot) or any change in changes { change.lot == lot }
+      before.blocks(lot) == after.blocks(lot)
+        or any difference in differences { difference.lot == lot }
     }
 }
 
-fn changes_between(before: Purchases, after: Purchases) -> List<Change> {
+fn differences_between(before: Purchases, after: Purchases) -> List<LotDifference> {
   claim lists(result, before, after)
 
   purchases.all_lots()
     .filter(lot => before.blocks(lot) != after.blocks(lot))
-    .map(lot => Change { lot, from: before.blocks(lot), to: after.blocks(lot) })
+    .map(lot => LotDifference { lot, from: before.blocks(lot), to: after.blocks(lot) })
 }

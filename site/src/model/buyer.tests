@@ -14,10 +14,10 @@ test "the advice rushes for now and orders for later, and then lowers what isn't
   today.set_lost(:turbine, true)
   first = advise(today) else panic("no advice")
   expect first.purchases.bill() == 93_000
-    and first.changes == [
-      Change { lot: :rush(at(17)), from: 0, to: 4 },
-      Change { lot: :order(18), from: 0, to: 6 },
-      Change { lot: :order(19), from: 0, to: 5 },
+    and first.differences == [
+      LotDifference { lot: :rush(at(17)), from: 0, to: 4 },
+      LotDifference { lot: :order(18), from: 0, to: 6 },
+      LotDifference { lot: :order(19), from: 0, to: 5 },
     ]
   today.buy(first.purchases)
   expect advise(today) is none
@@ -25,10 +25,10 @@ test "the advice rushes for now and orders for later, and then lowers what isn't
   schedule_staggered(edit today)
   second = advise(today) else panic("no advice")
   expect second.purchases.bill() == 15_000
-    and second.changes == [
-      Change { lot: :rush(at(17)), from: 4, to: 0 },
-      Change { lot: :order(18), from: 6, to: 4 },
-      Change { lot: :order(19), from: 5, to: 1 },
+    and second.differences == [
+      LotDifference { lot: :rush(at(17)), from: 4, to: 0 },
+      LotDifference { lot: :order(18), from: 6, to: 4 },
+      LotDifference { lot: :order(19), from: 5, to: 1 },
     ]
 }
 

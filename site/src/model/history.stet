@@ -10,7 +10,7 @@ pub type CallDeed = edited_a_call | canceled_calls_to_come | scheduled_an_offer
 pub type PurchaseDeed = set_a_lot(Lot) | took_the_advice
 
 // One thing that she did.
-pub type Entry =
+pub type Change =
   | to_calls(deed: CallDeed, before: List<Schedule>, after: List<Schedule>)
   | to_purchases(deed: PurchaseDeed, before: Purchases, after: Purchases)
 
@@ -18,16 +18,16 @@ pub type Entry =
 // from having even the rest of its day back, and `running` is a call that was left under way.
 pub type Leftover = calls(Schedule, breach: Refusal?, running: Call?) | firm(Lot, Blocks)
 
-pub data Undone { entry: Entry, leftovers: List<Leftover>, is_day_changed: Bool }
+pub data Undone { change: Change, leftovers: List<Leftover>, is_day_changed: Bool }
 
 // A field of a form, in which every key is an edit.
 pub type Field = order(Lot) | release(Group)
 
 // The latest is last. `field` is where it's being made, until she leaves.
-pub type History { pub readonly entries: List<Entry>, field: Field? = none }
-  claim @field is none or not @entries.is_empty()
+pub type History { pub readonly changes: List<Change>, field: Field? = none }
+  claim @field is none or not @changes.is_empty()
 
-pub fn History.new() -> History { History { entries: [] } }
+pub fn History.new() -> History { History { changes: [] } }
 
 // Whether an edit there would be more of the latest change.
 pub fn History.is_continued_in(self, field: Field?) -> Bool {
@@ -35,11 +35,11 @@ pub fn History.is_continued_in(self, field: Field?) -> Bool {
 }
 
 // An edit that brings its field back to where it began removes the change that was made there.
-pub fn History.record(edit self, take entry: Entry, field: Field? = none) {
+pub fn History.record(edit self, take change: Change, field: Field? = none) {
   whole = if @is_continued_in(field) {
-    joined(@entries.pop() else panic("a field's change was lost"), entry)
+    joined(@changes.pop() else panic("a field's change was lost"), change)
   } else {
-    entry
+    change
   }
 
   alters_something = match whole {
@@ -47,11 +47,11 @@ pub fn History.record(edit self, take entry: Entry, field: Field? = none) {
     :to_purchases(_, before, after) => before != after
   }
 
-  if alters_something { @entries.push(whole) }
+  if alters_something { @changes.push(whole) }
   @field = if alters_something { field } else { none }
 }
 
-fn joined(first: Entry, second: Entry) -> Entry {
+fn joined(first: Change, second: Change) -> Change {
   match (first, second) {
     (:to_calls(deed, before, _), :to_calls(_, _, after)) => :to_calls(deed, before, after)
     (:to_purchases(deed, before, _), :to_purchases(_, _, after)) =>
@@ -64,28 +64,28 @@ pub fn History.leave_field(edit self) { @field = none }
 
 pub fn History.forget_calls(edit self) {
   @leave_field()
-  @entries.retain(entry => entry is :to_purchases(..))
+  @changes.retain(change => change is :to_purchases(..))
 }
 
 pub fn History.forget_purchases(edit self) {
   @leave_field()
-  @entries.retain(entry => entry is :to_calls(..))
+  @changes.retain(change => change is :to_calls(..))
 }
 
 // The latest change is used up even if it's too late for all of it, or it would bar the way to
 // those before.
 pub fn History.undo(edit self, edit today: Day) -> Undone? {
   // It uses up the latest change and no other, and puts back only what that one touched.
-  claim (result is none) == (old @entries).is_empty()
+  claim (result is none) == (old @changes).is_empty()
   claim if result is some(undone) {
-    @entries + [undone.entry] == old @entries and undone.entry.takes_back(old today, today)
+    @changes + [undone.change] == old @changes and undone.change.takes_back(old today, today)
   } else {
     identical(today, old today)
   }
 
   // A change that's undone at once is undone in full.
   claim if result is some(undone) {
-    match undone.entry {
+    match undone.change {
       :to_calls(_, before, after) => if (old today).schedules == after
           and schedule.revises(before, after, today.now) {
         today.schedules == before
@@ -98,7 +98,7 @@ pub fn History.undo(edit self, edit today: Day) -> Undone? {
   }
 
   // It never splits a call, or makes up a release.
-  claim if result is some(undone) and undone.entry is :to_calls(_, before, _) {
+  claim if result is some(undone) and undone.change is :to_calls(_, before, _) {
     every i, plan in (old today).schedules {
       are_as_scheduled(today.schedules[i].calls, plan, before[i], today.now)
     }
@@ -110,22 +110,22 @@ pub fn History.undo(edit self, edit today: Day) -> Undone? {
   claim (old today).purchases.can_become(today.purchases, today.now)
 
   @leave_field()
-  entry = try @entries.pop()
+  change = try @changes.pop()
   (schedules, bought) = (copy today.schedules, copy today.purchases)
-  leftovers = match entry {
+  leftovers = match change {
     :to_calls(_, before, after) => undo_calls(edit today, before, after)
     :to_purchases(_, before, after) => undo_purchases(edit today, before, after)
   }
 
   Undone {
-    entry,
+    change,
     leftovers,
     is_day_changed: today.schedules != schedules or today.purchases != bought,
   }
 }
 
 // Whether `later` has the calls and purchases of `earlier`, but for what this change touched.
-spec fn Entry.takes_back(self, earlier: Day, later: Day) -> Bool {
+spec fn Change.takes_back(self, earlier: Day, later: Day) -> Bool {
   match self {
     :to_calls(_, before, after) => later.purchases == earlier.purchases
       and every i, plan in earlier.schedules {

@@ -108,11 +108,11 @@ test "what alters nothing isn't kept, and each kind of change can be forgotten a
   var today = Day(:scorcher), history = History()
   call(edit today, edit history, :pecan, [])
   buy(edit today, edit history, Purchases())
-  expect history.entries.is_empty()
+  expect history.changes.is_empty()
   call(edit today, edit history, :pecan, [hours(16, 18)])
   buy(edit today, edit history, Purchases().having(:order(17), 1))
-  both = copy history.entries
+  both = copy history.changes
   kept = each(0, 1)
   if kept == 0 { history.forget_purchases() } else { history.forget_calls() }
-  expect history.entries == [both[kept]]
+  expect history.changes == [both[kept]]
 }

@@ -200,7 +200,7 @@ test "buying agrees with a plain model of the line, and changes nothing else" (
 }
 
 // Makes a deal, and records it if it's a change.
-fn make_recorded(edit today: Day, edit changes: History, deal: Deal) {
+fn make_recorded(edit today: Day, edit history: History, deal: Deal) {
   (schedules, bought) = (copy today.schedules, copy today.purchases)
   match deal {
     :order(hour, blocks) => _ = tries_to_buy(edit today, :order(hour), blocks)
@@ -210,8 +210,8 @@ fn make_recorded(edit today: Day, edit changes: History, deal: Deal) {
     :other(move) => make(edit today, move)
   }
 
-  changes.record(:to_calls(:edited_a_call, schedules, today.schedules))
-  changes.record(:to_purchases(:took_the_advice, bought, today.purchases))
+  history.record(:to_calls(:edited_a_call, schedules, today.schedules))
+  history.record(:to_purchases(:took_the_advice, bought, today.purchases))
 }
 
 test "Undo goes back through copies of the day, and keeps to the past and to firm power" (
@@ -219,12 +219,12 @@ test "Undo goes back through copies of the day, and keeps to the past and to fir
   deals: List<Deal>,
 ) {
   set_time_limit(120s)
-  var today = Day(scenario), changes = History(), copies = List<Day>()
+  var today = Day(scenario), history = History(), copies = List<Day>()
   for deal in deals[..min(deals.size, 16)] {
     before = copy today
-    make_recorded(edit today, edit changes, deal)
+    make_recorded(edit today, edit history, deal)
     if (today.schedules, today.purchases) == (before.schedules, before.purchases) { continue }
-    var at_once = copy today, rest = copy changes
+    var at_once = copy today, rest = copy history
     expect rest.undo(edit at_once)?.leftovers == [] and at_once == before
     copies.push(before)
   }
@@ -232,7 +232,7 @@ test "Undo goes back through copies of the day, and keeps to the past and to fir
   ended = copy today
   var is_whole = true
   for was in reverse copies {
-    undone = changes.undo(edit today) else panic("a change was forgotten")
+    undone = history.undo(edit today) else panic("a change was forgotten")
     is_whole = is_whole and undone.leftovers.is_empty()
     if is_whole or was.now == today.now {
       expect (today.schedules, today.purchases) == (was.schedules, was.purchases)
@@ -246,6 +246,6 @@ test "Undo goes back through copies of the day, and keeps to the past and to fir
     }
   }
 
-  expect changes.undo(edit today) is none
+  expect history.undo(edit today) is none
   expect today.purchases == ended.purchases.firm_part(today.now)
 }

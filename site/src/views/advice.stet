@@ -6,7 +6,7 @@ import ../model/proposal { Plan }
 import ../model/savings { Savings }
 import ../model/supply
 import ../offer { Choice }
-import ./changes { Changes }
+import ./differences { Differences }
 import ./run_sheet { RunSheet }
 import ./words
 
@@ -69,7 +69,7 @@ view Offers() {
       if offer.plan_for(choice) is some(plan) { <Offer choice={choice} plan={plan}/> }
     }
   </div>
-  if @has_calls and offer.plan_for(offer.choice) is some(picked) { <Changes plan={picked}/> }
+  if @has_calls and offer.plan_for(offer.choice) is some(picked) { <Differences plan={picked}/> }
 
   // The second click of a double click could schedule the next offer, unseen.
   <button class="primary" on.click={if event.click_count <= 1 { offer.accept() }}>
@@ -81,7 +81,7 @@ view Offer(choice: Choice, plan: Plan) {
   live rest = Outcome.of(plan.demand, desk.supplies, from: desk.now)
   live saved = Savings.of_town(desk.alone_course, desk.today.course(plan.schedules)).in_tenths()
   live calls = plan.schedules.sum(it => it.calls.size)
-  live only_cancels = offer.changes_by(plan).all(((_, change)) => change is :canceled(_))
+  live only_cancels = offer.differences_of(plan).all(((_, found)) => found is :canceled(_))
   live is_second_peak = @rest.peak.kilowatts > desk.left_alone.peak.kilowatts
 
   <button

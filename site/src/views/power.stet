@@ -35,13 +35,13 @@ view Listing(advice: Advice) {
   <div class="buying-advice">
     <h3 class="eyebrow">"The desk's advice"</h3>
     <ul>
-      for i, change in advice.changes key i {
+      for i, difference in advice.differences key i {
         <li>
-          <b class={if change.lot is :rush(_) { "rushed" } else { "ordered" }}>
-            {words.lot(change.lot)}
+          <b class={if difference.lot is :rush(_) { "rushed" } else { "ordered" }}>
+            {words.lot(difference.lot)}
           </b>
           <span>
-            <span class="muted">"{words.blocks(change.from)} to"</span> " {words.blocks(change.to)}"
+            <span class="muted">"{words.blocks(difference.from)} to"</span> " {words.blocks(difference.to)}"
           </span>
         </li>
       }

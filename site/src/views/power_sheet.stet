@@ -41,7 +41,7 @@ view Rush(lot: Lot) {
   live blocks = desk.bought.blocks(lot)
   live now = lot.start()
 
-  fn change(added: Int) {
+  fn add_blocks(added: Int) {
     @refusal = ""
     if @blocks + added < 0 {
       @refusal = words.power_refusal(:rush_is_firm)
@@ -53,8 +53,8 @@ view Rush(lot: Lot) {
 
   // The buttons come first, so that they stay put as the words change.
   <div class="row">
-    <button on.click={change(1)}>"Rush {words.power(block_kilowatts)}"</button>
-    <button on.click={change(-1)}>"Take back {words.power(block_kilowatts)}"</button>
+    <button on.click={add_blocks(1)}>"Rush {words.power(block_kilowatts)}"</button>
+    <button on.click={add_blocks(-1)}>"Take back {words.power(block_kilowatts)}"</button>
   </div>
   <p class="flowing" role="status">
     "Until {clock.time_text(lot.end())} the line carries {words.power(desk.bought.flow(@now))}, "

@@ -10,40 +10,40 @@ table Move | label: Str {
   start    | "Start"
 }
 
-data Entry { at: Step, move: Move, group: Group }
+data Cue { at: Step, move: Move, group: Group }
 
-fn entries_to_come() -> List<Entry> {
-  var entries = List<Entry>()
+fn cues_to_come() -> List<Cue> {
+  var cues = List<Cue>()
   for plan in desk.schedules {
     for call in plan.calls {
       if call.start >= desk.now {
-        entries.push(Entry { at: call.start, move: :start, group: plan.group })
+        cues.push(Cue { at: call.start, move: :start, group: plan.group })
       }
 
       if call.end > desk.now {
-        entries.push(Entry { at: call.end, move: :release, group: plan.group })
+        cues.push(Cue { at: call.end, move: :release, group: plan.group })
       }
     }
   }
 
-  entries.sorted_by(entry => entry.at)
+  cues.sorted_by(cue => cue.at)
 }
 
 pub view RunSheet() {
-  live entries = entries_to_come()
+  live cues = cues_to_come()
 
   <div class="run-sheet">
     <h3 class="eyebrow">
       "Up next"
-      if @entries.size > most_shown { " ({most_shown} of {@entries.size})" }
+      if @cues.size > most_shown { " ({most_shown} of {@cues.size})" }
     </h3>
-    if @entries.is_empty() { <p>"No starts or releases are scheduled."</p> }
+    if @cues.is_empty() { <p>"No starts or releases are scheduled."</p> }
     <ol>
-      for i, entry in @entries[..min(@entries.size, most_shown)] key i {
+      for i, cue in @cues[..min(@cues.size, most_shown)] key i {
         <li>
-          <time>{clock.time_text(entry.at)}</time>
-          <b class={entry.move.name}>{entry.move.label}</b>
-          <span>{entry.group.label}</span>
+          <time>{clock.time_text(cue.at)}</time>
+          <b class={cue.move.name}>{cue.move.label}</b>
+          <span>{cue.group.label}</span>
         </li>
       }
     </ol>

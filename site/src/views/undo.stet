@@ -2,8 +2,8 @@
 import icons { Icon }
 import widgets/toasts
 import ../desk
-import ../model/change
-import ../model/history { Entry, Leftover, Undone }
+import ../model/difference
+import ../model/history { Change, Leftover, Undone }
 import ../model/purchases { Lot }
 import ../model/schedule { Schedule }
 import ./words
@@ -27,7 +27,7 @@ pub fn undo_and_tell() {
 }
 
 fn outcome(undone: Undone) -> Text {
-  what = deed(undone.entry)
+  what = deed(undone.change)
   if undone.leftovers.is_empty() { return "Undid {what}." }
   var sentences = undone.leftovers.filter_map(leftover)
   if still_running(undone.leftovers) is some(text) { sentences.push(text) }
@@ -39,8 +39,8 @@ fn outcome(undone: Undone) -> Text {
   }
 }
 
-fn deed(entry: Entry) -> Text {
-  match entry {
+fn deed(change: Change) -> Text {
+  match change {
     :to_calls(:edited_a_call, before, after) =>
       before.flat_map(was => call_edits(was, after[Int(was.group)])).join(" and ")
     :to_calls(:canceled_calls_to_come, _, _) => "canceling the calls to come"
@@ -53,7 +53,7 @@ fn deed(entry: Entry) -> Text {
 
 fn call_edits(before: Schedule, after: Schedule) -> List<Text> {
   who = before.group.label
-  change.between(before, after).map(found => match found {
+  difference.between(before, after).map(found => match found {
     :new(call) => "calling {who} for {words.span(call)}"
     :canceled(call) => "canceling {who}'s {words.span(call)} call"
     :moved(from, to) => "moving {who}'s call from {words.span(from)} to {words.span(to)}"

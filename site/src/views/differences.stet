@@ -1,23 +1,25 @@
 // What scheduling an offer would do to the day's calls.
-import ../model/change { Change }
+import ../model/difference { CallDifference }
 import ../model/group { Group }
 import ../model/proposal { Plan }
 import ../offer
 import ./words
 
-pub view Changes(plan: Plan) {
+pub view Differences(plan: Plan) {
   <div class="changes">
     <h3 class="eyebrow">"What the picked plan changes"</h3>
     <ul>
-      for i, (who, change) in offer.changes_by(plan) key i { <Row group={who} change={change}/> }
+      for i, (who, difference) in offer.differences_of(plan) key i {
+        <Row group={who} difference={difference}/>
+      }
     </ul>
   </div>
 }
 
-view Row(group: Group, change: Change) {
+view Row(group: Group, difference: CallDifference) {
   <li>
     <b>{group.label}</b>
-    match change {
+    match difference {
       :new(call) => {
         <span class="new">"new"</span><span>{words.span(call)}</span>
       }
