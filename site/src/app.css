@@ -39,8 +39,8 @@ aside {
   gap: 12px;
 }
 
-/* The advice keeps its height as offers come and go, so the buttons under it stay put. Only a
-   list of changes makes it taller. */
+/* The plans' panel keeps its height as offers come and go, so the buttons under it stay put. Only
+   a list of changes makes it taller. */
 aside > :global(:first-child) { min-height: 332px }
 
 /* During a drag the plot takes up any change in the words round it, and the browser mustn't scroll
@@ -48,19 +48,19 @@ aside > :global(:first-child) { min-height: 332px }
    keeping its place when the drag ends. */
 .board { display: grid; grid-template-columns: minmax(0, 1fr); align-content: start }
 .timeline { display: flex; flex-direction: column }
-.dragging .board { grid-template-rows: var(--held-timeline) }
+.dragging .board { grid-template-rows: var(--timeline-height) }
 .timeline > :global(:not(.lanes)) { overflow-anchor: none }
 
 /* If the page got shorter, it would be scrolled back. */
-.dragging::after { content: ""; position: absolute; top: 0; width: 1px; height: var(--held-page) }
+.dragging::after { content: ""; position: absolute; top: 0; width: 1px; height: var(--page-height) }
 
 @media (max-width: 1020px) {
   main { grid-template-columns: minmax(0, 1fr) }
 
-  /* In one column the advice goes above the chart, which shows the plan that's picked. */
+  /* In one column the plans go above the chart, which shows the plan that's picked. */
   aside { display: contents }
   main > :global(:first-child), aside > :global(:first-child) { order: -1 }
-  .dragging aside > :global(:first-child) { height: var(--held-advice); overflow-anchor: none }
+  .dragging aside > :global(:first-child) { height: var(--plans-height); overflow-anchor: none }
 }
 
 /* The chart and the groups' lanes share these margins, so their clocks line up. */

@@ -6,13 +6,13 @@ import widgets/toasts
 import ./desk
 import ./model/clock
 import ./model/weather { Scenario }
-import ./views/advice { Advice }
 import ./views/chart { Chart }
 import ./views/figures { Figures }
 import ./views/help { Action, Help }
 import ./views/lanes { Lanes }
 import ./views/ledger { Ledger }
 import ./views/details { Details }
+import ./views/plans { Plans }
 import ./views/power { Power }
 import ./views/power_lane { PowerLane }
 import ./views/power_sheet { PowerSheet }
@@ -26,14 +26,14 @@ var shows_power_sheet = false
 
 // Words that follow a drag can wrap differently, which would move the lanes under the pointer. So
 // these parts keep the heights that they had when it went down.
-data Heights { whole: F64 = 0.0, advice: F64 = 0.0, timeline: F64 = 0.0 }
+data Heights { whole: F64 = 0.0, plans: F64 = 0.0, timeline: F64 = 0.0 }
 
-var held = Heights {}
+var heights = Heights {}
 
-fn hold_heights() {
-  @held = Heights {
+fn keep_heights() {
+  @heights = Heights {
     whole: height_of("html"),
-    advice: height_of("aside > :first-child"),
+    plans: height_of("aside > :first-child"),
     timeline: height_of(".timeline"),
   }
 }
@@ -65,9 +65,9 @@ view Page() {
   <div
     class="desk dark"
     class.dragging={desk.draft is not none}
-    style.--held-page="{@held.whole}px"
-    style.--held-advice="{@held.advice}px"
-    style.--held-timeline="{@held.timeline}px"
+    style.--page-height="{@heights.whole}px"
+    style.--plans-height="{@heights.plans}px"
+    style.--timeline-height="{@heights.timeline}px"
     on.keydown={
       command = @listener.press(event, help.commands) else return
 
@@ -83,12 +83,12 @@ view Page() {
         <div class="timeline">
           <Figures/>
           <Chart/>
-          <Lanes on.grab={hold_heights()}/>
+          <Lanes on.grab={keep_heights()}/>
           <PowerLane on.open={open_power_sheet()}/>
         </div>
       </section>
       <aside>
-        if desk.rest_of_day is some(rest) { <Advice rest={rest}/> }
+        if desk.rest_of_day is some(rest) { <Plans rest={rest}/> }
         if desk.reckoning is some(final) { <Report final={final}/> }
         <Trouble/>
         <Power on.open={open_power_sheet()}/>

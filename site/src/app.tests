@@ -3,7 +3,7 @@ import ./model/clock
 import ./model/day { Day }
 import ./model/helpers { demands }
 import ./model/outlook
-import ./reading { figure, heights, is_drawn_from, pick_day, skip_hours, time }
+import ./page_helpers { figure, heights, is_drawn_from, pick_day, skip_hours, time }
 
 with test_tabs
 

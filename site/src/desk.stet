@@ -17,12 +17,12 @@ import ./model/weather { Scenario }
 // How long ten minutes take while the day plays.
 const step_time = 500ms
 
-// The autopilot reviews its plan every half hour.
+// While the desk is replanning, it reviews its calls every half hour.
 const review_steps = 3
 
 pub var today = Day(:scorcher)
 pub var is_playing = false
-pub var is_on_autopilot = false
+pub var is_desk_replanning = false
 pub var is_desk_buying = false
 
 // Her own changes, and none of the desk's.
@@ -84,7 +84,7 @@ pub fn start_day(chosen: Scenario) {
   @history = History()
   @held = none
   @is_playing = false
-  @is_on_autopilot = false
+  @is_desk_replanning = false
   @is_desk_buying = false
 }
 
@@ -99,13 +99,13 @@ pub fn pause() { @is_playing = false }
 fn tick() {
   @held = none
   @today.advance()
-  if @now % review_steps == 0 { review() }
+  if @now % review_steps == 0 { review_calls() }
   review_purchases()
   if @is_over { pause() }
 }
 
-// The clock waits during a drag. It stops when a shortfall first shows, unless the autopilot is
-// there to deal with it.
+// The clock waits during a drag. It stops when a shortfall first shows, unless the desk is
+// replanning, and so will deal with it.
 task play {
   run while @is_playing and @held is none
 
@@ -113,7 +113,7 @@ task play {
     was_running_short = @is_running_short
     await sleep(step_time)
     tick()
-    if @is_running_short and not was_running_short and not @is_on_autopilot {
+    if @is_running_short and not was_running_short and not @is_desk_replanning {
       toasts.show("The clock stopped, because the forecast now passes supply.", kind: :warning)
       pause()
     }
@@ -134,14 +134,14 @@ fn adopt(plan: Plan) {
   review_purchases()
 }
 
-pub fn set_autopilot(is_on: Bool) {
-  @is_on_autopilot = is_on
+pub fn set_desk_replanning(is_on: Bool) {
+  @is_desk_replanning = is_on
   if is_on { @history.forget_calls() }
-  review()
+  review_calls()
 }
 
-fn review() {
-  if @is_on_autopilot and proposal.propose(@today) is some(plan) { adopt(plan) }
+fn review_calls() {
+  if @is_desk_replanning and proposal.propose(@today) is some(plan) { adopt(plan) }
 }
 
 pub fn add_storm() {
@@ -158,7 +158,7 @@ pub fn set_lost(generator: Generator, is_lost: Bool) {
 pub fn set_radio_down(is_down: Bool) { @today.set_radio_down(is_down) }
 
 fn meet_trouble() {
-  if @is_on_autopilot { review() } else { pause() }
+  if @is_desk_replanning { review_calls() } else { pause() }
   review_purchases()
 }
 
@@ -175,7 +175,7 @@ pub fn leave_field() { @history.leave_field() }
 
 fn finish_calling(deed: CallDeed, before: [Schedule], field: Field? = none) {
   if @today.schedules == before { return }
-  take_over(edit @is_on_autopilot, :to_calls(deed, before, @today.schedules), field)
+  take_over(edit @is_desk_replanning, :to_calls(deed, before, @today.schedules), field)
   review_purchases()
 }
 

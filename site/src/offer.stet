@@ -11,7 +11,7 @@ pub table Choice | label: Str {
 
 pub var choice = Choice.staggered
 
-live is_open = not desk.is_playing and not desk.is_on_autopilot
+live is_open = not desk.is_playing and not desk.is_desk_replanning
 live staggered: Plan? = if @is_open { proposal.propose(desk.today) } else { none }
 
 // The obvious plan is only there to set beside the desk's own.

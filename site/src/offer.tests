@@ -4,8 +4,8 @@ import ./model/day { Day }
 import ./model/group { Group }
 import ./model/helpers { demands }
 import ./model/weather { Scenario }
-import ./reading {
-  add_call, advice, call_by_hand, calls, figure, heights, is_drawn_from, open_day, pick_day, rows,
+import ./page_helpers {
+  add_call, call_by_hand, calls, figure, headline, heights, is_drawn_from, open_day, pick_day, rows,
   skip_hours, skip_to, totals,
 }
 
@@ -15,7 +15,7 @@ fn pick_at_once(tab: test_tabs.BrowserTab) { tab.click(css(".offer.at_once")) }
 
 test "two plans are offered, and the chart shows the one that's picked" {
   tab = open_tab("/")
-  expect advice(tab) == "You'll be 17 MW short at 5:20 PM"
+  expect headline(tab) == "You'll be 17 MW short at 5:20 PM"
   expect tab.texts(css(".offer > *")) == [
     "Staggered",
     "17 MW spare",
@@ -45,7 +45,7 @@ test "a plan that's scheduled becomes the forecast, beside the day left alone" {
   tab.click("Schedule this plan")
   expect heights(tab, "polyline.forecast") == offered
   expect is_drawn_from(heights(tab, "polyline.alone"), demands(Day(:scorcher).course([])))
-  expect advice(tab) == "Enough power for the rest of the day"
+  expect headline(tab) == "Enough power for the rest of the day"
   expect not tab.is_visible("Schedule this plan")
 }
 
@@ -53,9 +53,9 @@ test "after calling everyone at once, the desk blames the rebound and offers its
   tab = open_tab("/")
   pick_at_once(tab)
   tab.click("Schedule this plan")
-  expect advice(tab).starts_with("The rebound leaves you")
+  expect headline(tab).starts_with("The rebound leaves you")
   tab.click("Schedule this plan")
-  expect advice(tab) == "Enough power for the rest of the day"
+  expect headline(tab) == "Enough power for the rest of the day"
 }
 
 test "the offer is put away while the day plays, and comes back with the desk's plan picked" {
@@ -68,7 +68,7 @@ test "the offer is put away while the day plays, and comes back with the desk's 
   expect tab.attribute(css(".offer.staggered"), "aria-pressed") == "true"
 }
 
-test "the autopilot gets through the heat dome" {
+test "the desk's replanning gets through the heat dome" {
   tab = open_tab("/")
   pick_day(tab, "Tuesday: the heat dome")
   tab.click("Let the desk replan by itself")
@@ -248,7 +248,7 @@ test "scheduling an offer makes just the changes that it listed" {
   expect taken_off.sorted() == before.filter(call => not after.has(call)).sorted()
 }
 
-// Without its list the advice is shorter, which puts "Restore 30 MW" under the pointer. Stet's
+// Without its list the panel is shorter, which puts "Restore 30 MW" under the pointer. Stet's
 // pages drop the rest of a double click when that happens.
 test "a double click on Schedule does nothing more than a click, under a long list of changes" {
   tab = open_tab("/")

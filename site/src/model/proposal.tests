@@ -6,7 +6,7 @@ import ./weather { Scenario }
 
 fn peak_of(demand: [Int]) -> Int { demand.max() else panic("no steps") }
 
-// Takes whatever's proposed every half hour, as the page's autopilot does.
+// Takes whatever's proposed every half hour, as the desk's replanning does.
 fn follow_until(edit today: Day, step: Int) {
   while today.now < min(step, clock.steps_per_day) {
     if today.now % 3 == 0 and propose(today) is some(plan) { today.adopt(plan.schedules) }
@@ -67,7 +67,7 @@ test "a call that has begun gets another release, if its rebound would make a se
   expect peak_of((propose(today) else panic("no plan")).demand) <= alone
 }
 
-test "whichever group is called when a storm comes, taking the desk's advice leaves no second peak" {
+test "whichever group is called when a storm comes, taking the desk's plan leaves no second peak" {
   set_time_limit(5m)
   warning = at(15, minute: each(30, 50))
   var today = warned_during_call(each(Group.all), at(17) + 2 * each(0..5), warning)

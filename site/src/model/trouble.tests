@@ -12,7 +12,7 @@ import ./weather { Scenario }
 // When each button is pressed, if it is.
 data Trouble { storm: Step? = none, outage: Step? = none, loss: (Step, Generator)? = none }
 
-// Makes any trouble that's due, and says whether it's of a kind that the autopilot reviews.
+// Makes any trouble that's due, and says whether it's of a kind that makes the desk replan.
 fn Trouble.strike(self, edit today: Day) -> Bool {
   if @outage == today.now { today.set_radio_down(true) }
   if @storm == today.now { today.add_storm() }
@@ -28,7 +28,7 @@ fn review(edit today: Day) {
   if proposal.propose(today) is some(plan) { today.adopt(plan.schedules) }
 }
 
-fn on_autopilot(scenario: Scenario, trouble: Trouble, until: Step = steps_per_day) -> Day {
+fn replanned_day(scenario: Scenario, trouble: Trouble, until: Step = steps_per_day) -> Day {
   var today = Day(scenario)
   while today.now < until {
     if today.now % 3 == 0 { review(edit today) }
@@ -120,7 +120,7 @@ test "estimates follow a storm down, even when no meter has reported twice runni
 }
 
 test "while no meter reports, demand follows the climb after a storm" {
-  today = on_autopilot(:false_alarm, Trouble { storm: at(16), outage: at(16) })
+  today = replanned_day(:false_alarm, Trouble { storm: at(16), outage: at(16) })
   (real, six) = (real_demands(today, today.alone), at(18))
   expect today.alone[six - 3..=six].all(record => record.survey.estimated_count() == 10)
   expect today.alone[six].survey.total() * 100 / real[six] == 99
@@ -145,7 +145,7 @@ test "a shortfall still shows when its step has no readings" {
   expect today.managed[step].survey.total() > today.own_supply_now()
 }
 
-test "with a storm, an outage and a lost generator, the autopilot doesn't raise the real peak" {
+test "with a storm, an outage and a lost generator, replanning doesn't raise the real peak" {
   set_time_limit(5m)
   trouble = Trouble {
     storm: at(13) + 3 * each(0..11),
@@ -153,7 +153,7 @@ test "with a storm, an outage and a lost generator, the autopilot doesn't raise 
     loss: if each(false, true) { (at(16), Generator.turbine) } else { none },
   }
 
-  (managed, alone) = real_peaks(on_autopilot(each(Scenario.all), trouble))
+  (managed, alone) = real_peaks(replanned_day(each(Scenario.all), trouble))
   expect managed <= alone
 }
 
@@ -161,7 +161,7 @@ test "with a storm, an outage and a lost generator, the autopilot doesn't raise 
 // town ran short.
 test "the forecast keeps up with the steam after a storm, though few meters report" {
   trouble = Trouble { storm: at(15, minute: 20), outage: at(each(13..=17)) }
-  (managed, alone) = real_peaks(on_autopilot(:false_alarm, trouble))
+  (managed, alone) = real_peaks(replanned_day(:false_alarm, trouble))
   expect managed <= alone < 745_000
 }
 
@@ -172,7 +172,7 @@ fn rest_of(today: Day, schedules: [Schedule]) -> Outcome {
 // Three calls are still to come, and one's rebound would top the peak without them by 0.1 MW.
 test "one call's second peak doesn't cost the desk all of its calls to come" {
   trouble = Trouble { storm: at(14, minute: 30), loss: (at(13), Generator.steam_unit) }
-  today = on_autopilot(:false_alarm, trouble, until: at(17))
+  today = replanned_day(:false_alarm, trouble, until: at(17))
   plan = proposal.propose(today) else panic("no plan")
   (before, after) = (rest_of(today, today.schedules), rest_of(today, plan.schedules))
   expect after.peak.kilowatts < before.peak.kilowatts
@@ -199,17 +199,17 @@ test "a new plan adds at most 1 MWh to a shortfall, and 1 more for each MW off t
 
 test "a call that's no longer needed after a storm warning is released before it can make a peak" {
   trouble = Trouble { storm: at(15, minute: 50), outage: at(17), loss: (at(15), Generator.peaker) }
-  expect real_peaks(on_autopilot(:false_alarm, trouble)) == (720_254, 720_254)
+  expect real_peaks(replanned_day(:false_alarm, trouble)) == (720_254, 720_254)
 }
 
 // README.md gives this day, as a limit of what the desk can promise.
 test "a forecast that's too low can still let the rebound make a real second peak" {
   trouble = Trouble { storm: at(15, minute: 50), outage: at(13), loss: (at(13), Generator.peaker) }
-  expect real_peaks(on_autopilot(:false_alarm, trouble)) == (723_056, 720_254)
+  expect real_peaks(replanned_day(:false_alarm, trouble)) == (723_056, 720_254)
 }
 
 test "estimates can show a second peak that wasn't quite there, until the late readings are in" {
-  today = on_autopilot(:false_alarm, Trouble { storm: at(15, minute: 30), outage: at(18) })
+  today = replanned_day(:false_alarm, Trouble { storm: at(15, minute: 30), outage: at(18) })
   expect real_peaks(today) == (735_833, 736_015)
   expect [today.managed, today.alone].map(past => past.map(record => record.survey.total()).max())
     == [736_502, 735_111]

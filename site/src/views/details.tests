@@ -2,7 +2,7 @@ import test_tabs { css, open_tab }
 import ../model/clock { at }
 import ../model/day { Day }
 import ../model/helpers { run_until }
-import ../reading { figure, heights, is_drawn_from, open_day, rows, skip_hours, skip_to }
+import ../page_helpers { figure, heights, is_drawn_from, open_day, rows, skip_hours, skip_to }
 
 with test_tabs
 

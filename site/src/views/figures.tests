@@ -2,7 +2,7 @@
 import test_tabs { BrowserTab, css, open_tab }
 import ../model/clock { at }
 import ../model/day { Day, Record }
-import ../reading { figure, heights, pick_day, rows, skip_hours }
+import ../page_helpers { figure, heights, pick_day, rows, skip_hours }
 
 with test_tabs
 

@@ -3,8 +3,8 @@ import ../model/clock { Step }
 import ../model/drag { Drag }
 import ../model/helpers { hours }
 import ../model/schedule { Call, Schedule }
-import ../reading {
-  add_call, advice, call_by_hand, calls, figure, heights, point, skip_hours, skip_to,
+import ../page_helpers {
+  add_call, call_by_hand, calls, figure, headline, heights, point, skip_hours, skip_to,
   start_dragging, time,
 }
 
@@ -74,7 +74,7 @@ test "a call that has begun can be made longer without a pointer" {
   expect calls(tab, "pecan") == ["2:00–5:30"]
 }
 
-test "moving a release in the form takes off the autopilot, which then leaves it alone" {
+test "moving a release in the form turns off replanning, which then leaves it alone" {
   tab = open_tab("/")
   tab.click("Let the desk replan by itself")
   skip_hours(tab, 4)
@@ -118,7 +118,7 @@ test "the form can move a release to just the times that a drag can" {
     == draggable_releases(plan, clock.at(hour))
 }
 
-test "canceling the calls to come leaves those that have begun, and takes off the autopilot" {
+test "canceling the calls to come leaves those that have begun, and turns off replanning" {
   tab = open_tab("/")
   tab.click("Let the desk replan by itself")
   skip_hours(tab, 3)
@@ -203,7 +203,7 @@ test "a lane's agreed hours and its calls line up with the chart's clock" {
 }
 
 // At 4 PM Pecan's call has begun, Yucca's is still to come, and Roadrunner has none.
-test "every other way to change a call by hand takes off the autopilot too" {
+test "every other way to change a call by hand turns off replanning too" {
   tab = open_tab("/")
   tab.click("Let the desk replan by itself")
   skip_hours(tab, 3)
@@ -259,7 +259,7 @@ test "the day's first drag doesn't move the lanes, and Undo is in view with them
   expect calls(tab, "pecan") == []
 }
 
-// The legend, the hint and the advice's headline each wrap at some of these widths. A short window
+// The legend, the hint and the plans' headline each wrap at some of these widths. A short window
 // has the top of the chart out of view, where the browser would scroll to keep it in place. None is
 // under 390, where a label wraps only in capitals, which the page doesn't see while it's tested.
 test "nor does a drag that's stopped, that makes a rebound, or that squeezes the last call away" {
@@ -270,7 +270,7 @@ test "nor does a drag that's stopped, that makes a rebound, or that squeezes the
   expect_still(tab, "roadrunner", [15, 16, 17, 21, 10])
   expect tab.count(css(".stopped")) == 1
   point(tab, "roadrunner", 17)
-  expect advice(tab).starts_with("The rebound leaves you")
+  expect headline(tab).starts_with("The rebound leaves you")
   tab.pointer_up()
   expect_still(tab, "roadrunner", [17, 16, 15])
   expect calls(tab, "roadrunner") == []
@@ -288,7 +288,7 @@ test "nor does one that shortens the page while it's scrolled to the end" {
 const desk_replans = "Let the desk replan by itself"
 const staggered: List<Text> = ["4:20–6:50", "4:40–6:40", "4:00–7:10", "3:40–7:20", "5:00–6:10"]
 
-fn phone_on_autopilot() -> BrowserTab {
+fn phone_replanning() -> BrowserTab {
   tab = open_blank_tab()
   tab.add_touch_screen()
   tab.resize(390, 800)
@@ -323,7 +323,7 @@ fn is_untouched(tab: BrowserTab) -> Bool {
 
 test "a tap that slips changes nothing, but a drag can come back to ten minutes" {
   set_time_limit(5m)
-  tab = phone_on_autopilot()
+  tab = phone_replanning()
   (five, step) = (pixels_to(tab, F64(clock.at(17))), pixels_to(tab, 1.0))
   slide(tab, "live_oak", [five, five + 2.0])
   expect calls(tab, "live_oak") == []
@@ -337,7 +337,7 @@ test "a tap that slips changes nothing, but a drag can come back to ten minutes"
 // They're in an empty lane, and on the start, the middle and the end of Pecan's call.
 test "wherever a press is, it's a tap until a finger has moved 8 px, or a mouse 4" {
   set_time_limit(5m)
-  tab = phone_on_autopilot()
+  tab = phone_replanning()
   (is_finger, least) = each((true, 8.0), (false, 4.0))
   way = each(-1.0, 1.0)
   places = [("live_oak", 48.5), ("pecan", 42.5), ("pecan", 50.5), ("pecan", 60.5)].map(
@@ -359,7 +359,7 @@ test "wherever a press is, it's a tap until a finger has moved 8 px, or a mouse 
 
 test "two fingers that tap a lane together aren't a drag from one to the other" {
   set_time_limit(5m)
-  tab = phone_on_autopilot()
+  tab = phone_replanning()
   (lane, first) = (css("#lane-roadrunner .lane"), pixels_to(tab, F64(clock.at(14))))
   tab.finger_down(lane, first, 12.0)
   tab.finger_down(lane, pixels_to(tab, F64(clock.at(17))), 12.0, finger: 2)

@@ -2,7 +2,7 @@ import test_tabs { BrowserTab, css, open_tab }
 import ../model/block { Block }
 import ../model/clock { at }
 import ../model/weather
-import ../reading { skip_hours }
+import ../page_helpers { skip_hours }
 
 with test_tabs
 

@@ -41,7 +41,8 @@ view Listing(advice: Advice) {
             {words.lot(difference.lot)}
           </b>
           <span>
-            <span class="muted">"{words.blocks(difference.from)} to"</span> " {words.blocks(difference.to)}"
+            <span class="muted">"{words.blocks(difference.from)} to"</span>
+            " {words.blocks(difference.to)}"
           </span>
         </li>
       }

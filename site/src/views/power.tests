@@ -1,7 +1,7 @@
 import test_tabs { BrowserTab, css, open_tab, role, wait }
 import ../model/clock { at }
-import ../reading {
-  add_call, advice, bars, buying_advice, figure, order, rows, skip_to, time, totals,
+import ../page_helpers {
+  add_call, bars, buying_advice, figure, headline, order, rows, skip_to, time, totals,
 }
 
 with test_tabs
@@ -11,7 +11,7 @@ test "orders add to your day's supply, and not to the day left alone's" {
   expect totals(tab) == ["0.0 MWh", "$0", "$0"]
   order(tab, [(4, 20), (5, 30), (6, 15)])
   expect totals(tab) == ["65.0 MWh", "$39,000", "$0"]
-  expect advice(tab).starts_with("Tight, with") and figure(tab, "margin")[0].ends_with("spare")
+  expect headline(tab).starts_with("Tight, with") and figure(tab, "margin")[0].ends_with("spare")
   expect rows(tab, 3)[1].ends_with("| 17 MW short (forecast for 5:20 PM)")
   expect rows(tab, 3)[4] == "Energy saved after rebound | 0.0 MWh | 0.0 MWh"
 }
@@ -263,8 +263,8 @@ test "replanning goes on as if nothing were bought, so it can turn a covered day
   tab.click(css(".peaker"))
   tab.click(css(".turbine"))
   tab.click("Take the advice")
-  expect advice(tab) == "Tight, with 2 MW spare at 6:40 PM" and totals(tab)[1] == "$156,000"
+  expect headline(tab) == "Tight, with 2 MW spare at 6:40 PM" and totals(tab)[1] == "$156,000"
   tab.click(desk_replans)
-  expect advice(tab) == "The rebound leaves you 9 MW short at 8:00 PM"
+  expect headline(tab) == "The rebound leaves you 9 MW short at 8:00 PM"
   expect totals(tab)[1] == "$156,000"
 }

@@ -1,6 +1,6 @@
 import test_tabs { BrowserTab, css, open_tab }
 import ../model/clock { at }
-import ../reading { bars, heights, order, skip_to }
+import ../page_helpers { bars, heights, order, skip_to }
 
 with test_tabs
 

@@ -4,7 +4,7 @@ import ../model/day { Day }
 import ../model/helpers { demands, metered_demands, run_until }
 import ../model/proposal
 import ../offer { Choice }
-import ../reading { bars, figure, heights, open_day, order, rows, skip_hours, skip_to, time }
+import ../page_helpers { bars, figure, heights, open_day, order, rows, skip_hours, skip_to, time }
 
 with test_tabs
 
@@ -86,14 +86,14 @@ test "calling everyone at once ends in a second peak" {
   expect tab.has_text(css(".report h2 + p"), "MW higher than on the day left alone")
 }
 
-fn on_autopilot(scenario: Scenario) -> BrowserTab {
+fn open_replanning(scenario: Scenario) -> BrowserTab {
   tab = open_day(scenario)
   tab.click("Let the desk replan by itself")
   tab
 }
 
 test "a shortfall that was only estimated isn't in the verdict" {
-  tab = on_autopilot(:heat_dome)
+  tab = open_replanning(:heat_dome)
   skip_to(tab, at(13, minute: 30))
   tab.click("Meter outage")
   expect verdict_at_midnight(tab) == [
@@ -115,7 +115,7 @@ test "a shortfall that was only estimated isn't in the verdict" {
 }
 
 test "a shortfall that the estimates hid is in the verdict" {
-  tab = on_autopilot(:scorcher)
+  tab = open_replanning(:scorcher)
   skip_to(tab, at(14))
   tab.click("Thunderstorm")
   skip_to(tab, at(15, minute: 30))
@@ -133,7 +133,7 @@ test "a shortfall that the estimates hid is in the verdict" {
 }
 
 test "a second peak that was only estimated isn't in the verdict" {
-  tab = on_autopilot(:false_alarm)
+  tab = open_replanning(:false_alarm)
   skip_to(tab, at(15, minute: 30))
   tab.click("Thunderstorm")
   skip_to(tab, at(18))
@@ -222,7 +222,7 @@ test "what was needed goes by the complete readings" {
 
 test "with both switches on, the desk buys its way past a lost generator, and makes the same calls" {
   set_time_limit(120s)
-  (tab, unbought) = (on_autopilot(:scorcher), on_autopilot(:scorcher))
+  (tab, unbought) = (open_replanning(:scorcher), open_replanning(:scorcher))
   tab.click("Let the desk buy power")
   for each_tab in [tab, unbought] {
     skip_to(each_tab, at(15))
@@ -254,7 +254,7 @@ test "with both switches on, the desk buys its way past a lost generator, and ma
 
 test "a full line isn't always enough" {
   set_time_limit(120s)
-  tab = on_autopilot(:heat_dome)
+  tab = open_replanning(:heat_dome)
   tab.click("Let the desk buy power")
   tab.click(css(".steam_unit"))
   found = verdict_at_midnight(tab)
@@ -359,7 +359,7 @@ test "the report fits a phone, with what the desk showed in smaller type under e
 
 // README.md gives this day among its limits.
 test "following the desk can make a second peak with no outage, and Monday follows Wednesday" {
-  tab = on_autopilot(:false_alarm)
+  tab = open_replanning(:false_alarm)
   for step in [at(14, minute: 40), at(15, minute: 30)] {
     skip_to(tab, step)
     tab.click(css(".steam_unit"))

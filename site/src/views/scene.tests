@@ -1,5 +1,5 @@
 import test_tabs { BrowserTab, css, open_tab }
-import ../reading { skip_hours }
+import ../page_helpers { skip_hours }
 
 with test_tabs
 

@@ -1,5 +1,5 @@
 import test_tabs { css, open_tab, wait }
-import ../reading { advice, figure, heights, skip_hours, time }
+import ../page_helpers { figure, headline, heights, skip_hours, time }
 
 with test_tabs
 
@@ -9,7 +9,7 @@ test "losing a generator stops the clock, and lowers the supply until it's resto
   tab.click(css(".turbine"))
   wait(2s)
   expect time(tab) == "1:00 PM"
-  expect advice(tab) == "You'll be 47 MW short at 5:20 PM"
+  expect headline(tab) == "You'll be 47 MW short at 5:20 PM"
   expect tab.texts(css(".turbine span")) == ["Restore 30 MW"]
   expect tab.texts(css(".supply-label")) == ["Supply 715 MW"]
   skip_hours(tab, 1)
@@ -18,7 +18,7 @@ test "losing a generator stops the clock, and lowers the supply until it's resto
     == List.filled(48, 745_000) + List.filled(12, 715_000) + List.filled(120, 745_000)
 }
 
-test "on autopilot, a lost generator brings more calls at once" {
+test "while the desk replans, a lost generator brings more calls at once" {
   tab = open_tab("/")
   tab.click("Let the desk replan by itself")
   before = tab.count(css(".call"))
@@ -26,7 +26,7 @@ test "on autopilot, a lost generator brings more calls at once" {
   expect tab.count(css(".call")) > before
 }
 
-test "a storm warning stops the clock, or on autopilot brings a new plan at once" {
+test "a storm warning stops the clock, or while the desk replans brings a new plan at once" {
   tab = open_tab("/")
   tab.click("Play")
   tab.click("Thunderstorm")

@@ -1,6 +1,6 @@
 import test_tabs { BrowserTab, css, open_tab, role, wait }
 import ../model/clock { at }
-import ../reading {
+import ../page_helpers {
   add_call, bars, buying_advice, call_by_hand, calls, figure, order, pick_day, point, rows, skip_to,
   start_dragging, time, totals,
 }

@@ -27,4 +27,4 @@ h2 { margin: 0; font-size: 1.15rem; line-height: 1.25 }
 }
 
 .offer small { grid-column: 1 / -1; color: var(--muted-foreground); font-size: 0.82rem }
-.autopilot { margin-top: auto; font-weight: 400 }
+.replanning { margin-top: auto; font-weight: 400 }

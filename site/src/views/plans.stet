@@ -10,7 +10,7 @@ import ./differences { Differences }
 import ./run_sheet { RunSheet }
 import ./words
 
-pub view Advice(rest: Outcome) {
+pub view Plans(rest: Outcome) {
   live spare = rest.tightest.kilowatts
 
   <section class="panel advice" aria-label="Advice" tabindex="-1">
@@ -19,17 +19,17 @@ pub view Advice(rest: Outcome) {
       <Offers/>
     } else {
       <p class="note">{note(@spare)}</p>
-      if desk.is_playing and not desk.is_on_autopilot and @spare < supply.reserve {
+      if desk.is_playing and not desk.is_desk_replanning and @spare < supply.reserve {
         <button on.click={desk.pause()}>"Pause and plan"</button>
       }
       <RunSheet/>
     }
-    <label class="autopilot">
+    <label class="replanning">
       <input
         type="checkbox"
         role="switch"
-        checked={desk.is_on_autopilot}
-        on.change={desk.set_autopilot(checked)}
+        checked={desk.is_desk_replanning}
+        on.change={desk.set_desk_replanning(checked)}
       />
       "Let the desk replan by itself"
     </label>
@@ -45,7 +45,7 @@ fn headline(rest: Outcome) -> Text {
 }
 
 fn note(spare: Int) -> Text {
-  if desk.is_on_autopilot {
+  if desk.is_desk_replanning {
     return "The desk reviews its calls every half hour, and after a storm warning or a change in supply."
   }
 

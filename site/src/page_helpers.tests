@@ -1,4 +1,4 @@
-// Helpers for reading the page back.
+// What the page's tests share: ways to work its controls, and to read it back.
 import test_tabs { BrowserTab, css, open_tab }
 import ./model/clock { Step }
 import ./model/weather { Scenario }
@@ -21,7 +21,7 @@ pub fn is_drawn_from(drawn: [Int], values: [Int]) -> Bool {
     and List.filled_by(drawn.size, i => (drawn[i] - values[i]).abs()).all(gap => gap <= 5)
 }
 
-pub fn advice(tab: BrowserTab) -> Text { tab.texts(css(".advice h2")).join("") }
+pub fn headline(tab: BrowserTab) -> Text { tab.texts(css(".advice h2")).join("") }
 
 pub fn calls(tab: BrowserTab, lane: Str) -> List<Text> { tab.texts(css("#lane-{lane} .call")) }
 
