@@ -191,10 +191,10 @@ pub fn change_call(who: Group, removed: Call?, added: Call?) fails Refusal {
 
 // Cancels a call, or releases the homes now if it has begun.
 pub fn withdraw(who: Group, call: Call) {
-  kept: Call? = if call.start < @now {
-    Call { start: call.start, end: min(call.end, @now) }
-  } else {
-    none
+  kept: Call? = match call.stage(@now) {
+    :to_come => none
+    :running => Call { ..call, end: @now }
+    :release_due | :over => call
   }
 
   change_call(who, call, kept) catch _ { panic("a call couldn't be cut short") }

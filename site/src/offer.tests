@@ -96,6 +96,16 @@ test "the starts and releases to come are listed in order" {
   ]
 }
 
+test "a release that's due now is no longer listed as to come" {
+  tab = open_tab("/")
+  call_by_hand(tab, "Pecan", "2:00 PM", "1 h")
+  skip_to(tab, at(14, minute: 50))
+  tab.click("Play")
+  expect tab.texts(css(".run-sheet li > *")) == ["3:00 PM", "Release", "Pecan"]
+  wait(600ms)
+  expect tab.is_visible("No starts or releases are scheduled.")
+}
+
 test "a double click on Schedule does nothing more than a click" {
   tab = open_tab("/")
   before = tab.bounding_box(css(".trouble"))

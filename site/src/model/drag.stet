@@ -31,7 +31,7 @@ fn grip_at(plan: Schedule, now: Step, position: F64) -> Grip {
     it => F64(it.start) - edge / 2.0 <= position <= F64(it.end) + edge / 2.0
   ) else return :new_call
   reach = min(edge, F64(call.length()) / 3.0)
-  if call.start < now or position >= F64(call.end) - reach { return :end(call) }
+  if call.stage(now).has_begun or position >= F64(call.end) - reach { return :end(call) }
   if position <= F64(call.start) + reach { :start(call) } else { :whole(call) }
 }
 

@@ -234,7 +234,7 @@ fn undo_calls(edit today: Day, before: [Schedule], after: [Schedule]) -> List<Le
 
     left = today.schedules[i]
     running =
-      left.calls.first_where(it => it.start < today.now < it.end and not before[i].calls.has(it))
+      left.calls.first_where(it => it.stage(today.now) == :running and not before[i].calls.has(it))
     if left != before[i] { leftovers.push(:calls(left, breach, running)) }
   }
 
@@ -275,7 +275,7 @@ fn calls_undoing(plan: Schedule, before: Schedule, after: Schedule, now: Step) -
 
 // What becomes of a call that the group has now.
 fn what_stays(call: Call, before: Schedule, after: Schedule, now: Step) -> Call? {
-  if call.start >= now {
+  if call.stage(now) == :to_come {
     // One that an earlier press brought back late is only part of the one that was made.
     is_made = after.calls.any(made => made.contains(call) and not before.calls.has(made))
     return if is_made { none } else { call }
@@ -283,14 +283,18 @@ fn what_stays(call: Call, before: Schedule, after: Schedule, now: Step) -> Call?
 
   was = before.calls.first_where(it => it.start == call.start and not after.calls.has(it))
     else return call
-  if was.can_move_release(now) and call.can_move_release(now) { was } else { call }
+  if was.stage(now).can_move_release and call.stage(now).can_move_release { was } else { call }
 }
 
 // What comes back of one that it had before. One that overlaps a call that's kept doesn't, since it
 // would be a second piece of that call.
 fn what_returns(was: Call, kept: [Call], after: Schedule, now: Step) -> Call? {
-  if after.calls.has(was) or was.end <= now or kept.any(it => it.overlaps(was)) { return none }
-  Call { start: max(was.start, now), end: was.end }
+  if after.calls.has(was) or kept.any(it => it.overlaps(was)) { return none }
+  match was.stage(now) {
+    :to_come => was
+    :running => Call { ..was, start: now }
+    :release_due | :over => none
+  }
 }
 
 // Calls that come back whole keep their order, which a Schedule leaves open.

@@ -10,21 +10,22 @@ const shortest_call = 3
 // `effect` is the change in kilowatts at each step from `from` on: a dip, and then the rebound.
 pub data Option { call: Call, from: Step, effect: List<Int> }
 
-// What's open to one group. `over` can't change. If a call is in progress or ends just now, exactly
-// one of `releases` has to be chosen for it, and then any of `new_calls` that the terms allow.
+// What's open to one group. `over` can't change. If a call is running or its release is due,
+// exactly one of `releases` has to be chosen for it, and then any of `new_calls` that the terms
+// allow.
 pub data Menu { over: List<Call>, releases: List<Option>, new_calls: List<Option> }
 
 // New calls are only tried between `from` and `until`.
 pub fn Menu.new(outlook: Outlook, plan: Schedule, from: Step, until: Step) -> Menu {
   (now, terms) = (outlook.now, plan.group.terms)
-  over = plan.calls.filter(call => call.end < now)
+  over = plan.calls.filter(call => call.stage(now) == :over)
   steps_left = terms.max_steps - over.sum(call => call.length())
   quiet = quiet_course(outlook, outlook.blocks[Int(plan.group)])
   var menu = Menu { over, releases: [], new_calls: [] }
 
-  if plan.calls.first_where(call => call.can_move_release(now)) is some(running) {
-    last_end = min(running.start + steps_left, terms.closes)
-    menu.releases = options_from(outlook, quiet, running.start, now, last_end)
+  if plan.calls.first_where(call => call.stage(now).can_move_release) is some(begun) {
+    last_end = min(begun.start + steps_left, terms.closes)
+    menu.releases = options_from(outlook, quiet, begun.start, now, last_end)
   }
 
   if plan.begun(now).size < terms.max_calls {

@@ -25,9 +25,23 @@ pub fn Call.contains(self, other: Call) -> Bool { @start <= other.start and othe
 
 pub fn Call.overlaps(self, other: Call) -> Bool { @start < other.end and other.start < @end }
 
-// Whether it has begun, and its release can still be moved. One that's due now can, since no home
-// has been released until the clock moves.
-pub fn Call.can_move_release(self, now: Step) -> Bool { @start < now <= @end }
+// Where a call stands. No home eases or is released until the clock moves, so a call that starts
+// now is still to come. One whose release is due now has no time left, but can still be extended.
+pub table Stage | has_begun: Bool | has_time_left: Bool | can_move_release: Bool {
+  to_come       | false           | true                | false
+  running       | true            | true                | true
+  release_due   | true            | false               | true
+  over          | true            | false               | false
+}
+
+pub fn Call.stage(self, now: Step) -> Stage {
+  claim result.has_begun == (@start < now) and result.has_time_left == (now < @end)
+  claim result.can_move_release == (@start < now <= @end)
+
+  if now <= @start { return :to_come }
+  if now < @end { return :running }
+  if now == @end { :release_due } else { :over }
+}
 
 pub fn Call.is_rested_from(self, other: Call) -> Bool {
   claim result == (max(@start, other.start) - min(@end, other.end) >= clock.steps_per_hour)
@@ -122,10 +136,10 @@ pub fn Schedule.swapping(self, removed: Call?, added: Call?) -> List<Call> {
   calls.sorted_by(call => call.start)
 }
 
-// The times at which one of the calls could end instead. There are none once it's in the past.
+// The times at which one of the calls could end instead. There are none once it's over.
 pub fn Schedule.releases_for(self, call: Call, now: Step) -> List<Step> {
   var ends = List<Step>()
-  if call.end < now { return ends }
+  if call.stage(now) == :over { return ends }
   for end in max(now, call.start + 1)..=@group.terms.closes {
     if breach(@swapping(call, Call { ..call, end }), @group.terms) is none { ends.push(end) }
   }
@@ -140,7 +154,7 @@ pub fn Schedule.begun(self, now: Step) -> List<Call> {
   // That's always allowed.
   claim @has_same_past(result, now) and keeps_terms(result, @group.terms)
 
-  @calls.filter(call => call.start < now)
+  @calls.filter(call => call.stage(now).has_begun)
 }
 
 // Schedules with the same past have begun the same calls, apart from releases that can still move.

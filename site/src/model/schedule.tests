@@ -32,6 +32,12 @@ test "a call that has begun can be cut short, but not moved or forgotten" {
   expect schedule.revise([hours(15, 18)], at(17)) fails :changes_the_past
 }
 
+test "a call is to come until its start has passed, and over once its release has" {
+  times = [at(16), at(16) + 1, at(18) - 1, at(18), at(18) + 1]
+  expect times.map(now => hours(16, 18).stage(now))
+    == [Stage.to_come, Stage.running, Stage.running, Stage.release_due, Stage.over]
+}
+
 test "a swap keeps the other calls, in order" {
   var schedule = Schedule(:bluebonnet)
   schedule.revise([hours(15, 16), hours(18, 19)], 0)

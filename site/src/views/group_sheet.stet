@@ -69,18 +69,17 @@ view Calls(group: Group) {
           "{clock.time_text(call.start)} to {clock.time_text(call.end)}"
           <small>{clock.length_text(call.length())}</small>
         </div>
-        if call.can_move_release(desk.now) { <Release group={group} call={call}/> }
-        if call.end <= desk.now {
-          <span class="badge">"Over"</span>
-        } else if call.start < desk.now {
-          <button on.click={desk.withdraw(group, call)}>"Release now"</button>
-        } else {
-          <button
+        stage = call.stage(desk.now)
+        if stage.can_move_release { <Release group={group} call={call}/> }
+        match stage {
+          :to_come => <button
             aria-label="Cancel the {clock.time_text(call.start)} call"
             on.click={desk.withdraw(group, call)}
           >
             "Cancel"
           </button>
+          :running => <button on.click={desk.withdraw(group, call)}>"Release now"</button>
+          :release_due | :over => <span class="badge">"Over"</span>
         }
       </li>
     }

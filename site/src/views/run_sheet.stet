@@ -16,11 +16,12 @@ fn cues_to_come() -> List<Cue> {
   var cues = List<Cue>()
   for plan in desk.schedules {
     for call in plan.calls {
-      if call.start >= desk.now {
+      stage = call.stage(desk.now)
+      if not stage.has_begun {
         cues.push(Cue { at: call.start, move: :start, group: plan.group })
       }
 
-      if call.end > desk.now {
+      if stage.has_time_left {
         cues.push(Cue { at: call.end, move: :release, group: plan.group })
       }
     }
