@@ -5,7 +5,7 @@ import ./model/clock { Step }
 import ./model/day { Day }
 import ./model/drag { Draft, Drag, Press }
 import ./model/group { Group }
-import ./model/history { CallDeed, Change, Field, History, Undone }
+import ./model/history { Change, Field, History, Undone }
 import ./model/outcome { Outcome }
 import ./model/outlook
 import ./model/proposal { Plan }
@@ -27,9 +27,6 @@ pub var is_desk_buying = false
 
 // Her own changes, and none of the desk's.
 var history = History()
-
-// Whether her latest change by hand turned a switch off.
-var took_over = false
 
 // The lane that the pointer is dragging in.
 var held: (Group, Press, Drag)? = none
@@ -120,28 +117,37 @@ task play {
   }
 }
 
-pub fn schedule_offer(plan: Plan) {
-  before = copy @today.schedules
-  adopt(plan)
-  @history.record(:to_calls(:scheduled_an_offer, before, @today.schedules))
+pub fn set_desk_replanning(is_on: Bool) {
+  @is_desk_replanning = is_on
+  if is_on { @history.forget_calls() }
+  review_calls()
+  review_purchases()
+}
+
+pub fn set_desk_buying(is_on: Bool) {
+  @is_desk_buying = is_on
+  if is_on { @history.forget_purchases() }
+  review_purchases()
+}
+
+fn review_calls() {
+  if @is_desk_replanning and proposal.propose(@today) is some(plan) { adopt(plan) }
+}
+
+// This has to follow every change to the clock, the calls, the forecast or the town's own supply.
+fn review_purchases() {
+  if @is_desk_buying { buy_as_advised() }
 }
 
 fn adopt(plan: Plan) {
   @today.adopt(plan.schedules) catch _ {
     toasts.show("It's too late for that plan, so nothing was changed.", kind: :error)
   }
-
-  review_purchases()
 }
 
-pub fn set_desk_replanning(is_on: Bool) {
-  @is_desk_replanning = is_on
-  if is_on { @history.forget_calls() }
-  review_calls()
-}
-
-fn review_calls() {
-  if @is_desk_replanning and proposal.propose(@today) is some(plan) { adopt(plan) }
+fn buy_as_advised() {
+  advice = copy @buying_advice else return
+  @today.buy(advice.purchases) catch _ { panic("the advice would have changed firm power") }
 }
 
 pub fn add_storm() {
@@ -162,27 +168,29 @@ fn meet_trouble() {
   review_purchases()
 }
 
-// A change by hand turns off the switch that would otherwise undo it. A field that's back where it
-// began has made no change, so the switch is then as it was.
-fn take_over(edit is_on: Bool, take change: Change, field: Field?) {
-  if not @history.is_continued_in(field) { @took_over = is_on }
-  count = @history.changes.size
-  @history.record(change, field: field)
-  is_on = @took_over and @history.changes.size < count
+// Every change of hers comes here once it's made, and none of the desk's does. An offer or advice is
+// only there to take while its switch is off, so for those there's nothing to turn off.
+fn record(take change: Change, field: Field? = none) {
+  if change is :to_calls(..) {
+    @history.record(change, edit @is_desk_replanning, field: field)
+    review_purchases()
+  } else {
+    @history.record(change, edit @is_desk_buying, field: field)
+  }
 }
 
 pub fn leave_field() { @history.leave_field() }
 
-fn finish_calling(deed: CallDeed, before: [Schedule], field: Field? = none) {
-  if @today.schedules == before { return }
-  take_over(edit @is_desk_replanning, :to_calls(deed, before, @today.schedules), field)
-  review_purchases()
+pub fn schedule_offer(plan: Plan) {
+  before = copy @today.schedules
+  adopt(plan)
+  record(:to_calls(:scheduled_an_offer, before, @today.schedules))
 }
 
 fn revise_by_hand(who: Group, calls: [Call], field: Field? = none) {
   before = copy @today.schedules
   @today.revise(who, calls)
-  finish_calling(:edited_a_call, before, field: field)
+  record(:to_calls(:edited_a_call, before, @today.schedules), field: field)
 }
 
 pub fn change_call(who: Group, removed: Call?, added: Call?) fails Refusal {
@@ -212,35 +220,20 @@ pub fn cancel_calls_to_come() {
     @today.revise(plan.group, plan.begun(@now)) catch _ { panic("a call couldn't be canceled") }
   }
 
-  finish_calling(:canceled_calls_to_come, before)
+  record(:to_calls(:canceled_calls_to_come, before, @today.schedules))
 }
 
 // Sets the blocks for one lot, or fails with the reason that it can't.
 pub fn buy_by_hand(lot: Lot, blocks: Size, field: Field? = none) {
-  if blocks == @bought.blocks(lot) { return }
   before = copy @bought
   @today.buy(before.having(lot, blocks))
-  take_over(edit @is_desk_buying, :to_purchases(:set_a_lot(lot), before, @today.purchases), field)
+  record(:to_purchases(:set_a_lot(lot), before, @today.purchases), field: field)
 }
 
 pub fn take_buying_advice() {
-  advice = copy @buying_advice else return
   before = copy @bought
-  @today.buy(advice.purchases) catch _ { panic("the advice would have changed firm power") }
-  @history.record(:to_purchases(:took_the_advice, before, advice.purchases))
-}
-
-pub fn set_desk_buying(is_on: Bool) {
-  @is_desk_buying = is_on
-  if is_on { @history.forget_purchases() }
-  review_purchases()
-}
-
-// This has to follow every change to the clock, the calls, the forecast or the town's own supply.
-fn review_purchases() {
-  if not @is_desk_buying { return }
-  advice = copy @buying_advice else return
-  @today.buy(advice.purchases) catch _ { panic("the advice would have changed firm power") }
+  buy_as_advised()
+  record(:to_purchases(:took_the_advice, before, @today.purchases))
 }
 
 // With no change left it does nothing at all. A drag ends, since the call that it holds may be

@@ -23,35 +23,47 @@ pub data Undone { change: Change, leftovers: List<Leftover>, is_day_changed: Boo
 // A field of a form, in which every key is an edit.
 pub type Field = order(Lot) | release(Group)
 
-// The latest is last. `field` is where it's being made, until she leaves.
-pub type History { pub readonly changes: List<Change>, field: Field? = none }
-  claim @field is none or not @changes.is_empty()
+// Her stay in a field, while it has made a change. `was_switch_on` is from before that change.
+data Visit { field: Field, was_switch_on: Bool }
+
+// The latest is last. If there's a `visit`, that change is still being made.
+pub type History { pub readonly changes: List<Change>, visit: Visit? = none }
+  claim @visit is none or not @changes.is_empty()
 
 pub fn History.new() -> History { History { changes: [] } }
 
-// Whether an edit there would be more of the latest change.
-pub fn History.is_continued_in(self, field: Field?) -> Bool {
-  field is not none and field == @field
-}
-
-// An edit that brings its field back to where it began removes the change that was made there.
-pub fn History.record(edit self, take change: Change, field: Field? = none) {
-  whole = if @is_continued_in(field) {
-    joined(@changes.pop() else panic("a field's change was lost"), change)
-  } else {
-    change
+// Keeps a change, unless it alters nothing, and turns off the desk's switch that would otherwise
+// overrule it. Edits in one field add up to one change. If they bring the field back to where it
+// began then there's none, and the switch is as it was.
+pub fn History.record(
+  edit self,
+  take change: Change,
+  edit is_switch_on: Bool,
+  field: Field? = none,
+) {
+  if not change.alters_something() { return }
+  if @visit.take() is some(visit) and visit.field == field {
+    change = joined(@changes.pop() else panic("a field's change was lost"), change)
+    is_switch_on = visit.was_switch_on
+    if not change.alters_something() { return }
   }
 
-  alters_something = match whole {
+  @changes.push(change)
+  if field is some(entered) {
+    @visit = Visit { field: entered, was_switch_on: is_switch_on }
+  }
+
+  is_switch_on = false
+}
+
+fn Change.alters_something(self) -> Bool {
+  match self {
     :to_calls(_, before, after) => before != after
     :to_purchases(_, before, after) => before != after
   }
-
-  if alters_something { @changes.push(whole) }
-  @field = if alters_something { field } else { none }
 }
 
-fn joined(first: Change, second: Change) -> Change {
+fn joined(take first: Change, take second: Change) -> Change {
   match (first, second) {
     (:to_calls(deed, before, _), :to_calls(_, _, after)) => :to_calls(deed, before, after)
     (:to_purchases(deed, before, _), :to_purchases(_, _, after)) =>
@@ -60,7 +72,7 @@ fn joined(first: Change, second: Change) -> Change {
   }
 }
 
-pub fn History.leave_field(edit self) { @field = none }
+pub fn History.leave_field(edit self) { @visit = none }
 
 pub fn History.forget_calls(edit self) {
   @leave_field()

@@ -2,16 +2,22 @@ import ./clock { at }
 import ./group { Group }
 import ./helpers { hours, run_until }
 
+// Records a change that's made in no field, with the desk's switches off.
+pub fn record_by_hand(edit history: History, take change: Change) {
+  var is_switch_on = false
+  history.record(change, edit is_switch_on)
+}
+
 fn call(edit today: Day, edit history: History, who: Group, calls: [Call]) {
   before = copy today.schedules
   today.revise(who, calls)
-  history.record(:to_calls(:edited_a_call, before, today.schedules))
+  record_by_hand(edit history, :to_calls(:edited_a_call, before, today.schedules))
 }
 
 fn buy(edit today: Day, edit history: History, wanted: Purchases) {
   before = copy today.purchases
   today.buy(wanted)
-  history.record(:to_purchases(:took_the_advice, before, wanted))
+  record_by_hand(edit history, :to_purchases(:took_the_advice, before, wanted))
 }
 
 // The group is given one set of calls and then another at 1 PM, and the second is undone later.
@@ -115,4 +121,28 @@ test "what alters nothing isn't kept, and each kind of change can be forgotten a
   kept = each(0, 1)
   if kept == 0 { history.forget_purchases() } else { history.forget_calls() }
   expect history.changes == [both[kept]]
+}
+
+fn order_at_five(from: Size, to: Size) -> Change {
+  lot = Lot.order(17)
+  :to_purchases(:set_a_lot(lot), Purchases().having(lot, from), Purchases().having(lot, to))
+}
+
+test "edits in a field are one change that turns off the switch, unless they come back" {
+  was_on = each(true, false)
+  var history = History(), is_on = was_on
+  field = Field.order(:order(17))
+  history.record(order_at_five(0, 0), edit is_on, field: field)
+  expect history.changes == [] and is_on == was_on
+  history.record(order_at_five(0, 1), edit is_on, field: field)
+  history.record(order_at_five(1, 2), edit is_on, field: field)
+  expect history.changes == [order_at_five(0, 2)] and not is_on
+  history.record(order_at_five(2, 0), edit is_on, field: field)
+  expect history.changes == [] and is_on == was_on
+
+  // Once she has left the field, going back is a second change.
+  history.record(order_at_five(0, 1), edit is_on, field: field)
+  history.leave_field()
+  history.record(order_at_five(1, 0), edit is_on, field: field)
+  expect history.changes == [order_at_five(0, 1), order_at_five(1, 0)] and not is_on
 }

@@ -6,7 +6,7 @@ import ./clock { at, steps_per_day }
 import ./day { Day }
 import ./group { Group }
 import ./helpers { demands, metered_demands }
-import ./history { History }
+import ./history { History, record_by_hand }
 import ./proposal
 import ./purchases { Blocks, Hour, Lot }
 import ./savings { Savings }
@@ -210,8 +210,8 @@ fn make_recorded(edit today: Day, edit history: History, deal: Deal) {
     :other(move) => make(edit today, move)
   }
 
-  history.record(:to_calls(:edited_a_call, schedules, today.schedules))
-  history.record(:to_purchases(:took_the_advice, bought, today.purchases))
+  record_by_hand(edit history, :to_calls(:edited_a_call, schedules, today.schedules))
+  record_by_hand(edit history, :to_purchases(:took_the_advice, bought, today.purchases))
 }
 
 test "Undo goes back through copies of the day, and keeps to the past and to firm power" (
