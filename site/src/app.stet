@@ -4,6 +4,7 @@ import widgets/menus
 import widgets/shortcuts
 import widgets/toasts
 import ./desk
+import ./dragging
 import ./model/clock
 import ./model/weather { Scenario }
 import ./views/chart { Chart }
@@ -74,7 +75,7 @@ view Page() {
       // There's no redo, so a key that's held a little too long mustn't undo a second change.
       if not (command == :undo and event.repeat) { run(command) }
     }
-    on.keydown.escape={desk.abandon_drag()}
+    on.keydown.escape={dragging.end()}
   >
     <Masthead/>
     <main>

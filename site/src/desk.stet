@@ -1,9 +1,10 @@
 // The page's state: the day, its clock, and what follows from them.
 import widgets/toasts
+import ./dragging
 import ./model/buyer
 import ./model/clock { Step }
 import ./model/day { Day }
-import ./model/drag { Draft, Drag, Press }
+import ./model/drag { Draft }
 import ./model/group { Group }
 import ./model/history { Change, Field, History, Undone }
 import ./model/outcome { Outcome }
@@ -28,11 +29,8 @@ pub var is_desk_buying = false
 // Her own changes, and none of the desk's.
 var history = History()
 
-// The lane that the pointer is dragging in.
-var held: (Group, Press, Drag)? = none
-
-pub live draft: Draft? = if @held is some((who, _, gesture)) {
-  gesture.draft(@today.schedule_of(who), @now)
+pub live draft: Draft? = if dragging.grab is some(grab) {
+  grab.drag.draft(@today.schedule_of(grab.group), @now)
 } else {
   none
 }
@@ -79,7 +77,7 @@ live is_running_short = (@rest_of_day?.steps_short else 0) > 0
 pub fn start_day(chosen: Scenario) {
   @today = Day(chosen)
   @history = History()
-  @held = none
+  dragging.end()
   @is_playing = false
   @is_desk_replanning = false
   @is_desk_buying = false
@@ -94,7 +92,7 @@ pub fn skip_ahead(steps: Step) {
 pub fn pause() { @is_playing = false }
 
 fn tick() {
-  @held = none
+  dragging.end()
   @today.advance()
   if @now % review_steps == 0 { review_calls() }
   review_purchases()
@@ -104,7 +102,7 @@ fn tick() {
 // The clock waits during a drag. It stops when a shortfall first shows, unless the desk is
 // replanning, and so will deal with it.
 task play {
-  run while @is_playing and @held is none
+  run while @is_playing and dragging.grab is none
 
   loop {
     was_running_short = @is_running_short
@@ -214,6 +212,12 @@ pub fn move_release(who: Group, call: Call, end: Step) {
   revise_by_hand(who, calls, field: :release(who)) catch _ { panic("a release couldn't be moved") }
 }
 
+pub fn finish_drag() {
+  Draft { plan, stopped_by: _ } = copy @draft else return
+  dragging.end()
+  revise_by_hand(plan.group, plan.calls) catch _ { panic("a draft broke its group's terms") }
+}
+
 pub fn cancel_calls_to_come() {
   before = copy @today.schedules
   for plan in before {
@@ -240,29 +244,8 @@ pub fn take_buying_advice() {
 // gone.
 pub fn undo() -> Undone? {
   undone = try @history.undo(edit @today)
-  abandon_drag()
+  dragging.end()
   pause()
   review_purchases()
   undone
 }
-
-pub fn begin_drag(who: Group, press: Press, position: F64) {
-  @held = (who, press, Drag.begin(@today.schedule_of(who), @now, position))
-}
-
-// `x` is in pixels, and `position` is the same place in steps.
-pub fn continue_drag(who: Group, pointer: Int, x: F64, position: F64) {
-  (holder, press, gesture) = copy @held else return
-  if holder != who or press.pointer != pointer { return }
-  (moved, to) = (press.moved_to(x), drag.nearest(position))
-  if not moved.is_drag or (press.is_drag and to == gesture.to) { return }
-  @held = (who, moved, Drag { ..gesture, to })
-}
-
-pub fn finish_drag() {
-  Draft { plan, stopped_by: _ } = copy @draft else return
-  @held = none
-  revise_by_hand(plan.group, plan.calls) catch _ { panic("a draft broke its group's terms") }
-}
-
-pub fn abandon_drag() { @held = none }

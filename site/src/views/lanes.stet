@@ -1,5 +1,6 @@
 // A lane for each group, under the chart and on the same clock.
 import ../desk
+import ../dragging
 import ../model/clock
 import ../model/drag { Press }
 import ../model/group { Group }
@@ -59,11 +60,11 @@ view Lane(group: Group, on.grab) {
     on.pointerdown={
       if event.button != 0 { return }
       on.grab()
-      desk.begin_drag(group, press(event), position(event))
+      dragging.begin(desk.today.schedule_of(group), desk.now, press(event), position(event))
     }
-    on.pointermove={desk.continue_drag(group, event.id, event.client_x, position(event))}
+    on.pointermove={dragging.follow(group, event.id, event.client_x, position(event))}
     on.pointerup={desk.finish_drag()}
-    on.pointercancel={desk.abandon_drag()}
+    on.pointercancel={dragging.end()}
   >
     <Span class="window" start={group.terms.opens} end={group.terms.closes}/>
     <Rebound group={group}/>
