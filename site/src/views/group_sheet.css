@@ -1,5 +1,5 @@
 .group { width: min(620px, 100vw - 16px); max-width: none; background: var(--panel) }
-header { display: flex; justify-content: space-between; align-items: start; gap: 12px }
+.group :global(header) { align-items: start }
 h2, hgroup p { margin: 0 }
 .terms, figure { margin: 12px 0 }
 figcaption { margin-bottom: 6px; font-size: 0.87rem; color: var(--muted-foreground) }

@@ -1,5 +1,4 @@
 // One group up close: its terms, its calls, and how warm its homes get.
-import widgets/dialog
 import ../desk
 import ../model/clock { Step }
 import ../model/group { Group }
@@ -7,30 +6,24 @@ import ../model/home { degree }
 import ../model/schedule { Call }
 import ./chart { Hours }
 import ./plot { Scale }
+import ./sheet { Sheet }
 import ./words
 
 pub view GroupSheet(group: Group, on.close) {
-  // A field that closes with the focus in it gets no blur.
-  fn close() {
-    desk.leave_field()
-    on.close()
-  }
-
-  <dialog.Dialog class="group dark" aria-label={group.label} on.close={close()}>
-    <header>
+  <Sheet class="group dark" aria-label={group.label} on.close={on.close()}>
+    view heading() {
       <hgroup>
         <h2>{group.label}</h2>
         <p>"{group.kind}, {group.homes.with_commas()} homes"</p>
       </hgroup>
-      <button on.click={close()}>"Done"</button>
-    </header>
+    }
     <p class="terms">
       "They agreed to {words.terms(group.terms)}. A home that warms by {group.allowance / degree}°F resumes cooling."
     </p>
     <Warmth group={group}/>
     <Calls group={group}/>
     <NewCall group={group}/>
-  </dialog.Dialog>
+  </Sheet>
 }
 
 view Warmth(group: Group) {

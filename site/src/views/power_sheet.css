@@ -1,6 +1,5 @@
 /* It hangs from the top, so that its buttons stay put when a refusal makes it taller. */
 .buy { width: min(700px, 100vw - 16px); max-width: none; margin-top: min(8vh, 60px); max-height: 88dvh; background: var(--panel) }
-header { display: flex; justify-content: space-between; align-items: center; gap: 12px }
 h2 { margin: 0 }
 h3 { margin: 16px 0 0; padding-top: 12px; border-top: 1px solid var(--line); font-size: 0.95rem }
 p { margin: 6px 0 10px }

@@ -1,23 +1,16 @@
 // The form for buying power by hand.
-import widgets/dialog
 import ../desk
 import ../model/clock
 import ../model/purchases { Hour, Lot, block_kilowatts, line_blocks }
 import ./power { Totals }
+import ./sheet { Sheet }
 import ./words
 
 pub view PowerSheet(on.close) {
-  // A field that closes with the focus in it gets no blur.
-  fn close() {
-    desk.leave_field()
-    on.close()
-  }
-
-  <dialog.Dialog class="buy dark" aria-labelledby="buy-title" on.close={close()}>
-    <header>
+  <Sheet class="buy dark" aria-labelledby="buy-title" on.close={on.close()}>
+    view heading() {
       <h2 id="buy-title">"Buy power"</h2>
-      <button on.click={close()}>"Done"</button>
-    </header>
+    }
     <p class="muted">
       "The neighbor sells blocks of 5 MW, over a line that carries 40 MW in all. Firm power is paid for in full, needed or not."
     </p>
@@ -32,7 +25,7 @@ pub view PowerSheet(on.close) {
     <div class="orders">
       for hour in purchases.first_hour..=purchases.last_hour { <Order hour={hour}/> }
     </div>
-  </dialog.Dialog>
+  </Sheet>
 }
 
 view Rush(lot: Lot) {
