@@ -14,9 +14,14 @@ pub type Change =
   | to_calls(deed: CallDeed, before: List<Schedule>, after: List<Schedule>)
   | to_purchases(deed: PurchaseDeed, before: Purchases, after: Purchases)
 
-// What a change touched, and couldn't be put back as it was. `breach` is the term that kept a group
-// from having even the rest of its day back, and `running` is a call that was left under way.
-pub type Leftover = calls(Schedule, breach: Refusal?, running: Call?) | firm(Lot, Blocks)
+// One thing to tell her about what a change touched, and couldn't be put back as it was.
+pub type Leftover =
+  // The calls that a group is left with.
+  | calls(Schedule)
+  // A group's calls that all stay, since going back would break this term.
+  | refused(Schedule, Refusal)
+  | running(Group, Call)
+  | firm(Lot, Blocks)
 
 pub data Undone { change: Change, leftovers: List<Leftover>, is_day_changed: Bool }
 
@@ -244,10 +249,22 @@ fn undo_calls(edit today: Day, before: [Schedule], after: [Schedule]) -> List<Le
       breach = why
     }
 
-    left = today.schedules[i]
-    running =
-      left.calls.first_where(it => it.stage(today.now) == :running and not before[i].calls.has(it))
-    if left != before[i] { leftovers.push(:calls(left, breach, running)) }
+    leftovers.append(leftovers_of(today.schedules[i], before[i], breach, today.now))
+  }
+
+  leftovers
+}
+
+// How a group's calls still differ from those before the change. If it's left with nothing but a
+// running call, naming that says it all.
+fn leftovers_of(left: Schedule, before: Schedule, breach: Refusal?, now: Step) -> List<Leftover> {
+  if left == before { return [] }
+  running = left.calls.filter(call => call.stage(now) == :running and not before.calls.has(call))
+  var leftovers = running.map(call => Leftover.running(left.group, call))
+  if breach is some(why) {
+    leftovers.push(:refused(left, why))
+  } else if running.is_empty() or left.calls.size > 1 {
+    leftovers.push(:calls(left))
   }
 
   leftovers

@@ -30,7 +30,7 @@ fn undone_at(hour: Int, who: Group, first: [Call], second: [Call]) -> (List<Call
   left = today.schedule_of(who)
   expect undone.is_day_changed == (left.calls != second)
   expect undone.leftovers.is_empty() == (left.calls == first)
-  (left.calls, if undone.leftovers is [:calls(_, breach, _)] { breach } else { none })
+  (left.calls, if undone.leftovers is [.., :refused(_, why)] { why } else { none })
 }
 
 test "a change is undone in full until the first time that it touched has passed" {

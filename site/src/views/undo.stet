@@ -29,9 +29,7 @@ pub fn undo_and_tell() {
 fn outcome(undone: Undone) -> Text {
   what = deed(undone.change)
   if undone.leftovers.is_empty() { return "Undid {what}." }
-  var sentences = undone.leftovers.filter_map(leftover)
-  if still_running(undone.leftovers) is some(text) { sentences.push(text) }
-  left = sentences.join(" ")
+  left = what_is_left(undone.leftovers)
   if undone.is_day_changed {
     "Undid {what}, apart from what it's too late to change. {left}"
   } else {
@@ -68,29 +66,33 @@ fn lot_edit(lot: Lot, from: Int, to: Int) -> Text {
   }
 }
 
-// It's none if all there is to say is that a call is still running.
-fn leftover(left: Leftover) -> Text? {
-  match left {
-    :calls(plan, none, some(_)) if plan.calls.size == 1 => none
-    :calls(plan, breach, _) => {
-      calls = if plan.calls.is_empty() { "no calls" } else { listed(plan.calls.map(words.span)) }
-      text = "{plan.group.label} is left with {calls}."
-      if breach is some(why) { "{text} {words.refusal(plan.group, why)}" } else { text }
-    }
-    :firm(lot, blocks) => {
-      name = if lot is :rush(_) { "rush" } else { words.lot(lot) }
-      "The {name} is firm at {words.blocks(blocks)}."
+// The calls that are still running share one sentence, at the end.
+fn what_is_left(leftovers: [Leftover]) -> Text {
+  var sentences = List<Text>(), running = List<Text>()
+  for leftover in leftovers {
+    match leftover {
+      :calls(plan) => sentences.push(left_with(plan))
+      :refused(plan, why) => sentences.push("{left_with(plan)} {words.refusal(plan.group, why)}")
+      :running(who, call) => running.push("{who.label}'s {words.span(call)}")
+      :firm(lot, blocks) => sentences.push(firm_at(lot, blocks))
     }
   }
+
+  if not running.is_empty() { sentences.push(still_running(running)) }
+  sentences.join(" ")
 }
 
-fn still_running(leftovers: [Leftover]) -> Text? {
-  calls = leftovers.filter_map(left => {
-    :calls(plan, _, some(call)) = left else return none
-    some("{plan.group.label}'s {words.span(call)}")
-  })
+fn left_with(plan: Schedule) -> Text {
+  calls = if plan.calls.is_empty() { "no calls" } else { listed(plan.calls.map(words.span)) }
+  "{plan.group.label} is left with {calls}."
+}
 
-  if calls.is_empty() { return none }
+fn firm_at(lot: Lot, blocks: Int) -> Text {
+  name = if lot is :rush(_) { "rush" } else { words.lot(lot) }
+  "The {name} is firm at {words.blocks(blocks)}."
+}
+
+fn still_running(calls: [Text]) -> Text {
   verb = if calls.size == 1 { "is" } else { "are" }
   "{listed(calls)} {verb} still running. “Release now” in a group's form ends its call."
 }
