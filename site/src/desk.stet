@@ -166,8 +166,8 @@ fn meet_trouble() {
   review_purchases()
 }
 
-// Every change of hers comes here once it's made, and none of the desk's does. An offer or advice is
-// only there to take while its switch is off, so for those there's nothing to turn off.
+// Every change of hers comes here once it's made, and none of the desk's does. An offer or advice
+// is only there to take while its switch is off, so for those there's nothing to turn off.
 fn record(take change: Change, field: Field? = none) {
   if change is :to_calls(..) {
     @history.record(change, edit @is_desk_replanning, field: field)

@@ -2,7 +2,7 @@ import test_tabs { css, open_tab, wait }
 import ./model/clock { at }
 import ./model/day { Day }
 import ./model/group { Group }
-import ./model/helpers { demands }
+import ./model/helpers { demands, staggered_plan }
 import ./model/weather { Scenario }
 import ./page_helpers {
   add_call, call_by_hand, calls, figure, headline, heights, is_drawn_from, open_day, pick_day, rows,
@@ -26,7 +26,7 @@ test "two plans are offered, and the chart shows the one that's picked" {
     "A second peak of 825 MW at 6:20 PM",
     "8 calls, 10.9 MWh saved after rebound",
   ]
-  expected = proposal.propose(Day(:scorcher)) else panic("no plan")
+  expected = staggered_plan(Day(:scorcher))
   expect is_drawn_from(heights(tab, "polyline.offered"), expected.demand[23..])
 
   // The saving is the gap between the two whole days, at 6000 kilowatt-steps to the megawatt-hour.
@@ -117,7 +117,7 @@ test "a double click on Schedule does nothing more than a click" {
 test "the chart shades what's eased and the rebound, and the forecast's range widens" {
   tab = open_tab("/")
   tab.click("Schedule this plan")
-  managed = (proposal.propose(Day(:scorcher)) else panic("no plan")).demand
+  managed = staggered_plan(Day(:scorcher)).demand
   alone = demands(Day(:scorcher).course([]))
 
   // An area is drawn along its top, and then back along its foot.

@@ -1,14 +1,9 @@
 import ./clock { at }
-import ./helpers { run_until }
-import ./proposal
-
-fn schedule_staggered(edit today: Day) {
-  today.adopt((proposal.propose(today) else panic("no plan")).schedules)
-}
+import ./helpers { run_until, staggered_plan }
 
 test "the advice rushes for now and orders for later, and then lowers what isn't needed" {
   var today = Day(:scorcher)
-  schedule_staggered(edit today)
+  today.adopt(staggered_plan(today).schedules)
   expect advise(today) is none
   run_until(edit today, 17)
   today.set_lost(:turbine, true)
@@ -22,7 +17,7 @@ test "the advice rushes for now and orders for later, and then lowers what isn't
   today.buy(first.purchases)
   expect advise(today) is none
 
-  schedule_staggered(edit today)
+  today.adopt(staggered_plan(today).schedules)
   second = advise(today) else panic("no advice")
   expect second.purchases.bill() == 15_000
     and second.differences == [

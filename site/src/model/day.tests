@@ -1,6 +1,5 @@
 import ./clock { at }
-import ./helpers { demands, hours, run_until }
-import ./proposal
+import ./helpers { at_once_plan, demands, hours, run_until }
 
 fn forecast_at(day: Day, hour: Int) -> Int { day.course(day.schedules)[at(hour)].demand }
 
@@ -41,7 +40,7 @@ test "calls don't touch the day that's left alone, and aren't mistaken for coole
 test "calls move the forecast for the day left alone by less than 1.5 MW" {
   scenario = each(Scenario.all)
   var called = Day(scenario), untouched = Day(scenario)
-  called.adopt((proposal.all_at_once(called) else panic("no plan")).schedules)
+  called.adopt(at_once_plan(called).schedules)
   is_down = each(false, true)
   called.set_radio_down(is_down)
   untouched.set_radio_down(is_down)

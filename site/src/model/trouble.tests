@@ -1,58 +1,33 @@
 // Days with several kinds of trouble at once, judged by what the town really drew.
 import ./clock { Step, at, steps_per_day }
-import ./day { Day, Record }
+import ./day { Day }
 import ./group { Group }
-import ./helpers { demands, real_demands }
+import ./helpers {
+  Trouble, at_once_plan, call_until, demands, follow_the_desk, peak_of, real_demands,
+  staggered_plan,
+}
 import ./outcome { Outcome }
 import ./proposal
-import ./schedule { Call, Schedule }
+import ./schedule { Schedule }
 import ./supply { Generator }
 import ./weather { Scenario }
 
-// When each button is pressed, if it is.
-data Trouble { storm: Step? = none, outage: Step? = none, loss: (Step, Generator)? = none }
-
-// Makes any trouble that's due, and says whether it's of a kind that makes the desk replan.
-fn Trouble.strike(self, edit today: Day) -> Bool {
-  if @outage == today.now { today.set_radio_down(true) }
-  if @storm == today.now { today.add_storm() }
-  if @loss is some((step, unit)) and step == today.now {
-    today.set_lost(unit, true)
-    return true
-  }
-
-  @storm == today.now
-}
-
-fn review(edit today: Day) {
-  if proposal.propose(today) is some(plan) { today.adopt(plan.schedules) }
-}
-
 fn replanned_day(scenario: Scenario, trouble: Trouble, until: Step = steps_per_day) -> Day {
   var today = Day(scenario)
-  while today.now < until {
-    if today.now % 3 == 0 { review(edit today) }
-    if trouble.strike(edit today) { review(edit today) }
-    today.advance()
-  }
-
+  follow_the_desk(edit today, until, trouble: trouble)
   today
-}
-
-fn real_peak(today: Day, past: [Record]) -> Int {
-  real_demands(today, past).max() else panic("no steps")
 }
 
 // The real peaks of your day, and of the one left alone.
 fn real_peaks(today: Day) -> (Int, Int) {
-  (real_peak(today, today.managed), real_peak(today, today.alone))
+  (peak_of(real_demands(today, today.managed)), peak_of(real_demands(today, today.alone)))
 }
 
 test "demand is within 2%, unless no meter reported and it was held so as not to fall" {
   set_time_limit(120s)
   var today = Day(each(Scenario.all))
   trouble = Trouble { storm: at(13) + 2 * each(0..24), outage: at(each(13, 15, 17)) }
-  today.adopt((proposal.all_at_once(today) else panic("no plan")).schedules)
+  today.adopt(at_once_plan(today).schedules)
   while not today.is_over() {
     _ = trouble.strike(edit today)
     today.advance()
@@ -71,21 +46,15 @@ test "demand is within 2%, unless no meter reported and it was held so as not to
   }
 }
 
-// Calls every group for as long as it can be before `release`, so that they rebound together.
-fn call_everyone_until(edit today: Day, release: Int) {
-  for who in Group.all {
-    end = min(release, who.terms.closes)
-    start = max(max(end - who.terms.max_steps, who.terms.opens), today.now)
-    if start < end { today.revise(who, [Call { start, end }]) }
-  }
-}
-
 // The rain silences the most meters about nine steps after the warning.
 test "whichever readings are missing, demand is never shown 2% under what the town drew" {
   set_time_limit(120s)
   var today = Day(each(Scenario.all))
   storm = at(13) + 3 * each(0..14)
-  call_everyone_until(edit today, storm + each(5, 8, 11))
+
+  // Every group is released at the same time, so that they rebound together.
+  release = storm + each(5, 8, 11)
+  for who in Group.all { call_until(edit today, who, release) }
   while not today.is_over() {
     _ = Trouble { storm, outage: at(13) }.strike(edit today)
     today.advance()
@@ -129,7 +98,7 @@ test "while no meter reports, demand follows the climb after a storm" {
 
 test "a shortfall still shows when its step has no readings" {
   var today = Day(:scorcher)
-  today.adopt((proposal.all_at_once(today) else panic("no plan")).schedules)
+  today.adopt(at_once_plan(today).schedules)
   trouble = Trouble { storm: at(16, minute: 10), outage: at(13) }
   while today.now < at(18, minute: 10) {
     _ = trouble.strike(edit today)
@@ -173,7 +142,7 @@ fn rest_of(today: Day, schedules: [Schedule]) -> Outcome {
 test "one call's second peak doesn't cost the desk all of its calls to come" {
   trouble = Trouble { storm: at(14, minute: 30), loss: (at(13), Generator.steam_unit) }
   today = replanned_day(:false_alarm, trouble, until: at(17))
-  plan = proposal.propose(today) else panic("no plan")
+  plan = staggered_plan(today)
   (before, after) = (rest_of(today, today.schedules), rest_of(today, plan.schedules))
   expect after.peak.kilowatts < before.peak.kilowatts
   expect after.energy_short < before.energy_short * 5 / 4

@@ -1,11 +1,10 @@
-// Plays whole days of random moves, and checks the brief's rules against what the homes and the
-// meters went through. It doesn't look at the schedules, so it covers the code that feeds the
-// rules.
+// Plays whole days of random moves. It checks SPEC.md's rules against what the homes and the meters
+// went through, buying against a plain model of the line, and Undo against copies of the day.
 import ./buyer
 import ./clock { at, steps_per_day }
 import ./day { Day }
 import ./group { Group }
-import ./helpers { demands, metered_demands }
+import ./helpers { demands, metered_demands, replan }
 import ./history { History, record_by_hand }
 import ./proposal
 import ./purchases { Blocks, Hour, Lot }
@@ -39,7 +38,7 @@ fn make(edit today: Day, move: Move) {
         end: min(call.end, today.now),
       }))
     }
-    :take_proposal => if proposal.propose(today) is some(plan) { today.adopt(plan.schedules) }
+    :take_proposal => replan(edit today)
     :call_everyone => if proposal.all_at_once(today) is some(plan) { today.adopt(plan.schedules) }
     :storm => today.add_storm()
     :toggle(unit) => today.set_lost(unit, not today.lost.has(unit))
@@ -47,6 +46,7 @@ fn make(edit today: Day, move: Move) {
   }
 }
 
+// It goes by the homes and not by the schedules, so it covers the code that feeds the rules.
 fn expect_terms_kept(today: Day, who: Group) {
   blocks = today.managed.map(record => record.blocks[Int(who)])
   held = List
@@ -87,7 +87,7 @@ type Deal =
   | take_advice
   | other(Move)
 
-// The line as the ticket words it, in megawatts at each step. `fresh` was rushed since the clock
+// The line as README.md words it, in megawatts at each step. `fresh` was rushed since the clock
 // last moved.
 data Line {
   ordered: List<Int> = List.filled(90, 0),

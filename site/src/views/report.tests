@@ -1,8 +1,7 @@
 import test_tabs { BrowserTab, css, open_tab }
 import ../model/clock { at }
 import ../model/day { Day }
-import ../model/helpers { demands, metered_demands, run_until }
-import ../model/proposal
+import ../model/helpers { at_once_plan, demands, metered_demands, run_until, staggered_plan }
 import ../offer { Choice }
 import ../page_helpers { bars, figure, heights, open_day, order, rows, skip_hours, skip_to, time }
 
@@ -62,7 +61,7 @@ test "following the first plan keeps the lights on, and the figures are the day'
 
   // These work the same figures out from the demand at each step.
   var today = Day(:scorcher)
-  today.adopt((proposal.propose(today) else panic("no plan")).schedules)
+  today.adopt(staggered_plan(today).schedules)
   run_until(edit today, 24)
   (managed, alone) = (demands(today.course(today.schedules)), demands(today.course_left_alone()))
   expect managed.max() == managed[at(18, minute: 40)]
@@ -324,8 +323,8 @@ test "whichever readings were lost, the verdict is the one that every meter woul
   var today = Day(each(Scenario.all))
   tab = open_day(today.scenario)
   if each(none, some(Choice.staggered), some(Choice.at_once)) is some(choice) {
-    plan = if choice == :staggered { proposal.propose(today) } else { proposal.all_at_once(today) }
-    today.adopt((plan else panic("no plan")).schedules)
+    plan = if choice == :staggered { staggered_plan(today) } else { at_once_plan(today) }
+    today.adopt(plan.schedules)
     tab.click(css(".offer.{choice.name}"))
     tab.click("Schedule this plan")
   }

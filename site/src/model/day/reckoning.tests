@@ -1,12 +1,11 @@
 import ../clock { at }
-import ../helpers { metered_demands, run_until }
-import ../proposal
+import ../helpers { at_once_plan, metered_demands, run_until }
 
 // A storm is added to the day after some of its steps are over, and mustn't change those.
 test "a late reading is just what its meter would have reported" {
   set_time_limit(120s)
   var day = Day(each(Scenario.all))
-  day.adopt((proposal.all_at_once(day) else panic("no plan")).schedules)
+  day.adopt(at_once_plan(day).schedules)
   run_until(edit day, each(13, 16, 19, 23))
   day.add_storm()
   run_until(edit day, 24)
