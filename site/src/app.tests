@@ -3,7 +3,9 @@ import ./model/clock
 import ./model/day { Day }
 import ./model/helpers { demands }
 import ./model/outlook
-import ./page_helpers { figure, heights, is_drawn_from, pick_day, skip_hours, time }
+import ./page_helpers {
+  all_calls, figure, heights, is_drawn_from, open_in_chromium, pick_day, skip_hours, time,
+}
 
 with test_tabs
 
@@ -62,30 +64,26 @@ test "picking the day that's in progress leaves it as it is" {
 }
 
 test "the key for ten minutes doesn't throw the day away while the list of days has the focus" {
-  tab = open_tab("/")
+  tab = open_in_chromium()
   pick_day(tab, "Tuesday: the heat dome")
   tab.click("Schedule this plan")
   skip_hours(tab, 1)
-
-  // Asking for a box moves the test to Chromium, whose lists pick an option by its first letter.
-  _ = tab.bounding_box(css(".days"))
   tab.press_in(css(".days"), "m")
   expect time(tab) == "2:10 PM" and tab.count(css(".call")) == 7
 }
 
 test "wherever the focus is, the shortcuts work, and only Enter or Space can lose any work" {
   set_time_limit(5m)
-  tab = open_tab("/")
+  tab = open_in_chromium()
   pick_day(tab, "Tuesday: the heat dome")
   tab.click("Schedule this plan")
-  _ = tab.bounding_box(css(".days"))
   tab.focus(css(".days"))
-  scheduled = tab.texts(css(".call"))
+  scheduled = all_calls(tab)
 
   // That's more presses of Tab than the page has controls.
   for step in clock.at(13) + 1..=clock.at(13) + 38 {
     for key in ["down", "up", "end", "t", "w", "escape", "m"] { tab.press(key) }
-    expect time(tab) == clock.time_text(step) and tab.texts(css(".call")) == scheduled
+    expect time(tab) == clock.time_text(step) and all_calls(tab) == scheduled
     tab.press("tab")
   }
 }

@@ -5,8 +5,8 @@ import ./model/group { Group }
 import ./model/helpers { demands, staggered_plan }
 import ./model/weather { Scenario }
 import ./page_helpers {
-  add_call, call_by_hand, calls, figure, headline, heights, is_drawn_from, open_day, pick_day, rows,
-  skip_hours, skip_to, totals,
+  all_calls, bill, call_by_hand, calls, desk_replans, figure, headline, heights, is_drawn_from,
+  open_day, open_in_chromium, pick_day, rows, skip_hours, skip_to,
 }
 
 with test_tabs
@@ -71,7 +71,7 @@ test "the offer is put away while the day plays, and comes back with the desk's 
 test "the desk's replanning gets through the heat dome" {
   tab = open_tab("/")
   pick_day(tab, "Tuesday: the heat dome")
-  tab.click("Let the desk replan by itself")
+  tab.click(desk_replans)
   expect tab.count(css(".offer")) == 0
   skip_hours(tab, 11)
   expect figure(tab, "margin")[0].ends_with("spare")
@@ -111,7 +111,7 @@ test "a double click on Schedule does nothing more than a click" {
   before = tab.bounding_box(css(".trouble"))
   tab.double_click("Schedule this plan")
   expect tab.bounding_box(css(".trouble")) == before
-  expect tab.count(css(".call")) == 5 and not tab.is_checked("Let the desk replan by itself")
+  expect tab.count(css(".call")) == 5 and not tab.is_checked(desk_replans)
 }
 
 test "the chart shades what's eased and the rebound, and the forecast's range widens" {
@@ -228,7 +228,7 @@ test "a long list of changes fits a phone" {
 }
 
 // Every call in the lanes, as its group and its times.
-fn all_calls(tab: test_tabs.BrowserTab) -> List<Text> {
+fn calls_with_groups(tab: test_tabs.BrowserTab) -> List<Text> {
   Group.all.flat_map(who => calls(tab, who.name).map(times => "{who.label} {times}"))
 }
 
@@ -251,9 +251,9 @@ test "scheduling an offer makes just the changes that it listed" {
     if parts[1] != "canceled" { put_on.push(times[times.size - 1]) }
   }
 
-  before = all_calls(tab)
+  before = calls_with_groups(tab)
   tab.click("Schedule this plan")
-  after = all_calls(tab)
+  after = calls_with_groups(tab)
   expect put_on.sorted() == after.filter(call => not before.has(call)).sorted()
   expect taken_off.sorted() == before.filter(call => not after.has(call)).sorted()
 }
@@ -281,8 +281,7 @@ test "a double click doesn't schedule a second offer, whose changes haven't been
 }
 
 test "Enter schedules a plan, though it's no click at all" {
-  tab = open_tab("/")
-  _ = tab.bounding_box(css(".advice"))
+  tab = open_in_chromium()
   tab.press_in("Schedule this plan", "enter")
   expect tab.count(css(".call")) == 5
 }
@@ -308,11 +307,11 @@ test "an offer puts off a release that's due now, and that keeps the lights on" 
   expect offered_margin(tab) == ["11 MW spare"]
   tab.click("Schedule this plan")
   skip_to(tab, at(24))
-  expect tab.texts(css(".report h2")) == ["You kept the lights on"] and totals(tab)[1] == "$0"
+  expect tab.texts(css(".report h2")) == ["You kept the lights on"] and bill(tab) == "$0"
   expect calls(tab, "bluebonnet") == ["4:20–7:20"]
 }
 
-test "so it does for a group that has no call left" {
+test "an offer puts off a release that's due now, even for a group that has no call left" {
   tab = wednesday_losing_60_mw(at(19))
   expect changes(tab).any(line => line.starts_with("Pecan moved 4:40–7:00 to 4:40–"))
   tab.click("Schedule this plan")
@@ -325,7 +324,7 @@ test "the desk's own replanning puts off a release that's due now" {
   tab.click("Schedule this plan")
   skip_to(tab, at(18, minute: 20))
   tab.click(css(".steam_unit"))
-  tab.click("Let the desk replan by itself")
+  tab.click(desk_replans)
   expect calls(tab, "bluebonnet") == ["4:20–7:20"]
 }
 
@@ -339,8 +338,7 @@ test "groups that she has just released are offered again, but only called if sh
     tab.click("Done")
   }
 
-  expect tab.texts(css(".call"))
-    == ["4:20–5:10", "4:40–5:10", "4:00–5:10", "3:40–5:10", "5:00–5:10"]
+  expect all_calls(tab) == ["4:20–5:10", "4:40–5:10", "4:00–5:10", "3:40–5:10", "5:00–5:10"]
   expect figure(tab, "margin")[0] == "76 MW short"
   expect offered_margin(tab)[0].ends_with("MW spare")
   expect tab.texts(css(".offer.staggered small"))[0].starts_with("Peaks at")

@@ -3,6 +3,22 @@ import test_tabs { BrowserTab, css, open_tab }
 import ./model/clock { Step }
 import ./model/weather { Scenario }
 
+pub const desk_buys = "Let the desk buy power"
+pub const desk_replans = "Let the desk replan by itself"
+
+// The staggered plan that Monday opens with, lane by lane.
+pub const mondays_calls: List<Text> = [
+  "4:20–6:50", "4:40–6:40", "4:00–7:10", "3:40–7:20", "5:00–6:10",
+]
+
+// For a test of keys or the focus, which the simulated browser doesn't copy exactly. In Chromium a
+// list changes with each key, for one. Asking for any element's box moves a test there.
+pub fn open_in_chromium() -> BrowserTab {
+  tab = open_tab("/")
+  _ = tab.bounding_box(css("html"))
+  tab
+}
+
 pub fn figure(tab: BrowserTab, id: Str) -> List<Text> { tab.texts(css("#{id} dd")) }
 
 pub fn time(tab: BrowserTab) -> Text { tab.texts(css(".time")).join("") }
@@ -24,6 +40,8 @@ pub fn is_drawn_from(drawn: [Int], values: [Int]) -> Bool {
 pub fn headline(tab: BrowserTab) -> Text { tab.texts(css(".advice h2")).join("") }
 
 pub fn calls(tab: BrowserTab, lane: Str) -> List<Text> { tab.texts(css("#lane-{lane} .call")) }
+
+pub fn all_calls(tab: BrowserTab) -> List<Text> { tab.texts(css(".call")) }
 
 // The cells of a table's rows, with a bar between them.
 pub fn rows(tab: BrowserTab, columns: Int) -> List<Text> {
@@ -68,6 +86,8 @@ pub fn call_by_hand(tab: BrowserTab, who: Str, start: Str, length: Str) {
 
 // The whole day's bought energy, the bill, and the part of it that's firm.
 pub fn totals(tab: BrowserTab) -> List<Text> { tab.texts(css(".power .totals dd")) }
+
+pub fn bill(tab: BrowserTab) -> Text { totals(tab)[1] }
 
 // Each order is an hour of the afternoon and its megawatts.
 pub fn order(tab: BrowserTab, orders: [(Int, Int)]) {

@@ -39,7 +39,7 @@ test "a change is undone in full until the first time that it touched has passed
   expect undone_at(18, :pecan, [hours(16, 19)], [hours(16, 18)]) == ([hours(16, 19)], none)
 }
 
-test "after that, the past stays and the rest of the day goes back" {
+test "in a late Undo, the past stays and the rest of the day goes back" {
   expect undone_at(17, :pecan, [hours(16, 18)], []) == ([hours(17, 18)], none)
   expect undone_at(17, :pecan, [hours(16, 19)], [hours(18, 21)]) == ([hours(17, 19)], none)
   expect undone_at(15, :yucca, [hours(18, 19)], [hours(14, 16)])
@@ -53,7 +53,7 @@ test "a call that's under way gets its old release back, if it had the same star
   expect undone_at(17, :pecan, [hours(16, 20)], [hours(16, 18)]) == ([hours(16, 20)], none)
 }
 
-test "any other stays whole, while the group's calls to come go back" {
+test "a running call with no release to get back stays whole, while those to come go back" {
   expect undone_at(17, :pecan, [], [hours(16, 18)]) == ([hours(16, 18)], none)
   expect undone_at(19, :pecan, [hours(16, 18)], [hours(16, 20)]) == ([hours(16, 20)], none)
   expect undone_at(17, :pecan, [hours(15, 19)], [hours(16, 18)]) == ([hours(16, 18)], none)

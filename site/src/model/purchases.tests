@@ -20,7 +20,7 @@ test "a rush flows to the end of its hour on top of the order, and only while th
   expect bought.having(:order(18), 8).flow(at(18)) == 40_000
 }
 
-test "only what's open can change" {
+test "only a purchase that's still open can change" {
   now = at(17, minute: 20)
   bought = Purchases().having(:order(17), 3).having(:rush(now - 1), 1)
   expect bought.breach(bought.having(:order(17), each(0, 2, 4)), now) == :order_is_firm

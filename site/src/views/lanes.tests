@@ -4,8 +4,8 @@ import ../model/drag { Drag }
 import ../model/helpers { hours }
 import ../model/schedule { Call, Schedule }
 import ../page_helpers {
-  add_call, call_by_hand, calls, figure, headline, heights, point, skip_hours, skip_to,
-  start_dragging, time,
+  add_call, all_calls, call_by_hand, calls, desk_replans, figure, headline, heights, mondays_calls,
+  point, skip_hours, skip_to, start_dragging, time,
 }
 
 with test_tabs
@@ -76,12 +76,12 @@ test "a call that has begun can be made longer without a pointer" {
 
 test "moving a release in the form turns off replanning, which then leaves it alone" {
   tab = open_tab("/")
-  tab.click("Let the desk replan by itself")
+  tab.click(desk_replans)
   skip_hours(tab, 4)
   tab.click("Pecan")
   tab.type("Release at", "6:00 PM")
   tab.click("Done")
-  expect not tab.is_checked("Let the desk replan by itself")
+  expect not tab.is_checked(desk_replans)
   skip_hours(tab, 1)
   expect calls(tab, "pecan") == ["3:50–6:00"]
 }
@@ -120,13 +120,12 @@ test "the form can move a release to just the times that a drag can" {
 
 test "canceling the calls to come leaves those that have begun, and turns off replanning" {
   tab = open_tab("/")
-  tab.click("Let the desk replan by itself")
+  tab.click(desk_replans)
   skip_hours(tab, 3)
   before = tab.count(css(".call"))
   tab.click("Cancel calls to come")
   expect 0 < tab.count(css(".call")) < before
-  expect tab.is_disabled("Cancel calls to come")
-    and not tab.is_checked("Let the desk replan by itself")
+  expect tab.is_disabled("Cancel calls to come") and not tab.is_checked(desk_replans)
 }
 
 test "the clock waits while a group is open, and a group whose hours are over has no form" {
@@ -171,14 +170,14 @@ test "the forecast follows a drag, which stops at the group's terms and says why
 
 test "Escape abandons a drag, and a click in a lane changes nothing" {
   tab = open_tab("/")
-  tab.click("Let the desk replan by itself")
+  tab.click(desk_replans)
   start_dragging(tab, "roadrunner", 14, 15)
   expect calls(tab, "roadrunner") == ["2:00–3:00"]
   tab.press("escape")
   tab.pointer_up()
   start_dragging(tab, "roadrunner", 14, 14)
   tab.pointer_up()
-  expect calls(tab, "roadrunner") == [] and tab.is_checked("Let the desk replan by itself")
+  expect calls(tab, "roadrunner") == [] and tab.is_checked(desk_replans)
 }
 
 test "a drag that begins while the day plays isn't lost to the next step" {
@@ -203,11 +202,11 @@ test "a lane's agreed hours and its calls line up with the chart's clock" {
 }
 
 // At 4 PM Pecan's call has begun, Yucca's is still to come, and Roadrunner has none.
-test "every other way to change a call by hand turns off replanning too" {
+test "adding, canceling, releasing or dragging a call turns off replanning" {
   tab = open_tab("/")
-  tab.click("Let the desk replan by itself")
+  tab.click(desk_replans)
   skip_hours(tab, 3)
-  before = tab.texts(css(".call"))
+  before = all_calls(tab)
   match each("add", "cancel", "release", "drag") {
     "add" => {
       tab.click("Roadrunner")
@@ -228,7 +227,7 @@ test "every other way to change a call by hand turns off replanning too" {
   }
 
   tab.press("escape")
-  expect tab.texts(css(".call")) != before and not tab.is_checked("Let the desk replan by itself")
+  expect all_calls(tab) != before and not tab.is_checked(desk_replans)
 }
 
 // Presses in a lane at the first hour, and drags it through the rest without letting go.
@@ -262,7 +261,7 @@ test "the day's first drag doesn't move the lanes, and Undo is in view with them
 // The legend, the hint and the plans' headline each wrap at some of these widths. A short window
 // has the top of the chart out of view, where the browser would scroll to keep it in place. None is
 // under 390, where a label wraps only in capitals, which the page doesn't see while it's tested.
-test "nor does a drag that's stopped, that makes a rebound, or that squeezes the last call away" {
+test "the lanes stay still in a drag that's stopped, makes a rebound or squeezes a call away" {
   set_time_limit(5m)
   tab = open_tab("/")
   (width, height) = each((390, 480), (390, 1400), (430, 800), (720, 400), (1030, 700), (1440, 900))
@@ -276,7 +275,7 @@ test "nor does a drag that's stopped, that makes a rebound, or that squeezes the
   expect calls(tab, "roadrunner") == []
 }
 
-test "nor does one that shortens the page while it's scrolled to the end" {
+test "the lanes stay still in a drag that shortens the page while it's scrolled to the end" {
   tab = open_tab("/")
   tab.resize(1440, 900)
   start_dragging(tab, "roadrunner", 15, 17)
@@ -284,9 +283,6 @@ test "nor does one that shortens the page while it's scrolled to the end" {
   tab.scroll_by(css(".lanes"), 0.0, 2000.0)
   expect_still(tab, "roadrunner", [17, 16, 15])
 }
-
-const desk_replans = "Let the desk replan by itself"
-const staggered: List<Text> = ["4:20–6:50", "4:40–6:40", "4:00–7:10", "3:40–7:20", "5:00–6:10"]
 
 fn phone_replanning() -> BrowserTab {
   tab = open_blank_tab()
@@ -318,7 +314,7 @@ fn slide(tab: BrowserTab, lane: Str, path: [F64], is_finger: Bool = true) {
 }
 
 fn is_untouched(tab: BrowserTab) -> Bool {
-  tab.texts(css(".call")) == staggered and tab.is_checked(desk_replans) and tab.is_disabled("Undo")
+  all_calls(tab) == mondays_calls and tab.is_checked(desk_replans) and tab.is_disabled("Undo")
 }
 
 test "a tap that slips changes nothing, but a drag can come back to ten minutes" {
@@ -352,7 +348,7 @@ test "wherever a press is, it's a tap until a finger has moved 8 px, or a mouse 
 
   for (lane, x) in places {
     slide(tab, lane, [x, x + way * least], is_finger: is_finger)
-    expect tab.texts(css(".call")) != staggered
+    expect all_calls(tab) != mondays_calls
     tab.click("Undo")
   }
 }

@@ -1,7 +1,8 @@
 import test_tabs { BrowserTab, css, open_tab, role, wait }
 import ../model/clock { at }
 import ../page_helpers {
-  add_call, bars, buying_advice, figure, headline, order, rows, skip_to, time, totals,
+  add_call, bars, bill, buying_advice, desk_buys, desk_replans, figure, headline, open_in_chromium,
+  order, rows, skip_to, time, totals,
 }
 
 with test_tabs
@@ -92,9 +93,8 @@ test "the clock waits for the form, and nothing can be bought at midnight" {
 }
 
 test "power can be bought by keyboard alone, on a phone" {
-  tab = open_tab("/")
+  tab = open_in_chromium()
   tab.resize(360, 740)
-  _ = tab.bounding_box(css(".power"))
   tab.press_in("Order or rush", "enter")
   for key in ["tab", "enter", "enter", "tab", "enter", "tab", "down", "down"] { tab.press(key) }
   expect ["html", "dialog"].all(part => not tab.overflows_horizontally(css(part)))
@@ -173,14 +173,11 @@ test "the advice goes by the scheduled calls, and taking it leaves the picked of
 test "a double click on Take the advice does nothing more than a click" {
   tab = open_tab("/")
   tab.resize(360, 740)
-  bill = buying_advice(tab).last()
+  advised = buying_advice(tab).last()
   expect ["html", ".power"].all(part => not tab.overflows_horizontally(css(part)))
   tab.double_click("Take the advice")
-  expect totals(tab)[1] == bill and tab.count(css("input:checked")) == 0
+  expect bill(tab) == advised and tab.count(css("input:checked")) == 0
 }
-
-const desk_buys = "Let the desk buy power"
-const desk_replans = "Let the desk replan by itself"
 
 test "while the desk buys, nothing that moves the forecast leaves any advice untaken" {
   set_time_limit(120s)
@@ -239,7 +236,7 @@ test "a refusal or the other switch leaves the desk buying, and a new day doesn'
   tab.click(desk_replans)
   tab.click(desk_replans)
   tab.click(css(".steam_unit"))
-  expect tab.is_checked(desk_buys) and totals(tab)[1] != "$0"
+  expect tab.is_checked(desk_buys) and bill(tab) != "$0"
   tab.click("Start over")
   expect not tab.is_checked(desk_buys) and totals(tab) == ["0.0 MWh", "$0", "$0"]
 }
@@ -263,8 +260,8 @@ test "replanning goes on as if nothing were bought, so it can turn a covered day
   tab.click(css(".peaker"))
   tab.click(css(".turbine"))
   tab.click("Take the advice")
-  expect headline(tab) == "Tight, with 2 MW spare at 6:40 PM" and totals(tab)[1] == "$156,000"
+  expect headline(tab) == "Tight, with 2 MW spare at 6:40 PM" and bill(tab) == "$156,000"
   tab.click(desk_replans)
   expect headline(tab) == "The rebound leaves you 9 MW short at 8:00 PM"
-  expect totals(tab)[1] == "$156,000"
+  expect bill(tab) == "$156,000"
 }

@@ -3,7 +3,10 @@ import ../model/clock { at }
 import ../model/day { Day }
 import ../model/helpers { at_once_plan, demands, metered_demands, run_until, staggered_plan }
 import ../offer { Choice }
-import ../page_helpers { bars, figure, heights, open_day, order, rows, skip_hours, skip_to, time }
+import ../page_helpers {
+  all_calls, bars, desk_buys, desk_replans, figure, heights, open_day, order, rows, skip_hours,
+  skip_to, time,
+}
 
 with test_tabs
 
@@ -87,7 +90,7 @@ test "calling everyone at once ends in a second peak" {
 
 fn open_replanning(scenario: Scenario) -> BrowserTab {
   tab = open_day(scenario)
-  tab.click("Let the desk replan by itself")
+  tab.click(desk_replans)
   tab
 }
 
@@ -196,7 +199,7 @@ test "ordering ahead keeps the lights on, but lowers no peak and saves nothing" 
   expect bought(tab) == []
 }
 
-test "what was needed goes by the complete readings" {
+test "how much bought power was needed goes by the complete readings" {
   tab = open_day(:false_alarm)
   order(tab, [(5, 10)])
   skip_to(tab, at(14))
@@ -222,7 +225,7 @@ test "what was needed goes by the complete readings" {
 test "with both switches on, the desk buys its way past a lost generator, and makes the same calls" {
   set_time_limit(120s)
   (tab, unbought) = (open_replanning(:scorcher), open_replanning(:scorcher))
-  tab.click("Let the desk buy power")
+  tab.click(desk_buys)
   for each_tab in [tab, unbought] {
     skip_to(each_tab, at(15))
     each_tab.click(css(".turbine"))
@@ -248,13 +251,13 @@ test "with both switches on, the desk buys its way past a lost generator, and ma
     "15 MW ordered, 7:00 PM to 8:00 PM, firm",
   ]
   expect verdict_at_midnight(unbought)[3] == "short for 4 h 20 min"
-  expect unbought.texts(css(".call")) == tab.texts(css(".call"))
+  expect unbought.texts(css(".call")) == all_calls(tab)
 }
 
 test "a full line isn't always enough" {
   set_time_limit(120s)
   tab = open_replanning(:heat_dome)
-  tab.click("Let the desk buy power")
+  tab.click(desk_buys)
   tab.click(css(".steam_unit"))
   found = verdict_at_midnight(tab)
   expect found[0] == "The town ran short"
@@ -272,7 +275,7 @@ test "bought power doesn't excuse a second peak, and isn't a saving" {
   tab.click(css(".offer.at_once"))
   tab.click("Schedule this plan")
   is_buying = each(true, false)
-  if is_buying { tab.click("Let the desk buy power") }
+  if is_buying { tab.click(desk_buys) }
   found = verdict_at_midnight(tab)
   expect found[0] == "The rebound made a second peak" and found[2] == "841 MW"
   expect tab.texts(css(".ledger dd.total")) == ["12.7 MWh"]
@@ -376,7 +379,7 @@ test "following the desk can make a second peak with no outage, and Monday follo
 // README.md gives this day among its limits.
 test "in a meter outage, the desk's buying can leave the town short while the line has room" {
   tab = open_tab("/")
-  for control in ["Let the desk buy power", "Meter outage", "Thunderstorm"] { tab.click(control) }
+  for control in [desk_buys, "Meter outage", "Thunderstorm"] { tab.click(control) }
   expect verdict_at_midnight(tab)[0] == "The town ran short"
 
   // Nothing was bought for the ten minutes from 3:30, which the complete readings put 4.8 MW short.

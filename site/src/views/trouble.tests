@@ -1,5 +1,5 @@
 import test_tabs { css, open_tab, wait }
-import ../page_helpers { figure, headline, heights, skip_hours, time }
+import ../page_helpers { desk_replans, figure, headline, heights, skip_hours, time }
 
 with test_tabs
 
@@ -20,7 +20,7 @@ test "losing a generator stops the clock, and lowers the supply until it's resto
 
 test "while the desk replans, a lost generator brings more calls at once" {
   tab = open_tab("/")
-  tab.click("Let the desk replan by itself")
+  tab.click(desk_replans)
   before = tab.count(css(".call"))
   tab.click(css(".turbine"))
   expect tab.count(css(".call")) > before
@@ -35,7 +35,7 @@ test "a storm warning stops the clock, or while the desk replans brings a new pl
 
   // The storm will take the top off the peak, so fewer groups are needed.
   tab.click("Start over")
-  tab.click("Let the desk replan by itself")
+  tab.click(desk_replans)
   skip_hours(tab, 3)
   before = tab.count(css(".call"))
   tab.click("Thunderstorm")

@@ -1,20 +1,14 @@
 import test_tabs { BrowserTab, css, open_tab, role, wait }
 import ../model/clock { at }
 import ../page_helpers {
-  add_call, bars, buying_advice, call_by_hand, calls, figure, order, pick_day, point, rows, skip_to,
-  start_dragging, time, totals,
+  add_call, all_calls, bars, bill, buying_advice, call_by_hand, calls, desk_buys, desk_replans,
+  figure, mondays_calls, open_in_chromium, order, pick_day, point, rows, skip_to, start_dragging,
+  time, totals,
 }
 
 with test_tabs
 
-const desk_buys = "Let the desk buy power"
-const desk_replans = "Let the desk replan by itself"
 const how_to_end = "“Release now” in a group's form ends its call."
-const staggered: List<Text> = ["4:20–6:50", "4:40–6:40", "4:00–7:10", "3:40–7:20", "5:00–6:10"]
-
-fn all_calls(tab: BrowserTab) -> List<Text> { tab.texts(css(".call")) }
-
-fn bill(tab: BrowserTab) -> Text { totals(tab)[1] }
 
 // The latest toast, without its button.
 fn told(tab: BrowserTab) -> Text { (tab.texts(css(".toast")).first() else "").replace(" ×", "") }
@@ -33,7 +27,7 @@ test "one Undo brings back all the calls that were canceled, and a second remove
   expect figure(tab, "peak")[0] == "762 MW" and figure(tab, "margin")[0] == "17 MW short"
   expect undo(tab) == "Undid canceling the calls to come."
   expect ["bluebonnet", "mesquite", "pecan", "armadillo", "yucca"].flat_map(who => calls(tab, who))
-    == staggered
+    == mondays_calls
   expect figure(tab, "peak")[0] == "728 MW" and figure(tab, "margin")[0] == "17 MW spare"
   expect rows(tab, 3)[4] == "Energy saved after rebound | 11.4 MWh | 0.0 MWh"
   expect undo(tab) == "Undid scheduling the plan."
@@ -125,10 +119,10 @@ fn cancel_yucca(tab: BrowserTab) {
 test "Undo leaves the replanning off, and starting a day forgets every change" {
   tab = open_tab("/")
   tab.click(desk_replans)
-  expect all_calls(tab) == staggered and tab.is_disabled("Undo")
+  expect all_calls(tab) == mondays_calls and tab.is_disabled("Undo")
   cancel_yucca(tab)
   expect undo(tab) == "Undid canceling Yucca's 5:00–6:10 call."
-  expect all_calls(tab) == staggered and not tab.is_checked(desk_replans)
+  expect all_calls(tab) == mondays_calls and not tab.is_checked(desk_replans)
   cancel_yucca(tab)
   order(tab, [(5, 10)])
   if each(true, false) { tab.click("Start over") } else { pick_day(tab, "Tuesday: the heat dome") }
@@ -224,7 +218,7 @@ test "Undo leaves a plan's calls whole once they're under way, and says how to e
   tab.click("Schedule this plan")
   skip_to(tab, at(17, minute: 10))
   tab.press("u")
-  expect all_calls(tab) == staggered and tab.is_disabled("Undo")
+  expect all_calls(tab) == mondays_calls and tab.is_disabled("Undo")
   expect told(tab)
     == "It's too late to undo scheduling the plan. Bluebonnet's 4:20–6:50, Mesquite's 4:40–6:40, Pecan's 4:00–7:10, Armadillo's 3:40–7:20 and Yucca's 5:00–6:10 are still running. {how_to_end}"
   expect figure(tab, "peak")[0] == "737 MW" and figure(tab, "margin")[0] == "8 MW spare"
@@ -310,29 +304,21 @@ test "U ends a drag of the call that it removes" {
 }
 
 test "the keys still work after a button has disabled itself" {
-  tab = open_tab("/")
-  _ = tab.bounding_box("Undo")
+  tab = open_in_chromium()
   tab.click("Schedule this plan")
   tab.click("Cancel calls to come")
   tab.press("u")
-  expect all_calls(tab) == staggered
+  expect all_calls(tab) == mondays_calls
   tab.click("Undo")
   tab.press("m")
   expect time(tab) == "1:10 PM"
 }
 
-test "Help lists the key" {
+test "Help lists the key for Undo" {
   tab = open_tab("/")
   tab.click("Help")
   expect tab.has_text(css("dl.shortcuts"), "Undo the last change")
   expect tab.texts(css("dl.shortcuts kbd kbd")).has("U")
-}
-
-// Asking for a box moves the test to Chromium, whose lists change with each key.
-fn open_in_chromium() -> BrowserTab {
-  tab = open_tab("/")
-  _ = tab.bounding_box("Undo")
-  tab
 }
 
 fn press_all(tab: BrowserTab, keys: [Str]) {
@@ -356,7 +342,7 @@ test "an order that's set by keys is one change, or none if it ends where it beg
   expect tab.is_disabled("Undo")
 }
 
-test "so is a release" {
+test "a release that's set by keys is one change" {
   set_time_limit(2m)
   tab = open_in_chromium()
   call_by_hand(tab, "Pecan", "4:00 PM", "2 h")
